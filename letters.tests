@@ -1,0 +1,30 @@
+fn keys(text: Str) -> Text { Text.from_chars(letters_of(text).map(letter => letter.key)) }
+
+fn gaps(text: Str) -> Text {
+  letters_of(text).map(letter => "{letter.gap.name}").join(" ")
+}
+
+test keys {
+  ""            => ""
+  "#Go 2 it!"   => "go2it"
+  "STRAẞE"      => "strasse"
+  "ﬁne"         => "fine"
+  "Cafe\u{301}" => "café"
+  "東京🗼"      => "東京"
+}
+
+test gaps {
+  "ab c"        => "plain space stop"
+  " a\u{a0}\nb" => "space stop"
+  "a-b, c."     => "stop stop stop"
+  "aßb"         => "plain inside plain stop"
+  "\u{d4e} a"   => "stop"
+}
+
+test "a space goes before a whole character, and only where there's none" {
+  expect letters_of("#e\u{301}ß c").map(letter => letter.space_at) == [some(4), none, none, none]
+}
+
+test "any text can be read, and its last letter ends a word" (text: Text) {
+  expect letters_of(text).last_items(1).all(letter => letter.gap is :stop)
+}
