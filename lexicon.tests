@@ -1,0 +1,52 @@
+fn Lexicon.find(self, word: Str) -> Node? {
+  var node = root
+  for key in word.chars { node = try @child(node, key) }
+  node
+}
+
+fn Lexicon.cost(self, word: Str) -> Int? { @word_cost(try @find(word)) }
+
+test cost_of_share {
+  1, 1    => 0
+  1, 2    => 100
+  1, 3    => 158
+  2, 3    => 58
+  1, 1000 => 997
+}
+
+test "a word that's half as common costs 100 more" {
+  lexicon = Lexicon.new([("the", 4), ("then", 2), ("a", 1), ("an", 1)])
+  expect lexicon.cost("the") == 100 and lexicon.cost("then") == 200 and lexicon.cost("a") == 300
+  expect lexicon.rarest_cost == 300
+  expect lexicon.cost("th") is none and lexicon.cost("thee") is none
+}
+
+test "the counts of one word add up, whatever its case" {
+  expect Lexicon.new([("The", 1), ("a", 4), ("the", 2), ("THE", 1)]).cost("the") == 100
+}
+
+test "an entry counts for each of its words" {
+  lexicon = Lexicon.new([("well-known", 1), (" well\r", 2), ("", 50), ("?!", 50)])
+  expect lexicon.cost("known") == 200 and lexicon.cost("well") == 42
+}
+
+test "a count of zero is no count, and a negative one is refused" {
+  lexicon = Lexicon.new([("a", 0)])
+  expect lexicon.cost("a") is none and lexicon.rarest_cost == 0
+  expect Lexicon.new([("a", 1), ("b", -1)]) fails NegativeCount { entry: "b" }
+  expect "{NegativeCount { entry: "b" }}" == `the count of "b" is negative`
+}
+
+test "counts may add up to more than an Int holds" {
+  lexicon = Lexicon.new([("a", Int.max_value()), ("b", Int.max_value()), ("c", 1)])
+  expect lexicon.cost("a") == 100 and lexicon.cost("c") == 6400
+}
+
+type Count = Int where it > 0
+
+test "a commoner word never costs more, and no cost is negative" (a: Count, b: Count, c: Count) {
+  lexicon = Lexicon.new([("common", max(a, b)), ("rare", min(a, b)), ("other", c)])
+  expect lexicon.cost("common") is some(common)
+    and lexicon.cost("rare") is some(rare)
+    and 0 <= common <= rare <= lexicon.rarest_cost
+}
