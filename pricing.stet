@@ -1,0 +1,61 @@
+// Prices a division one letter at a time.
+//
+// All that later costs depend on is kept in a Place. So of the divisions that reach the same place,
+// only the cheapest few are worth following, and the search needs no limit on a word's length.
+
+import ./letters { Letter }
+import ./lexicon { Lexicon, Node, root }
+
+// The costs that don't come from the counts. They're in hundredths of a bit, like all others.
+pub data Weights {
+  // What an unknown word costs beyond the rarest counted word, before its letters are charged.
+  unknown_word: u16 = 200,
+  // What each letter or digit of an unknown word costs.
+  unknown_letter: u16 = 400,
+}
+
+pub data Prices { lexicon: Lexicon, weights: Weights }
+
+// Where a division stands between two letters.
+pub data Place {
+  // The letters of the unfinished word, or none if no word of the lexicon starts that way.
+  node: Node? = root,
+  // What's owed for those letters if the word turns out to be unknown.
+  owed: Int = 0,
+}
+
+// Where every division begins and ends.
+pub const start = Place {}
+
+pub data Step { place: Place, cost: Int }
+
+// Reads one letter, and then either ends its word or goes on with it.
+pub fn Prices.step(self, place: Place, letter: Letter, ends_word: Bool) -> Step {
+  reached = @after_letter(place, letter.key)
+  if ends_word { @end_word(reached) } else { go_on(reached) }
+}
+
+fn Prices.after_letter(self, place: Place, key: Char) -> Place {
+  opening = if place.node == root { @unknown_word_cost() } else { 0 }
+  Place {
+    node: if place.node is some(parent) { @lexicon.child(parent, key) } else { none },
+    owed: place.owed + opening + @weights.unknown_letter,
+  }
+}
+
+fn Prices.end_word(self, place: Place) -> Step { Step { place: start, cost: @word_cost(place) } }
+
+fn go_on(place: Place) -> Step {
+  if place.node is not none { return Step { place, cost: 0 } }
+
+  // An unknown word pays as it goes, so that all of them share one place, wherever they began.
+  Step { place: Place { node: none }, cost: place.owed }
+}
+
+// What's left to pay for a word that ends at this place.
+fn Prices.word_cost(self, place: Place) -> Int {
+  word = place.node else return place.owed
+  @lexicon.word_cost(word) else place.owed
+}
+
+fn Prices.unknown_word_cost(self) -> Int { @lexicon.rarest_cost + @weights.unknown_word }

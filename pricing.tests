@@ -1,0 +1,41 @@
+import ./letters { letters_of }
+
+// The words cost 100, 200, 300 and 300. So an unknown word costs 300 + 20, and 7 for each letter.
+fn sample() -> Prices {
+  lexicon = Lexicon.new([("the", 4), ("cat", 2), ("cats", 1), ("at", 1)])
+  Prices { lexicon, weights: Weights { unknown_word: 20, unknown_letter: 7 } }
+}
+
+// Prices a text in which each | marks the end of a word.
+fn price(marked: Str) -> Int {
+  prices = sample()
+  var ends = List<Bool>()
+  for part in marked.split('|') {
+    letters = letters_of(part)
+    for at, letter in letters {
+      ends.push(at == letters.size - 1 or not letter.gap.may_go_on)
+    }
+  }
+
+  var place = start, cost = 0
+  for at, letter in letters_of(marked.replace("|", "")) {
+    step = prices.step(place, letter, ends[at])
+    place = step.place
+    cost += step.cost
+  }
+
+  expect place == start
+  cost
+}
+
+test "a division costs the sum of its words" {
+  expect price("") == 0
+  expect price("the|cats") == 400 and price("THE cat") == 300 and price("at.the|cat") == 600
+}
+
+test "an unknown word is charged by its length, however it starts" {
+  expect price(each("dog", "cab", "ats")) == 320 + 3 * 7
+  expect price("th") == 320 + 2 * 7
+  expect price("catsup") == 320 + 6 * 7
+  expect price("the|x|y") == 100 + 2 * (320 + 7)
+}
