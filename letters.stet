@@ -12,6 +12,10 @@ pub table Gap | may_end: Bool | may_go_on: Bool {
   stop        | true          | false
 }
 
+pub fn Gap.allows(self, ends_word: Bool) -> Bool {
+  if ends_word { @may_end } else { @may_go_on }
+}
+
 pub data Letter {
   // The letter with its case folded, as words are looked up.
   key: Char,
