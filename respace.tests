@@ -1,0 +1,95 @@
+const english: List<(Text, Int)> = [
+  ("the", 5000),
+  ("a", 2500),
+  ("in", 2000),
+  ("is", 1000),
+  ("i", 900),
+  ("it", 900),
+  ("at", 500),
+  ("here", 150),
+  ("no", 250),
+  ("now", 150),
+  ("where", 100),
+  ("nowhere", 10),
+  ("new", 150),
+  ("york", 20),
+  ("love", 60),
+  ("cat", 20),
+  ("dog", 25),
+  ("pen", 10),
+  ("island", 15),
+  ("land", 30),
+  ("this", 500),
+  ("test", 30),
+  ("fine", 30),
+  ("café", 5),
+  ("straße", 1),
+  ("phone", 30),
+  ("top", 40),
+  ("songs", 10),
+  ("know", 100),
+  ("home", 60),
+  ("late", 20),
+  ("so", 200),
+]
+
+fn restored(text: Str) -> Text { Restorer.new(english).restore(text) }
+
+test restored {
+  "thisisatest"        => "this is a test"
+  "#ilovenewyork"      => "#i love new york"
+  "www.thetopdog.com"  => "www.the top dog.com"
+  "THISISATEST"        => "THIS IS A TEST"
+  "thezorblyxishere"   => "the zorblyx is here"
+  "aﬁnecafe\u{301}now" => "a ﬁne cafe\u{301} now"
+  "DIESTRASSEISHERE"   => "DIE STRASSE IS HERE"
+  "ilove🐈thecat"      => "i love🐈the cat"
+  ""                   => ""
+}
+
+test "existing spaces stay, even inside a counted word" {
+  expect restored("  thecat\t is\r\nno where ") == "  the cat\t is\r\nno where "
+  wordless = each(" ", "?!", "\n\n")
+  expect restored(wordless) == wordless
+}
+
+test "a division says what it costs and where its spaces went" {
+  restorer = Restorer.new([("é", 2), ("té", 1), ("été", 1)])
+  expect restorer.divisions("Été été", 2) == [
+    Division { text: "Été été", cost: 400, word_count: 2, inserted_at: [] },
+    Division { text: "É té été", cost: 500, word_count: 3, inserted_at: [2] },
+  ]
+}
+
+test "there are five divisions, unless another number is asked for or there are no more" {
+  restorer = Restorer.new(english)
+  expect restorer.divisions("nowhere").size == 5
+  expect restorer.divisions("nowhere", 0).is_empty()
+  expect restorer.divisions("nowhere", 1 << 56).size == 64
+  expect restorer.divisions("a").size == 1
+}
+
+test "with no counts, a word is left whole" {
+  expect Restorer.new([]).restore("leftalone") == "leftalone"
+}
+
+test "a word may be of any length" {
+  long = "xy".repeat(500)
+  expect restored("the{long}ishere") == "the {long} is here"
+  expect Restorer.new([(long, 1)]).restore("{long}{long}") == "{long} {long}"
+}
+
+test "a script without spaces or capitals is divided too" {
+  restorer = Restorer.new([("東京", 5), ("大学", 5), ("の", 20), ("学生", 5)])
+  expect restorer.restore("東京大学の学生") == "東京 大学 の 学生"
+}
+
+test "taking out the inserted spaces gives back any text" (text: Text) {
+  found = Restorer.new(english).divisions(text)
+  expect Set.of(found.map(division => division.text)).size == found.size > 0
+  for division in found {
+    var bytes = copy division.text.bytes
+    for offset in division.inserted_at { expect bytes.remove(offset) == ' ' }
+    expect bytes == text.bytes
+  }
+}
