@@ -1,0 +1,112 @@
+// Compares the package with a plain model, which tries every way to put spaces in a text and prices
+// each one word by word. The model only knows ASCII, and calls none of the package's code.
+
+import random
+import respace { Restorer, Weights }
+
+data Model { words: List<(Text, Int)>, weights: Weights }
+
+fn hundredths_of_bits(count: Int, total: Int) -> Int {
+  (-100.0 * (F64(count) / F64(total)).log2()).round().to_int() else panic("a count of zero")
+}
+
+fn key(word: Str) -> Text { word.lower_ascii() }
+
+fn Model.count(self, word: Str) -> Int {
+  @words.sum(((entry, count)) => if key(entry) == key(word) { count } else { 0 })
+}
+
+fn Model.counted_cost(self, word: Str) -> Int? {
+  if @count(word) == 0 { return none }
+  hundredths_of_bits(@count(word), @words.sum(entry => entry.1))
+}
+
+fn Model.unknown_cost(self, word: Str) -> Int {
+  rarest = @words.filter_map(entry => @counted_cost(entry.0)).max() else 0
+  rarest + @weights.unknown_word + key(word).size * @weights.unknown_letter
+}
+
+// Returns the cost of a spaced text, and its number of words.
+fn Model.rank(self, spaced: Str) -> (Int, Int) {
+  var cost = 0, word_count = 0
+  for phrase in spaced.split('-') {
+    for word in phrase.words() {
+      cost += @counted_cost(word) else @unknown_cost(word)
+      word_count += 1
+    }
+  }
+
+  (cost, word_count)
+}
+
+fn all_spacings(text: Str) -> List<Text> {
+  var spacings: List<Text> = [""]
+  for at, byte in text.bytes {
+    if at > 0 and text[at - 1].is_letter() and byte.is_letter() {
+      spacings.append(spacings.map(spacing => "{spacing} "))
+    }
+
+    for edit spacing in spacings { spacing.push_char(Char(byte)) }
+  }
+
+  spacings
+}
+
+fn expect_agreement(model: Model, text: Str, limit: Size) {
+  found = Restorer.new(model.words, model.weights).divisions(text, limit)
+  spacings = all_spacings(text)
+  best_ranks = spacings.map(spacing => model.rank(spacing)).sorted()
+  expect found.map(division => (division.cost, division.word_count))
+    == best_ranks.first_items(limit)
+  expect Set.of(found.map(division => division.text)).size == found.size
+  for division in found {
+    expect spacings.has(division.text)
+    expect model.rank(division.text) == (division.cost, division.word_count)
+  }
+}
+
+// The letters are few and the numbers are round, so that words overlap and costs tie.
+fn random_text(edit rng: random.Rng, alphabet: Str, size: Int) -> Text {
+  Text.from_chars(List.filled_by(size, _ => Char(alphabet[rng.below(alphabet.size)])))
+}
+
+fn random_word(edit rng: random.Rng) -> Text {
+  size = 1 + rng.below(3)
+  random_text(edit rng, "aabbA", size)
+}
+
+fn random_count(edit rng: random.Rng) -> Int { [0, 1, 1, 2, 4, 8][rng.below(6)] }
+
+fn random_weight(edit rng: random.Rng) -> u16 { u16([0, 50, 100, 400][rng.below(4)]) }
+
+fn random_model(edit rng: random.Rng) -> Model {
+  word_count = rng.below(10)
+  Model {
+    words: List.filled_by(word_count, _ => (random_word(edit rng), random_count(edit rng))),
+    weights: Weights {
+      unknown_word: random_weight(edit rng),
+      unknown_letter: random_weight(edit rng),
+    },
+  }
+}
+
+const text_alphabet = "aaaabbbbAc -"
+
+test "the divisions are the best of all that there are" (seed: u64) {
+  var rng = random.new(seed)
+  model = random_model(edit rng)
+  for size in 0..=8 {
+    text = random_text(edit rng, text_alphabet, size)
+    expect_agreement(model, text, [1, 2, 5, 200][rng.below(4)])
+  }
+}
+
+test "asking for more divisions doesn't change the first ones, even in a tie" (seed: u64) {
+  var rng = random.new(seed)
+  model = random_model(edit rng)
+  restorer = Restorer.new(model.words, model.weights)
+  text = random_text(edit rng, text_alphabet, 20)
+  many = restorer.divisions(text, 12)
+  expect restorer.restore(text) == many[0].text
+  expect restorer.divisions(text, 3) == many.first_items(3)
+}
