@@ -11,6 +11,8 @@ pub const root: Node = 0
 pub type Lexicon {
   children: Map<(Node, Char), Node> = Map(),
   word_costs: Map<Node, Int> = Map(),
+  pair_costs: Map<(Node, Node), Int> = Map(),
+  pair_leaders: Set<Node> = Set(),
   // The cost of the rarest counted word, or 0 if there are none.
   pub readonly rarest_cost: Int = 0,
 }
@@ -22,17 +24,13 @@ pub NegativeCount is Shown {
   fn text(self) -> Text { "the count of \"{@entry}\" is negative" }
 }
 
-pub fn Lexicon.new(words: [(Text, Int)]) -> Lexicon fails NegativeCount {
-  var lexicon = Lexicon {}, counts = Map<Node, i128>()
-  for (entry, count) in words {
-    if count < 0 { fail NegativeCount { entry } }
-    if count == 0 { continue }
-    for word in lexicon.add_words(entry) { counts.get_or_insert(word, 0) += count }
-  }
-
-  total = counts.values().sum()
-  for word, count in counts { lexicon.word_costs[word] = cost_of_share(count, total) }
-  lexicon.rarest_cost = lexicon.word_costs.values().max() else 0
+pub fn Lexicon.new(words: [(Text, Int)], pairs: [(Text, Text, Int)] = []) -> Lexicon
+    fails NegativeCount {
+  var lexicon = Lexicon {}
+  word_counts = lexicon.count_words(words)
+  pair_counts = lexicon.count_pairs(pairs)
+  lexicon.price_words(word_counts)
+  lexicon.price_pairs(pair_counts, word_counts)
   lexicon
 }
 
@@ -41,6 +39,55 @@ pub fn Lexicon.child(self, parent: Node, key: Char) -> Node? { @children.get((pa
 
 // Returns none if the word wasn't counted.
 pub fn Lexicon.word_cost(self, word: Node) -> Int? { @word_costs.get(word) }
+
+// Returns the cost of the second word right after the first, or none if that pair wasn't counted.
+pub fn Lexicon.pair_cost(self, first: Node, second: Node) -> Int? {
+  @pair_costs.get((first, second))
+}
+
+pub fn Lexicon.leads_a_pair(self, word: Node) -> Bool { @pair_leaders.has(word) }
+
+fn Lexicon.count_words(edit self, words: [(Text, Int)]) -> Map<Node, i128> {
+  var counts = Map<Node, i128>()
+  for (entry, count) in words {
+    if count < 0 { fail NegativeCount { entry } }
+    if count == 0 { continue }
+    for word in @add_words(entry) { counts.get_or_insert(word, 0) += count }
+  }
+
+  counts
+}
+
+fn Lexicon.count_pairs(edit self, pairs: [(Text, Text, Int)]) -> Map<(Node, Node), i128> {
+  var counts = Map<(Node, Node), i128>()
+  for (left, right, count) in pairs {
+    if count < 0 { fail NegativeCount { entry: "{left} {right}" } }
+    if count == 0 { continue }
+    if @add_words(left).last() is some(first) and @add_words(right).first() is some(second) {
+      counts.get_or_insert((first, second), 0) += count
+    }
+  }
+
+  counts
+}
+
+fn Lexicon.price_words(edit self, counts: Map<Node, i128>) {
+  total = counts.values().sum()
+  for word, count in counts { @word_costs[word] = cost_of_share(count, total) }
+  @rarest_cost = @word_costs.values().max() else 0
+}
+
+// A pair is priced as a share of the times that its first word occurs. The two lists may come from
+// different sources, so if a word's pairs add up to more than its count, their sum is used instead.
+fn Lexicon.price_pairs(edit self, counts: Map<(Node, Node), i128>, word_counts: Map<Node, i128>) {
+  var totals = Map<Node, i128>()
+  for (first, _), count in counts { totals.get_or_insert(first, 0) += count }
+  for (first, second), count in counts {
+    occurrences = max(totals[first], word_counts.get(first) else 0)
+    @pair_costs[(first, second)] = cost_of_share(count, occurrences)
+    @pair_leaders.add(first)
+  }
+}
 
 // Adds each word of an entry to the trie. An entry is read just as a text is, so "well-known" has
 // two words. Kept whole, it could never match.

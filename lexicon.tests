@@ -50,3 +50,24 @@ test "a commoner word never costs more, and no cost is negative" (a: Count, b: C
     and lexicon.cost("rare") is some(rare)
     and 0 <= common <= rare <= lexicon.rarest_cost
 }
+
+fn Lexicon.cost_after(self, first: Str, second: Str) -> Int? {
+  @pair_cost(try @find(first), try @find(second))
+}
+
+test "a pair is priced as a share of its first word" {
+  lexicon = Lexicon.new([("new", 8), ("york", 8)], [("New", "York", 1), ("new", "york", 1)])
+  expect lexicon.cost_after("new", "york") == 200 and lexicon.cost_after("york", "new") is none
+}
+
+test "pairs may outnumber their first word, or name words that weren't counted" {
+  lexicon = Lexicon.new([("new", 1)], [("new", "york", 5), ("new", "age", 5), ("hong", "kong", 3)])
+  expect lexicon.cost_after("new", "york") == 100 and lexicon.cost_after("hong", "kong") == 0
+  expect lexicon.cost("new") == 0 and lexicon.cost("york") is none
+}
+
+test "a pair of entries joins the words that meet" {
+  lexicon = Lexicon.new([], [("well-known", "by-law", 1), ("known", "", 9), ("known", "as", 0)])
+  expect lexicon.cost_after("known", "by") == 0 and lexicon.cost_after("known", "as") is none
+  expect Lexicon.new([], [("a", "b", -1)]) fails NegativeCount { entry: "a b" }
+}

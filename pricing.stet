@@ -3,7 +3,7 @@
 // All that later costs depend on is kept in a Place. So of the divisions that reach the same place,
 // only the cheapest few are worth following, and the search needs no limit on a word's length.
 
-import ./letters { Letter }
+import ./letters { Gap, Letter }
 import ./lexicon { Lexicon, Node, root }
 
 // The costs that don't come from the counts. They're in hundredths of a bit, like all others.
@@ -18,6 +18,8 @@ pub data Prices { lexicon: Lexicon, weights: Weights }
 
 // Where a division stands between two letters.
 pub data Place {
+  // The word before the unfinished one, if the two might be a counted pair.
+  previous: Node? = none,
   // The letters of the unfinished word, or none if no word of the lexicon starts that way.
   node: Node? = root,
   // What's owed for those letters if the word turns out to be unknown.
@@ -32,18 +34,25 @@ pub data Step { place: Place, cost: Int }
 // Reads one letter, and then either ends its word or goes on with it.
 pub fn Prices.step(self, place: Place, letter: Letter, ends_word: Bool) -> Step {
   reached = @after_letter(place, letter.key)
-  if ends_word { @end_word(reached) } else { go_on(reached) }
+  if ends_word { @end_word(reached, letter.gap) } else { go_on(reached) }
 }
 
 fn Prices.after_letter(self, place: Place, key: Char) -> Place {
   opening = if place.node == root { @unknown_word_cost() } else { 0 }
   Place {
+    ..place,
     node: if place.node is some(parent) { @lexicon.child(parent, key) } else { none },
     owed: place.owed + opening + @weights.unknown_letter,
   }
 }
 
-fn Prices.end_word(self, place: Place) -> Step { Step { place: start, cost: @word_cost(place) } }
+fn Prices.end_word(self, place: Place, gap: Gap) -> Step {
+  may_pair = gap is not :stop and place.node is some(word) and @lexicon.leads_a_pair(word)
+  Step {
+    place: if may_pair { Place { previous: place.node } } else { start },
+    cost: @word_cost(place),
+  }
+}
 
 fn go_on(place: Place) -> Step {
   if place.node is not none { return Step { place, cost: 0 } }
@@ -55,7 +64,14 @@ fn go_on(place: Place) -> Step {
 // What's left to pay for a word that ends at this place.
 fn Prices.word_cost(self, place: Place) -> Int {
   word = place.node else return place.owed
-  @lexicon.word_cost(word) else place.owed
+  alone = @lexicon.word_cost(word) else place.owed
+
+  // Lists of pairs leave out the rare ones, so being listed must never make a pair cost more.
+  if place.previous is some(first) and @lexicon.pair_cost(first, word) is some(paired) {
+    min(alone, paired)
+  } else {
+    alone
+  }
 }
 
 fn Prices.unknown_word_cost(self) -> Int { @lexicon.rarest_cost + @weights.unknown_word }

@@ -2,7 +2,10 @@ import ./letters { letters_of }
 
 // The words cost 100, 200, 300 and 300. So an unknown word costs 300 + 20, and 7 for each letter.
 fn sample() -> Prices {
-  lexicon = Lexicon.new([("the", 4), ("cat", 2), ("cats", 1), ("at", 1)])
+  lexicon = Lexicon.new(
+    [("the", 4), ("cat", 2), ("cats", 1), ("at", 1)],
+    [("cat", "at", 1), ("at", "the", 1), ("at", "my", 7)],
+  )
   Prices { lexicon, weights: Weights { unknown_word: 20, unknown_letter: 7 } }
 }
 
@@ -39,3 +42,12 @@ test "an unknown word is charged by its length, however it starts" {
   expect price("catsup") == 320 + 6 * 7
   expect price("the|x|y") == 100 + 2 * (320 + 7)
 }
+
+test "a counted pair makes its second word cheaper, across a space but not across punctuation" {
+  expect price(each("cat|at", "cat at")) == 200 + 100
+  expect price("cat-at") == 200 + 300
+  expect price("at|my") == 300 + 19
+  expect price("cat|x|at") == 200 + 327 + 300
+}
+
+test "a counted pair never makes its second word dearer" { expect price("at|the") == 300 + 100 }

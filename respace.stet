@@ -28,10 +28,14 @@ pub data Division {
   inserted_at: List<Size>,
 }
 
-// Takes each word with how often it occurs. Case is ignored, and repeated entries add up.
-pub fn Restorer.new(words: [(Text, Int)], weights: Weights = Weights {}) -> Restorer
-    fails NegativeCount {
-  Restorer { prices: Prices { lexicon: Lexicon.new(words), weights } }
+// Takes each word with how often it occurs, and optionally each pair of words with how often the
+// second comes right after the first. Case is ignored, and repeated entries add up.
+pub fn Restorer.new(
+  words: [(Text, Int)],
+  pairs: [(Text, Text, Int)] = [],
+  weights: Weights = Weights {},
+) -> Restorer fails NegativeCount {
+  Restorer { prices: Prices { lexicon: Lexicon.new(words, pairs), weights } }
 }
 
 // Returns the text of the cheapest division.

@@ -69,6 +69,12 @@ test "there are five divisions, unless another number is asked for or there are 
   expect restorer.divisions("a").size == 1
 }
 
+test "a pair can change the best division" {
+  expect restored("itisnowhere") == "it is nowhere"
+  restorer = Restorer.new(english, [("now", "here", 50)])
+  expect restorer.restore("itisnowhere") == "it is now here"
+}
+
 test "with no counts, a word is left whole" {
   expect Restorer.new([]).restore("leftalone") == "leftalone"
 }

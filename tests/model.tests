@@ -4,7 +4,7 @@
 import random
 import respace { Restorer, Weights }
 
-data Model { words: List<(Text, Int)>, weights: Weights }
+data Model { words: List<(Text, Int)>, pairs: List<(Text, Text, Int)>, weights: Weights }
 
 fn hundredths_of_bits(count: Int, total: Int) -> Int {
   (-100.0 * (F64(count) / F64(total)).log2()).round().to_int() else panic("a count of zero")
@@ -26,12 +26,29 @@ fn Model.unknown_cost(self, word: Str) -> Int {
   rarest + @weights.unknown_word + key(word).size * @weights.unknown_letter
 }
 
+fn Model.pair_cost(self, first: Str, second: Str) -> Int? {
+  led = @pairs.filter(pair => key(pair.0) == key(first))
+  count = led.filter(pair => key(pair.1) == key(second)).sum(pair => pair.2)
+  if count == 0 { return none }
+  hundredths_of_bits(count, max(@count(first), led.sum(pair => pair.2)))
+}
+
+// The previous word is empty at the start of a phrase.
+fn Model.word_cost(self, previous: Str, word: Str) -> Int {
+  var costs: List<Int> = [@unknown_cost(word)]
+  if @counted_cost(word) is some(cost) { costs.push(cost) }
+  if @pair_cost(previous, word) is some(cost) { costs.push(cost) }
+  costs.sorted()[0]
+}
+
 // Returns the cost of a spaced text, and its number of words.
 fn Model.rank(self, spaced: Str) -> (Int, Int) {
   var cost = 0, word_count = 0
   for phrase in spaced.split('-') {
+    var previous = ""
     for word in phrase.words() {
-      cost += @counted_cost(word) else @unknown_cost(word)
+      cost += @word_cost(previous, word)
+      previous = word
       word_count += 1
     }
   }
@@ -53,7 +70,7 @@ fn all_spacings(text: Str) -> List<Text> {
 }
 
 fn expect_agreement(model: Model, text: Str, limit: Size) {
-  found = Restorer.new(model.words, model.weights).divisions(text, limit)
+  found = Restorer.new(model.words, model.pairs, model.weights).divisions(text, limit)
   spacings = all_spacings(text)
   best_ranks = spacings.map(spacing => model.rank(spacing)).sorted()
   expect found.map(division => (division.cost, division.word_count))
@@ -81,8 +98,13 @@ fn random_weight(edit rng: random.Rng) -> u16 { u16([0, 50, 100, 400][rng.below(
 
 fn random_model(edit rng: random.Rng) -> Model {
   word_count = rng.below(10)
+  pair_count = rng.below(12)
   Model {
     words: List.filled_by(word_count, _ => (random_word(edit rng), random_count(edit rng))),
+    pairs: List.filled_by(
+      pair_count,
+      _ => (random_word(edit rng), random_word(edit rng), random_count(edit rng)),
+    ),
     weights: Weights {
       unknown_word: random_weight(edit rng),
       unknown_letter: random_weight(edit rng),
@@ -104,7 +126,7 @@ test "the divisions are the best of all that there are" (seed: u64) {
 test "asking for more divisions doesn't change the first ones, even in a tie" (seed: u64) {
   var rng = random.new(seed)
   model = random_model(edit rng)
-  restorer = Restorer.new(model.words, model.weights)
+  restorer = Restorer.new(model.words, model.pairs, model.weights)
   text = random_text(edit rng, text_alphabet, 20)
   many = restorer.divisions(text, 12)
   expect restorer.restore(text) == many[0].text
