@@ -7,6 +7,10 @@ pub table Gap | may_end: Bool | may_go_on: Bool {
   // The next letter is part of the same visible character, as in the two that "ß" folds to.
   inside      | false         | true
   plain       | true          | true
+  // A capital or a digit suggests that a word ends here.
+  hint        | true          | true
+  // Both sides are digits, which suggests that the word goes on.
+  in_number   | true          | true
   space       | true          | false
   // Punctuation, a symbol or the end of the text.
   stop        | true          | false
@@ -24,10 +28,11 @@ pub data Letter {
   space_at: Size?,
 }
 
-type Kind = letter | space | symbol
+// A letter of a script that has no capitals is small.
+type Kind = small | capital | digit | space | symbol
 
 // One visible character of a word, which is text[start..end].
-data Glyph { start: Size, end: Size, shape: Str }
+data Glyph { start: Size, end: Size, shape: Str, kind: Kind }
 
 pub fn letters_of(text: Str) -> List<Letter> {
   glyphs = glyphs_of(text)
@@ -47,7 +52,8 @@ fn glyphs_of(text: Str) -> List<Glyph> {
   var glyphs = List<Glyph>(), start: Size = 0
   for shape in unicode.graphemes(text) {
     end = start + shape.size
-    if kind_of(shape) is :letter { glyphs.push(Glyph { start, end, shape }) }
+    kind = kind_of(shape)
+    if kind is :small | :capital | :digit { glyphs.push(Glyph { start, end, shape, kind }) }
     start = end
   }
 
@@ -60,13 +66,34 @@ fn kind_of(shape: Str) -> Kind {
 
   // A few letters join whatever follows them into one grapheme, even a space.
   if first.is_space() or rest.next_back() is some(last) and last.is_space() { return :space }
-  if unicode.is_letter(first) or unicode.is_digit(first) { :letter } else { :symbol }
+  match unicode.category(first) {
+    :lowercase_letter | :modifier_letter | :other_letter => :small
+    :uppercase_letter | :titlecase_letter => :capital
+    :decimal_number => :digit
+    else => :symbol
+  }
 }
 
 // Returns the gap after glyphs[at], and where it takes a space.
 fn gap_after(text: Str, glyphs: [Glyph], at: Size) -> (Gap, Size?) {
   next = glyphs.get(at + 1) else return (:stop, none)
   between = text.slice(glyphs[at].end, next.start) else panic("glyphs are in the text's order")
-  if between.is_empty() { return (:plain, next.start) }
-  (if unicode.trim(between).is_empty() { :space } else { :stop }, none)
+  if not between.is_empty() {
+    return (if unicode.trim(between).is_empty() { :space } else { :stop }, none)
+  }
+
+  is_small_next =
+    glyphs.get(at + 2) is some(third) and third.start == next.end and third.kind is :small
+  (gap_between(glyphs[at].kind, next.kind, is_small_next), next.start)
+}
+
+// The gap between two glyphs that touch. The last column says that a small letter follows them.
+table gap_between(left: Kind, right: Kind, is_small_next: Bool) -> Gap {
+  :digit   | :digit   | _    => :in_number
+  :digit   | _        | _    => :hint
+  _        | :digit   | _    => :hint
+  :small   | :capital | _    => :hint
+  // The last capital of a run starts the next word, as in "HTMLParser".
+  :capital | :capital | true => :hint
+  _        | _        | _    => :plain
 }

@@ -28,3 +28,9 @@ test "a space goes before a whole character, and only where there's none" {
 test "any text can be read, and its last letter ends a word" (text: Text) {
   expect letters_of(text).last_items(1).all(letter => letter.gap is :stop)
 }
+
+test "capitals and digits are hints" {
+  expect gaps("aBc") == "hint plain stop" and gaps("éÉ") == "hint stop"
+  expect gaps("ABCd") == "plain hint plain stop" and gaps("AB c") == "plain space stop"
+  expect gaps("a12B") == "hint in_number hint stop" and gaps("ب٣٤") == "hint in_number stop"
+}

@@ -13,6 +13,7 @@ pub type Lexicon {
   word_costs: Map<Node, Int> = Map(),
   pair_costs: Map<(Node, Node), Int> = Map(),
   pair_leaders: Set<Node> = Set(),
+  spelled_hints: Map<Node, Int> = Map(),
   // The cost of the rarest counted word, or 0 if there are none.
   pub readonly rarest_cost: Int = 0,
 }
@@ -46,6 +47,9 @@ pub fn Lexicon.pair_cost(self, first: Node, second: Node) -> Int? {
 }
 
 pub fn Lexicon.leads_a_pair(self, word: Node) -> Bool { @pair_leaders.has(word) }
+
+// Returns the most hints that an entry had inside this word. "iPhone" and "mp3" each have one.
+pub fn Lexicon.own_hints(self, word: Node) -> Int { @spelled_hints.get(word) else 0 }
 
 fn Lexicon.count_words(edit self, words: [(Text, Int)]) -> Map<Node, i128> {
   var counts = Map<Node, i128>()
@@ -92,13 +96,15 @@ fn Lexicon.price_pairs(edit self, counts: Map<(Node, Node), i128>, word_counts: 
 // Adds each word of an entry to the trie. An entry is read just as a text is, so "well-known" has
 // two words. Kept whole, it could never match.
 fn Lexicon.add_words(edit self, entry: Str) -> List<Node> {
-  var words = List<Node>(), node = root
+  var words = List<Node>(), node = root, hints = 0
   for letter in letters_of(entry) {
     unused = @children.size + 1
     node = @children.get_or_insert((node, letter.key), unused)
+    if letter.gap is :hint { hints += 1 }
     if not letter.gap.may_go_on {
       words.push(node)
-      node = root
+      if hints > @own_hints(node) { @spelled_hints[node] = hints }
+      (node, hints) = (root, 0)
     }
   }
 

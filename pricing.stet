@@ -12,6 +12,11 @@ pub data Weights {
   unknown_word: u16 = 200,
   // What each letter or digit of an unknown word costs.
   unknown_letter: u16 = 400,
+  // What a counted word pays for each hint that it runs across, beyond those of its own spelling.
+  weak_hint: u16 = 800,
+  // What an unknown word pays for each hint that it runs across, and what it costs to end a word
+  // between two digits.
+  strong_hint: u16 = 4000,
 }
 
 pub data Prices { lexicon: Lexicon, weights: Weights }
@@ -24,6 +29,8 @@ pub data Place {
   node: Node? = root,
   // What's owed for those letters if the word turns out to be unknown.
   owed: Int = 0,
+  // The number of hints among them.
+  hints: Int = 0,
 }
 
 // Where every division begins and ends.
@@ -34,7 +41,7 @@ pub data Step { place: Place, cost: Int }
 // Reads one letter, and then either ends its word or goes on with it.
 pub fn Prices.step(self, place: Place, letter: Letter, ends_word: Bool) -> Step {
   reached = @after_letter(place, letter.key)
-  if ends_word { @end_word(reached, letter.gap) } else { go_on(reached) }
+  if ends_word { @end_word(reached, letter.gap) } else { @go_on(reached, letter.gap) }
 }
 
 fn Prices.after_letter(self, place: Place, key: Char) -> Place {
@@ -50,11 +57,17 @@ fn Prices.end_word(self, place: Place, gap: Gap) -> Step {
   may_pair = gap is not :stop and place.node is some(word) and @lexicon.leads_a_pair(word)
   Step {
     place: if may_pair { Place { previous: place.node } } else { start },
-    cost: @word_cost(place),
+    cost: @word_cost(place) + if gap is :in_number { @weights.strong_hint } else { 0 },
   }
 }
 
-fn go_on(place: Place) -> Step {
+fn Prices.go_on(self, reached: Place, gap: Gap) -> Step {
+  var place = reached
+  if gap is :hint {
+    place.owed += @weights.strong_hint
+    place.hints += 1
+  }
+
   if place.node is not none { return Step { place, cost: 0 } }
 
   // An unknown word pays as it goes, so that all of them share one place, wherever they began.
@@ -64,14 +77,19 @@ fn go_on(place: Place) -> Step {
 // What's left to pay for a word that ends at this place.
 fn Prices.word_cost(self, place: Place) -> Int {
   word = place.node else return place.owed
-  alone = @lexicon.word_cost(word) else place.owed
+  counted = @counted_cost(place.previous, word) else return place.owed
+  ignored_hints = max(place.hints - @lexicon.own_hints(word), 0)
+  min(counted + ignored_hints * @weights.weak_hint, place.owed)
+}
+
+// Returns none if the word wasn't counted, either alone or after the previous one.
+fn Prices.counted_cost(self, previous: Node?, word: Node) -> Int? {
+  alone = @lexicon.word_cost(word)
+  first = previous else return alone
+  paired = @lexicon.pair_cost(first, word) else return alone
 
   // Lists of pairs leave out the rare ones, so being listed must never make a pair cost more.
-  if place.previous is some(first) and @lexicon.pair_cost(first, word) is some(paired) {
-    min(alone, paired)
-  } else {
-    alone
-  }
+  min(paired, alone else paired)
 }
 
 fn Prices.unknown_word_cost(self) -> Int { @lexicon.rarest_cost + @weights.unknown_word }

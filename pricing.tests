@@ -6,7 +6,10 @@ fn sample() -> Prices {
     [("the", 4), ("cat", 2), ("cats", 1), ("at", 1)],
     [("cat", "at", 1), ("at", "the", 1), ("at", "my", 7)],
   )
-  Prices { lexicon, weights: Weights { unknown_word: 20, unknown_letter: 7 } }
+  Prices {
+    lexicon,
+    weights: Weights { unknown_word: 20, unknown_letter: 7, weak_hint: 5, strong_hint: 1000 },
+  }
 }
 
 // Prices a text in which each | marks the end of a word.
@@ -51,3 +54,9 @@ test "a counted pair makes its second word cheaper, across a space but not acros
 }
 
 test "a counted pair never makes its second word dearer" { expect price("at|the") == 300 + 100 }
+
+test "going against a hint costs a little in a counted word, and a lot elsewhere" {
+  expect price("the|Cat") == 300 and price("caT") == 200 + 5
+  expect price("doG") == 320 + 3 * 7 + 1000
+  expect price("12") == 320 + 2 * 7 and price("1|2") == 2 * (320 + 7) + 1000
+}

@@ -69,6 +69,20 @@ test "there are five divisions, unless another number is asked for or there are 
   expect restorer.divisions("a").size == 1
 }
 
+test "capitals and digits guide the division" {
+  expect restored("nowhere") == "nowhere" and restored("NowHere") == "Now Here"
+  expect restored("NoWhere") == "No Where" and restored("ZorblyxQuux") == "Zorblyx Quux"
+  expect restored("theHTMLTest") == "the HTML Test"
+  expect restored("top100songs2027") == "top 100 songs 2027"
+  expect Restorer.new([("20", 9), ("27", 9)]).restore("2027") == "2027"
+}
+
+test "the counts can outweigh a hint" {
+  expect restored("theisLand") == "the is Land" and restored("theteSt") == "the teSt"
+  restorer = Restorer.new(english + [("iPhone", 5), ("mp3", 5)])
+  expect restorer.restore("newiPhonemp3songs") == "new iPhone mp3 songs"
+}
+
 test "a pair can change the best division" {
   expect restored("itisnowhere") == "it is nowhere"
   restorer = Restorer.new(english, [("now", "here", 50)])

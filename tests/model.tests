@@ -12,6 +12,40 @@ fn hundredths_of_bits(count: Int, total: Int) -> Int {
 
 fn key(word: Str) -> Text { word.lower_ascii() }
 
+fn is_capital(byte: u8) -> Bool { byte is 'A'..='Z' }
+
+fn is_small(byte: u8) -> Bool { byte is 'a'..='z' }
+
+fn is_in_word(byte: u8) -> Bool { byte.is_letter() or byte.is_digit() }
+
+// Whether the text suggests that a word starts at this byte.
+fn is_hint(text: Str, at: Int) -> Bool {
+  if at == 0 { return false }
+  (before, here) = (text[at - 1], text[at])
+  before.is_digit() != here.is_digit()
+    or is_small(before) and is_capital(here)
+    or is_capital(before)
+      and is_capital(here)
+      and text.get(at + 1) is some(after)
+      and is_small(after)
+}
+
+fn hints_in(text: Str, from: Int, to: Int) -> Int {
+  var hints = 0
+  for at in from + 1..to {
+    if is_hint(text, at) { hints += 1 }
+  }
+
+  hints
+}
+
+fn Model.own_hints(self, word: Str) -> Int {
+  spellings = @words.filter(entry => entry.1 > 0).map(entry => entry.0)
+    + @pairs.filter(pair => pair.2 > 0).flat_map(pair => [pair.0, pair.1])
+  same = spellings.filter(spelling => key(spelling) == key(word))
+  same.map(spelling => hints_in(spelling, 0, spelling.size)).max() else 0
+}
+
 fn Model.count(self, word: Str) -> Int {
   @words.sum(((entry, count)) => if key(entry) == key(word) { count } else { 0 })
 }
@@ -34,51 +68,61 @@ fn Model.pair_cost(self, first: Str, second: Str) -> Int? {
 }
 
 // The previous word is empty at the start of a phrase.
-fn Model.word_cost(self, previous: Str, word: Str) -> Int {
-  var costs: List<Int> = [@unknown_cost(word)]
-  if @counted_cost(word) is some(cost) { costs.push(cost) }
-  if @pair_cost(previous, word) is some(cost) { costs.push(cost) }
+fn Model.word_cost(self, previous: Str, word: Str, hints: Int) -> Int {
+  var costs: List<Int> = [@unknown_cost(word) + hints * @weights.strong_hint]
+  penalty = max(hints - @own_hints(word), 0) * @weights.weak_hint
+  if @counted_cost(word) is some(cost) { costs.push(cost + penalty) }
+  if @pair_cost(previous, word) is some(cost) { costs.push(cost + penalty) }
   costs.sorted()[0]
 }
 
-// Returns the cost of a spaced text, and its number of words.
-fn Model.rank(self, spaced: Str) -> (Int, Int) {
-  var cost = 0, word_count = 0
-  for phrase in spaced.split('-') {
+// Returns the cost and the number of words of a text in which each | is an inserted space.
+fn Model.rank(self, marked: Str) -> (Int, Int) {
+  text = marked.replace("|", "")
+  var cost = 0, word_count = 0, at = 0
+  for phrase in marked.split('-') {
     var previous = ""
-    for word in phrase.words() {
-      cost += @word_cost(previous, word)
-      previous = word
-      word_count += 1
+    for run in phrase.split(' ') {
+      for word in run.split('|').filter(part => not part.is_empty()) {
+        cost += @word_cost(previous, word, hints_in(text, at, at + word.size))
+        if at > 0 and text[at - 1].is_digit() and text[at].is_digit() {
+          cost += @weights.strong_hint
+        }
+
+        previous = word
+        word_count += 1
+        at += word.size
+      }
+
+      at += 1
     }
   }
 
   (cost, word_count)
 }
 
-fn all_spacings(text: Str) -> List<Text> {
-  var spacings: List<Text> = [""]
+fn all_markings(text: Str) -> List<Text> {
+  var markings: List<Text> = [""]
   for at, byte in text.bytes {
-    if at > 0 and text[at - 1].is_letter() and byte.is_letter() {
-      spacings.append(spacings.map(spacing => "{spacing} "))
+    if at > 0 and is_in_word(text[at - 1]) and is_in_word(byte) {
+      markings.append(markings.map(marked => "{marked}|"))
     }
 
-    for edit spacing in spacings { spacing.push_char(Char(byte)) }
+    for edit marked in markings { marked.push_char(Char(byte)) }
   }
 
-  spacings
+  markings
 }
 
 fn expect_agreement(model: Model, text: Str, limit: Size) {
   found = Restorer.new(model.words, model.pairs, model.weights).divisions(text, limit)
-  spacings = all_spacings(text)
-  best_ranks = spacings.map(spacing => model.rank(spacing)).sorted()
+  ranks = Map.of(all_markings(text), marked => (marked.replace("|", " "), model.rank(marked)))
+  best_ranks = ranks.values().sorted()
   expect found.map(division => (division.cost, division.word_count))
     == best_ranks.first_items(limit)
   expect Set.of(found.map(division => division.text)).size == found.size
   for division in found {
-    expect spacings.has(division.text)
-    expect model.rank(division.text) == (division.cost, division.word_count)
+    expect ranks.get(division.text) == (division.cost, division.word_count)
   }
 }
 
@@ -89,7 +133,7 @@ fn random_text(edit rng: random.Rng, alphabet: Str, size: Int) -> Text {
 
 fn random_word(edit rng: random.Rng) -> Text {
   size = 1 + rng.below(3)
-  random_text(edit rng, "aabbA", size)
+  random_text(edit rng, "aaabbbA1", size)
 }
 
 fn random_count(edit rng: random.Rng) -> Int { [0, 1, 1, 2, 4, 8][rng.below(6)] }
@@ -108,11 +152,13 @@ fn random_model(edit rng: random.Rng) -> Model {
     weights: Weights {
       unknown_word: random_weight(edit rng),
       unknown_letter: random_weight(edit rng),
+      weak_hint: random_weight(edit rng),
+      strong_hint: random_weight(edit rng),
     },
   }
 }
 
-const text_alphabet = "aaaabbbbAc -"
+const text_alphabet = "aaaabbbbAAB11c -"
 
 test "the divisions are the best of all that there are" (seed: u64) {
   var rng = random.new(seed)
