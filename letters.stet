@@ -2,6 +2,9 @@
 
 import unicode
 
+// Text that was extracted from a page often has these unseen inside its words.
+const soft_hyphen = "\u{ad}"
+
 // What follows a letter, and whether a word may end there or go on past it.
 pub table Gap | may_end: Bool | may_go_on: Bool {
   // The next letter is part of the same visible character, as in the two that "ß" folds to.
@@ -11,6 +14,8 @@ pub table Gap | may_end: Bool | may_go_on: Bool {
   hint        | true          | true
   // Both sides are digits, which suggests that the word goes on.
   in_number   | true          | true
+  // An apostrophe between two letters. It isn't part of the key, so "dont" is the word "don't".
+  apostrophe  | true          | true
   space       | true          | false
   // Punctuation, a symbol or the end of the text.
   stop        | true          | false
@@ -78,7 +83,8 @@ fn kind_of(shape: Str) -> Kind {
 fn gap_after(text: Str, glyphs: [Glyph], at: Size) -> (Gap, Size?) {
   next = glyphs.get(at + 1) else return (:stop, none)
   between = text.slice(glyphs[at].end, next.start) else panic("glyphs are in the text's order")
-  if not between.is_empty() {
+  if between == "'" or between == "’" { return (:apostrophe, next.start) }
+  if not between.is_empty() and between != soft_hyphen {
     return (if unicode.trim(between).is_empty() { :space } else { :stop }, none)
   }
 

@@ -34,3 +34,8 @@ test "capitals and digits are hints" {
   expect gaps("ABCd") == "plain hint plain stop" and gaps("AB c") == "plain space stop"
   expect gaps("a12B") == "hint in_number hint stop" and gaps("ب٣٤") == "hint in_number stop"
 }
+
+test "a word may go on past an apostrophe or a soft hyphen between two letters" {
+  expect gaps(each("o'B", "o’B")) == "apostrophe stop" and gaps("a\u{ad}b") == "plain stop"
+  expect gaps("'a' b''c") == "stop stop stop"
+}

@@ -12,7 +12,8 @@ pub data Weights {
   unknown_word: u16 = 200,
   // What each letter or digit of an unknown word costs.
   unknown_letter: u16 = 400,
-  // What a counted word pays for each hint that it runs across, beyond those of its own spelling.
+  // What a counted word pays for each hint that it runs across, beyond those of its own spelling,
+  // and what it costs to end a word at an apostrophe that a letter follows.
   weak_hint: u16 = 800,
   // What an unknown word pays for each hint that it runs across, and what it costs to end a word
   // between two digits.
@@ -57,7 +58,15 @@ fn Prices.end_word(self, place: Place, gap: Gap) -> Step {
   may_pair = gap is not :stop and place.node is some(word) and @lexicon.leads_a_pair(word)
   Step {
     place: if may_pair { Place { previous: place.node } } else { start },
-    cost: @word_cost(place) + if gap is :in_number { @weights.strong_hint } else { 0 },
+    cost: @word_cost(place) + @ending_cost(gap),
+  }
+}
+
+fn Prices.ending_cost(self, gap: Gap) -> u16 {
+  match gap {
+    :in_number => @weights.strong_hint
+    :apostrophe => @weights.weak_hint
+    :inside | :plain | :hint | :space | :stop => 0
   }
 }
 
@@ -68,6 +77,8 @@ fn Prices.go_on(self, reached: Place, gap: Gap) -> Step {
     place.hints += 1
   }
 
+  // The part before an apostrophe keeps its price, so "cat's" is cheap if "cat" was counted.
+  if gap is :apostrophe { place.owed = @word_cost(place) }
   if place.node is not none { return Step { place, cost: 0 } }
 
   // An unknown word pays as it goes, so that all of them share one place, wherever they began.

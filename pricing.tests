@@ -60,3 +60,9 @@ test "going against a hint costs a little in a counted word, and a lot elsewhere
   expect price("doG") == 320 + 3 * 7 + 1000
   expect price("12") == 320 + 2 * 7 and price("1|2") == 2 * (320 + 7) + 1000
 }
+
+test "after an apostrophe, an unknown ending is charged by its letters alone" {
+  expect price("the'll") == 100 + 2 * 7
+  expect price("dog's") == 320 + 4 * 7
+  expect price("the'|cat") == 100 + 5 + 200
+}

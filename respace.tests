@@ -83,6 +83,14 @@ test "the counts can outweigh a hint" {
   expect restorer.restore("newiPhonemp3songs") == "new iPhone mp3 songs"
 }
 
+test "a word may have an apostrophe, whether or not its entry does" {
+  restorer = Restorer.new(english + [("don't", 100), ("cant", 50)])
+  expect restorer.restore("idon’tknow") == "i don’t know"
+  expect restorer.restore("#idontknow") == "#i dont know"
+  expect restorer.restore("ican'tknow") == "i can't know"
+  expect restorer.restore("theisland'stopdog") == "the island's top dog"
+}
+
 test "a pair can change the best division" {
   expect restored("itisnowhere") == "it is nowhere"
   restorer = Restorer.new(english, [("now", "here", 50)])

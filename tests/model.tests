@@ -10,7 +10,7 @@ fn hundredths_of_bits(count: Int, total: Int) -> Int {
   (-100.0 * (F64(count) / F64(total)).log2()).round().to_int() else panic("a count of zero")
 }
 
-fn key(word: Str) -> Text { word.lower_ascii() }
+fn key(word: Str) -> Text { word.lower_ascii().replace("'", "") }
 
 fn is_capital(byte: u8) -> Bool { byte is 'A'..='Z' }
 
@@ -20,7 +20,7 @@ fn is_in_word(byte: u8) -> Bool { byte.is_letter() or byte.is_digit() }
 
 // Whether the text suggests that a word starts at this byte.
 fn is_hint(text: Str, at: Int) -> Bool {
-  if at == 0 { return false }
+  if not is_in_word(text[at - 1]) or not is_in_word(text[at]) { return false }
   (before, here) = (text[at - 1], text[at])
   before.is_digit() != here.is_digit()
     or is_small(before) and is_capital(here)
@@ -67,12 +67,21 @@ fn Model.pair_cost(self, first: Str, second: Str) -> Int? {
   hundredths_of_bits(count, max(@count(first), led.sum(pair => pair.2)))
 }
 
-// The previous word is empty at the start of a phrase.
-fn Model.word_cost(self, previous: Str, word: Str, hints: Int) -> Int {
+// Prices text[from..to]. The previous word is empty at the start of a phrase.
+fn Model.word_cost(self, previous: Str, text: Str, from: Int, to: Int) -> Int {
+  word = text.slice(from, to) else panic("not ASCII")
+  hints = hints_in(text, from, to)
   var costs: List<Int> = [@unknown_cost(word) + hints * @weights.strong_hint]
   penalty = max(hints - @own_hints(word), 0) * @weights.weak_hint
   if @counted_cost(word) is some(cost) { costs.push(cost + penalty) }
   if @pair_cost(previous, word) is some(cost) { costs.push(cost + penalty) }
+  if word.bytes.find_last('\'') is some(stem_size) {
+    mark = from + stem_size
+    ending =
+      (to - mark - 1) * @weights.unknown_letter + hints_in(text, mark, to) * @weights.strong_hint
+    costs.push(@word_cost(previous, text, from, mark) + ending)
+  }
+
   costs.sorted()[0]
 }
 
@@ -84,7 +93,8 @@ fn Model.rank(self, marked: Str) -> (Int, Int) {
     var previous = ""
     for run in phrase.split(' ') {
       for word in run.split('|').filter(part => not part.is_empty()) {
-        cost += @word_cost(previous, word, hints_in(text, at, at + word.size))
+        cost += @word_cost(previous, text, at, at + word.size)
+        if word.ends_with("'") { cost += @weights.weak_hint }
         if at > 0 and text[at - 1].is_digit() and text[at].is_digit() {
           cost += @weights.strong_hint
         }
@@ -104,7 +114,7 @@ fn Model.rank(self, marked: Str) -> (Int, Int) {
 fn all_markings(text: Str) -> List<Text> {
   var markings: List<Text> = [""]
   for at, byte in text.bytes {
-    if at > 0 and is_in_word(text[at - 1]) and is_in_word(byte) {
+    if at > 0 and (is_in_word(text[at - 1]) or text[at - 1] == '\'') and is_in_word(byte) {
       markings.append(markings.map(marked => "{marked}|"))
     }
 
@@ -128,7 +138,22 @@ fn expect_agreement(model: Model, text: Str, limit: Size) {
 
 // The letters are few and the numbers are round, so that words overlap and costs tie.
 fn random_text(edit rng: random.Rng, alphabet: Str, size: Int) -> Text {
-  Text.from_chars(List.filled_by(size, _ => Char(alphabet[rng.below(alphabet.size)])))
+  chars = List.filled_by(size, _ => Char(alphabet[rng.below(alphabet.size)]))
+  with_apostrophes(edit rng, Text.from_chars(chars))
+}
+
+// Puts apostrophes between some letters.
+fn with_apostrophes(edit rng: random.Rng, text: Str) -> Text {
+  var marked = ""
+  for at, byte in text.bytes {
+    if at > 0 and is_in_word(text[at - 1]) and is_in_word(byte) and rng.below(8) == 0 {
+      marked.push('\'')
+    }
+
+    marked.push_char(Char(byte))
+  }
+
+  marked
 }
 
 fn random_word(edit rng: random.Rng) -> Text {
