@@ -5,6 +5,10 @@ import unicode
 // Text that was extracted from a page often has these unseen inside its words.
 const soft_hyphen = "\u{ad}"
 
+// Punctuation that clings to the word before it, and to the word after it.
+const closing_marks = `,;:!?.…)]}”`
+const opening_marks = `([{“¿¡`
+
 // What follows a letter, and whether a word may end there or go on past it.
 pub table Gap | may_end: Bool | may_go_on: Bool {
   // The next letter is part of the same visible character, as in the two that "ß" folds to.
@@ -85,7 +89,9 @@ fn gap_after(text: Str, glyphs: [Glyph], at: Size) -> (Gap, Size?) {
   between = text.slice(glyphs[at].end, next.start) else panic("glyphs are in the text's order")
   if between == "'" or between == "’" { return (:apostrophe, next.start) }
   if not between.is_empty() and between != soft_hyphen {
-    return (if unicode.trim(between).is_empty() { :space } else { :stop }, none)
+    if unicode.trim(between).is_empty() { return (:space, none) }
+    offset = space_in_punctuation(between, glyphs[at].kind, next.kind)
+    return (:stop, offset.map(size => glyphs[at].end + size))
   }
 
   is_small_next =
@@ -102,4 +108,15 @@ table gap_between(left: Kind, right: Kind, is_small_next: Bool) -> Gap {
   // The last capital of a run starts the next word, as in "HTMLParser".
   :capital | :capital | true => :hint
   _        | _        | _    => :plain
+}
+
+// Returns where a space goes in the marks between two words, as in "late, so" or "it. (Then". This
+// is a fixed rule, and has no cost.
+fn space_in_punctuation(marks: Str, left: Kind, right: Kind) -> Size? {
+  // These are left as in "1,000", "12:30", "example.com" and "U.S.A".
+  if left is :digit and right is :digit { return none }
+  if marks == "." and (left is :capital or right is not :capital) { return none }
+
+  (closing, rest) = unicode.split_prefix_where(marks, c => closing_marks.chars.has(c))
+  if rest.chars.all(c => opening_marks.chars.has(c)) { closing.size } else { none }
 }

@@ -91,6 +91,16 @@ test "a word may have an apostrophe, whether or not its entry does" {
   expect restorer.restore("theisland'stopdog") == "the island's top dog"
 }
 
+test "punctuation gets the space that prose would give it" {
+  expect restored("Itislate,sohome.Thecat(adog)ishere!“No,”isit?")
+    == "It is late, so home. The cat (a dog) is here! “No,” is it?"
+}
+
+test "the punctuation of numbers, addresses and spaced text is left alone" {
+  text = each("1,000.5", "12:30", "https://pen.com/a-cat_dog", "U.S.A", "cat@dog.com", "a , cat")
+  expect restored(text) == text
+}
+
 test "a pair can change the best division" {
   expect restored("itisnowhere") == "it is nowhere"
   restorer = Restorer.new(english, [("now", "here", 50)])
