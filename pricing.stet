@@ -9,9 +9,9 @@ import ./lexicon { Lexicon, Node, root }
 // The costs that don't come from the counts. They're in hundredths of a bit, like all others.
 pub data Weights {
   // What an unknown word costs beyond the rarest counted word, before its letters are charged.
-  unknown_word: u16 = 200,
+  unknown_word: u16 = 100,
   // What each letter or digit of an unknown word costs.
-  unknown_letter: u16 = 400,
+  unknown_letter: u16 = 350,
   // What a counted word pays for each hint that it runs across, beyond those of its own spelling,
   // and what it costs to end a word at an apostrophe that a letter follows.
   weak_hint: u16 = 800,
