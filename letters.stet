@@ -43,7 +43,18 @@ type Kind = small | capital | digit | space | symbol
 // One visible character of a word, which is text[start..end].
 data Glyph { start: Size, end: Size, shape: Str, kind: Kind }
 
+// Whether these are fair choices for the first letters. Each says if a word ends at its letter.
+pub spec fn is_allowed(letters: [Letter], ends: [Bool]) -> Bool {
+  ends.size <= letters.size and every at, ends_word in ends { letters[at].gap.allows(ends_word) }
+}
+
+pub spec fn is_division(letters: [Letter], ends: [Bool]) -> Bool {
+  ends.size == letters.size and is_allowed(letters, ends)
+}
+
 pub fn letters_of(text: Str) -> List<Letter> {
+  claim result.is_empty() or result[result.size - 1].gap is :stop
+
   glyphs = glyphs_of(text)
   var letters = List<Letter>()
   for at, glyph in glyphs {

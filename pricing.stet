@@ -45,6 +45,17 @@ pub fn Prices.step(self, place: Place, letter: Letter, ends_word: Bool) -> Step 
   if ends_word { @end_word(reached, letter.gap) } else { @go_on(reached, letter.gap) }
 }
 
+// Where these choices for the first letters lead, and what they cost on the way.
+pub spec data Walk { place: Place, cost: Int }
+
+pub spec fn Prices.walk(self, letters: [Letter], ends: [Bool]) -> Walk {
+  if ends.size == 0 or ends.size > letters.size { return Walk { place: start, cost: 0 } }
+  last = ends.size - 1
+  before = @walk(letters, ends[..last])
+  step = @step(before.place, letters[last], ends[last])
+  Walk { place: step.place, cost: before.cost + step.cost }
+}
+
 fn Prices.after_letter(self, place: Place, key: Char) -> Place {
   opening = if place.node == root { @unknown_word_cost() } else { 0 }
   Place {

@@ -1,11 +1,18 @@
 // Finds the cheapest divisions of a list of letters. This is Viterbi's algorithm, keeping the best
 // few paths to each place. A path's choices decide its place, so no division is found twice.
 
-import ./letters { Letter }
+part proofs/search
+
+import ./letters { Letter, is_allowed, is_division }
 import ./pricing { Place, Prices, start }
 
 // A division, which says for each letter whether a word ends there.
 pub data Found { ends: List<Bool>, cost: Int, word_count: Int }
+
+// Whether the first cost and number of words come before the second.
+pub spec fn outranks(cost: Int, word_count: Int, other_cost: Int, other_word_count: Int) -> Bool {
+  cost < other_cost or cost == other_cost and word_count < other_word_count
+}
 
 // A division of the letters so far. Paths share their finished words, which are freed once no path
 // needs them.
@@ -23,33 +30,201 @@ type Frontier = Map<Place, List<Path>>
 
 // Returns the best divisions in order: `limit` of them, or all that there are if that's fewer.
 pub fn cheapest(prices: Prices, letters: [Letter], limit: Size) -> List<Found> {
+  proved require letters.is_empty() or letters[letters.size - 1].gap is :stop
+  claim result.size <= limit
+  claim every found in result {
+    is_division(letters, found.ends)
+      and found.cost == prices.walk(letters, found.ends).cost
+      and found.word_count == found.ends.count_of(true)
+  }
+
+  claim every j in 0..result.size {
+    every i in 0..j {
+      result[i].ends != result[j].ends
+        and not outranks(result[j].cost, result[j].word_count, result[i].cost, result[i].word_count)
+    }
+  }
+
+  claim every ends: List<Bool> {
+    if is_division(letters, ends) and not result.any(found => found.ends == ends) {
+      result.size == limit and every found in result {
+        not outranks(
+          prices.walk(letters, ends).cost,
+          ends.count_of(true),
+          found.cost,
+          found.word_count,
+        )
+      }
+    }
+  }
+
+  if limit == 0 { return [] }
   var frontier = Frontier()
   frontier[start] = [Path {}]
-  for letter in letters { frontier = advanced(prices, frontier, letter, limit) }
+  for at in 0..letters.size {
+    invariant is_sound(prices, letters, at, frontier, limit)
+    invariant is_complete(prices, letters, at, frontier, limit)
+
+    frontier = advanced(prices, letters, at, frontier, limit)
+  }
 
   paths = frontier.get(start) else panic("the last letter ends a word")
-  paths.first_items(limit)
-    .map(path => Found { ends: path.ends(), cost: path.cost, word_count: path.word_count })
+  found =
+    paths.map(path => Found { ends: path.ends(), cost: path.cost, word_count: path.word_count })
+  prove every ends: List<Bool> {
+    if is_division(letters, ends) { covers(paths, candidate(prices, letters, ends), limit) }
+  } by {
+    prove prices.walk(letters, ends).place == start
+  }
+
+  found
 }
 
-fn advanced(prices: Prices, frontier: Frontier, letter: Letter, limit: Size) -> Frontier {
+// Takes every path past letters[at], in each way that its gap allows.
+fn advanced(
+  prices: Prices,
+  letters: [Letter],
+  at: Size,
+  frontier: Frontier,
+  limit: Size,
+) -> Frontier {
+  proved require at < letters.size and limit > 0
+  proved require is_sound(prices, letters, at, frontier, limit)
+  proved require is_complete(prices, letters, at, frontier, limit)
+  claim is_sound(prices, letters, at + 1, result, limit)
+  claim is_complete(prices, letters, at + 1, result, limit)
+
   var next = Frontier()
   for place, paths in frontier {
-    for ends_word in [false, true] {
-      if not letter.gap.allows(ends_word) { continue }
-      step = prices.step(place, letter, ends_word)
-      edit best = next.get_or_insert(step.place, [])
-      best = merged(best, paths.map(path => path.extended(ends_word, step.cost)), limit)
+    invariant is_sound(prices, letters, at + 1, next, limit)
+    invariant every _, kept in next {
+      every path in kept { not _rest.has(origin(prices, letters, path.choices())) }
+    }
+
+    invariant every ends: List<Bool> {
+      if ends.size == at + 1
+          and is_allowed(letters, ends)
+          and not _rest.has(origin(prices, letters, ends)) {
+        accounts_for(prices, letters, next, ends, limit)
+      }
+    }
+
+    if letters[at].gap.may_go_on {
+      follow(edit next, prices, letters, at, place, paths, false, limit)
+    }
+
+    if letters[at].gap.may_end {
+      follow(edit next, prices, letters, at, place, paths, true, limit)
     }
   }
 
   next
 }
 
+// Takes the paths at one place past letters[at] in one way, and keeps those that are good enough.
+fn follow(
+  edit next: Frontier,
+  prices: Prices,
+  letters: [Letter],
+  at: Size,
+  place: Place,
+  paths: [Path],
+  ends_word: Bool,
+  limit: Size,
+) {
+  proved require at < letters.size and limit > 0 and letters[at].gap.allows(ends_word)
+  proved require are_sound(prices, letters, at, place, paths, limit)
+  proved require is_sound(prices, letters, at + 1, next, limit)
+  proved require every _, kept in next {
+    every path in kept {
+      not comes_from(prices, letters, path.choices(), place, ends_word)
+    }
+  }
+
+  claim is_sound(prices, letters, at + 1, next, limit)
+  claim every reached, kept in next {
+    every path in kept {
+      comes_from(prices, letters, path.choices(), place, ends_word)
+        or (old next).get(reached) is some(before) and before.has(path)
+    }
+  }
+
+  claim every ends: List<Bool> {
+    if ends.size == at + 1 and accounts_for(prices, letters, old next, ends, limit) {
+      accounts_for(prices, letters, next, ends, limit)
+    }
+  }
+
+  claim every ends: List<Bool> {
+    if ends.size == at + 1
+        and comes_from(prices, letters, ends, place, ends_word)
+        and covers(paths, candidate(prices, letters, ends[..at]), limit) {
+      accounts_for(prices, letters, next, ends, limit)
+    }
+  }
+
+  step = prices.step(place, letters[at], ends_word)
+  longer = paths.map(path => path.extended(ends_word, step.cost))
+  prove every i, path in longer {
+    path.choices() == paths[i].choices() + [ends_word]
+      and path.cost == paths[i].cost + step.cost
+      and path.word_count == paths[i].word_count + Int(ends_word)
+  }
+
+  prove every i, path in longer {
+    is_real(prices, letters, at + 1, step.place, path)
+      and comes_from(prices, letters, path.choices(), place, ends_word)
+  } by {
+    one_more_choice(prices, letters, paths[i].choices(), ends_word)
+  }
+
+  prove is_in_order(longer)
+  prove are_different(longer)
+  prove every ends: List<Bool> {
+    if ends.size == at + 1
+        and comes_from(prices, letters, ends, place, ends_word)
+        and covers(paths, candidate(prices, letters, ends[..at]), limit) {
+      prices.walk(letters, ends).place == step.place
+        and covers(longer, candidate(prices, letters, ends), limit)
+    }
+  } by {
+    prove ends == ends[..at] + [ends_word]
+    one_more_choice(prices, letters, ends[..at], ends_word)
+  }
+
+  edit best = next.get_or_insert(step.place, [])
+  prove are_apart(best, longer)
+  best = merged(best, longer, limit)
+}
+
 // Returns the best `limit` paths of two ordered lists.
 fn merged(left: [Path], right: [Path], limit: Size) -> List<Path> {
+  proved require is_in_order(left), is_in_order(right)
+  claim is_in_order(result) and result.size == min(limit, left.size + right.size)
+  claim every path in result { left.has(path) or right.has(path) }
+  claim if are_different(left) and are_different(right) and are_apart(left, right) {
+    are_different(result)
+  }
+
+  claim every rival: Candidate {
+    if covers(left, rival, limit) or covers(right, rival, limit) { covers(result, rival, limit) }
+  }
+
   var best = List<Path>(), i: Size = 0, j: Size = 0
   while best.size < limit and (i < left.size or j < right.size) {
+    invariant i <= left.size and j <= right.size and best.size == i + j and best.size <= limit
+    invariant is_in_order(best)
+    invariant every path in best { left[..i].has(path) or right[..j].has(path) }
+    invariant every k in 0..i { best.has(left[k]) }
+    invariant every k in 0..j { best.has(right[k]) }
+    invariant every path in best {
+      (i == left.size or not left[i].beats(path)) and (j == right.size or not right[j].beats(path))
+    }
+
+    invariant if are_different(left) and are_different(right) and are_apart(left, right) {
+      are_different(best)
+    }
+
     if i == left.size or j < right.size and right[j].beats(left[i]) {
       best.push(right[j])
       j += 1
@@ -65,6 +240,8 @@ fn merged(left: [Path], right: [Path], limit: Size) -> List<Path> {
 fn Path.beats(self, other: Path) -> Bool { (@cost, @word_count) < (other.cost, other.word_count) }
 
 fn Path.extended(self, ends_word: Bool, step_cost: Int) -> Path {
+  claim result.choices() == @choices() + [ends_word]
+
   cost = @cost + step_cost
   if ends_word {
     Path { cost, word_count: @word_count + 1, unfinished: 0, earlier: Frozen.of(self) }
@@ -74,8 +251,12 @@ fn Path.extended(self, ends_word: Bool, step_cost: Int) -> Path {
 }
 
 fn Path.ends(self) -> List<Bool> {
+  claim result == @choices()
+
   var backward = List<Bool>(), path = copy self
   loop {
+    invariant path.choices() + backward.reversed() == @choices()
+
     backward.grow_by(path.unfinished, false)
     earlier = path.earlier else return backward.reversed()
     backward.push(true)
