@@ -52,12 +52,45 @@ pub spec fn is_division(letters: [Letter], ends: [Bool]) -> Bool {
   ends.size == letters.size and is_allowed(letters, ends)
 }
 
+// Each letter's space has a byte of the text to itself. And wherever a word may either end or go
+// on, the choice shows, since it puts a space before something that isn't one.
+pub spec fn has_room_for_spaces(text: [u8], letters: [Letter]) -> Bool {
+  (every letter in letters {
+    if letter.space_at is some(offset) { offset < text.size }
+  })
+    and (every letter in letters {
+      if letter.gap.may_end and letter.gap.may_go_on {
+        letter.space_at is some(offset) and text.get(offset) != ' '
+      }
+    })
+    and every j in 0..letters.size {
+      every i in 0..j {
+        if letters[i].space_at is some(earlier) and letters[j].space_at is some(later) {
+          earlier < later
+        }
+      }
+    }
+}
+
+// The glyphs are in the text's order, and none starts with a space.
+spec fn are_in(text: [u8], glyphs: [Glyph]) -> Bool {
+  (every glyph in glyphs {
+    glyph.start < glyph.end <= text.size and text[glyph.start] != ' '
+  }) and every at in 1..glyphs.size { glyphs[at - 1].end <= glyphs[at].start }
+}
+
 pub fn letters_of(text: Str) -> List<Letter> {
   claim result.is_empty() or result[result.size - 1].gap is :stop
+  claim has_room_for_spaces(text, result)
 
   glyphs = glyphs_of(text)
   var letters = List<Letter>()
   for at, glyph in glyphs {
+    invariant has_room_for_spaces(text, letters)
+    invariant every letter in letters {
+      if letter.space_at is some(offset) { at == glyphs.size or offset <= glyphs[at].start }
+    }
+
     (gap, space_at) = gap_after(text, glyphs, at)
     var keys = unicode.name_key(glyph.shape).char_list()
     last = keys.pop() else panic("a letter folds to at least one letter")
@@ -69,9 +102,14 @@ pub fn letters_of(text: Str) -> List<Letter> {
 }
 
 fn glyphs_of(text: Str) -> List<Glyph> {
+  claim are_in(text, result)
+
   var glyphs = List<Glyph>(), start: Size = 0
-  for shape in unicode.graphemes(text) {
-    end = start + shape.size
+  for grapheme in unicode.graphemes(text) {
+    invariant are_in(text, glyphs) and every glyph in glyphs { glyph.end <= start }
+
+    end = start + grapheme.size
+    shape = text.slice(start, end) else panic("the graphemes make up the text")
     kind = kind_of(shape)
     if kind is :small | :capital | :digit { glyphs.push(Glyph { start, end, shape, kind }) }
     start = end
@@ -81,6 +119,8 @@ fn glyphs_of(text: Str) -> List<Glyph> {
 }
 
 fn kind_of(shape: Str) -> Kind {
+  claim shape.size > 0 and (result is :space or shape[0] != ' ')
+
   var rest = shape
   first = rest.next_char() else panic("a grapheme isn't empty")
 
@@ -96,6 +136,9 @@ fn kind_of(shape: Str) -> Kind {
 
 // Returns the gap after glyphs[at], and where it takes a space.
 fn gap_after(text: Str, glyphs: [Glyph], at: Size) -> (Gap, Size?) {
+  claim if result.1 is some(offset) { glyphs[at].end <= offset <= glyphs[at + 1].start }
+  claim if result.0.may_go_on { result.1 == glyphs[at + 1].start }
+
   next = glyphs.get(at + 1) else return (:stop, none)
   between = text.slice(glyphs[at].end, next.start) else panic("glyphs are in the text's order")
   if between == "'" or between == "’" { return (:apostrophe, next.start) }
@@ -124,6 +167,8 @@ table gap_between(left: Kind, right: Kind, is_small_next: Bool) -> Gap {
 // Returns where a space goes in the marks between two words, as in "late, so" or "it. (Then". This
 // is a fixed rule, and has no cost.
 fn space_in_punctuation(marks: Str, left: Kind, right: Kind) -> Size? {
+  claim if result is some(offset) { offset <= marks.size }
+
   // These are left as in "1,000", "12:30", "example.com" and "U.S.A".
   if left is :digit and right is :digit { return none }
   if marks == "." and (left is :capital or right is not :capital) { return none }

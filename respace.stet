@@ -5,11 +5,11 @@
 
 pub module
 
-import ./letters { letters_of }
+import ./letters { Letter, is_division, letters_of }
 import ./lexicon { Lexicon }
 import ./pricing { Prices }
-import ./search
-import ./spacing
+import ./search { outranks }
+import ./spacing { are_rising, are_spaces_of, spaced }
 
 pub type Weights = pricing.Weights
 pub type NegativeCount = lexicon.NegativeCount
@@ -44,14 +44,101 @@ pub fn Restorer.restore(self, text: Str) -> Text { @divisions(text, 1)[0].text }
 // Returns the cheapest division, and then the next best alternatives: `limit` in all, or fewer if
 // there are no more. They're in order of cost, and a tie goes to fewer words.
 pub fn Restorer.divisions(self, text: Str, limit: Size = 5) -> List<Division> {
+  spec parts = letters_of(text)
+
+  // Each division is the text with a space before each byte of `inserted_at`, and no other change.
+  claim every division in result {
+    are_rising(text, division.inserted_at)
+      and division.text == spaced(text, division.inserted_at, 0)
+  }
+
+  claim every division in result {
+    division.text.bytes.filter(byte => byte != ' ') == text.bytes.filter(byte => byte != ' ')
+  }
+
+  // No division costs less than the first.
+  claim every ends: List<Bool> {
+    if limit > 0 and is_division(parts, ends) {
+      result.size > 0 and result[0].cost <= @prices.walk(parts, ends).cost
+    }
+  }
+
+  // They all read differently, and come in order of cost, with ties going to fewer words.
+  claim every j, later in result {
+    every earlier in result[..j] {
+      earlier.text != later.text
+        and (earlier.cost, earlier.word_count) <= (later.cost, later.word_count)
+    }
+  }
+
+  // Each is a real division, with its own cost and number of words.
+  claim every division in result {
+    any ends: List<Bool> {
+      is_division(parts, ends) and @describes(division, parts, ends)
+    }
+  }
+
+  // A division is only left out if there are `limit` that are at least as good.
+  claim result.size <= limit
+  claim every ends: List<Bool> {
+    if is_division(parts, ends) {
+      (any division in result { @describes(division, parts, ends) })
+        or result.size == limit and every division in result {
+          not outranks(
+            @prices.walk(parts, ends).cost,
+            ends.count_of(true),
+            division.cost,
+            division.word_count,
+          )
+        }
+    }
+  }
+
   all_letters = letters_of(text)
-  search.cheapest(@prices, all_letters, limit).map(found => {
+  best = search.cheapest(@prices, all_letters, limit)
+  var written = List<Division>()
+  for at, found in best {
+    invariant written.size == at
+    invariant every i, division in written {
+      @describes(division, parts, best[i].ends)
+        and are_rising(text, division.inserted_at)
+        and division.text == spaced(text, division.inserted_at, 0)
+    }
+
     inserted_at = spacing.space_offsets(all_letters, found.ends)
-    Division {
+    written.push(Division {
       text: spacing.with_spaces(text, inserted_at),
       cost: found.cost,
       word_count: found.word_count,
       inserted_at,
-    }
-  })
+    })
+  }
+
+  prove every division in written {
+    division.text.bytes.filter(byte => byte != ' ') == text.bytes.filter(byte => byte != ' ')
+  } by {
+    spacing.only_adds_spaces(text, division.inserted_at, 0)
+  }
+
+  prove every j in 0..written.size {
+    every i in 0..j { written[i].text != written[j].text }
+  } by {
+    spacing.choices_show(
+      text,
+      parts,
+      best[i].ends,
+      written[i].inserted_at,
+      best[j].ends,
+      written[j].inserted_at,
+    )
+  }
+
+  written
+}
+
+// Whether the division has the spaces, the cost and the words that these choices give.
+spec fn Restorer.describes(self, division: Division, parts: [Letter], ends: [Bool]) -> Bool {
+  are_spaces_of(division.inserted_at, parts, ends)
+    and division.cost == @prices.walk(parts, ends).cost
+    and division.word_count == ends.count_of(true)
 }

@@ -1,13 +1,47 @@
 // Writes a division back into the text that it came from.
 
-import ./letters { Letter }
+part proofs/spacing
+
+import ./letters { Letter, has_room_for_spaces, is_division }
+
+// The bytes of the text from `from` on, with a space before each one that's at one of the offsets.
+pub spec fn spaced(text: [u8], offsets: [Size], from: Int) -> [u8] {
+  decreases text.size - from
+
+  if from < 0 or from >= text.size { return [] }
+  (if offsets.has(from) { [' ', text[from]] } else { [text[from]] })
+    + spaced(text, offsets, from + 1)
+}
+
+// The offsets are inside the text, and each is above the one before.
+pub spec fn are_rising(text: [u8], offsets: [Size]) -> Bool {
+  every j, offset in offsets {
+    offset < text.size and every i in 0..j { offsets[i] < offset }
+  }
+}
+
+// The offsets are just those of the spaces that these choices call for.
+pub spec fn are_spaces_of(offsets: [Size], letters: [Letter], ends: [Bool]) -> Bool {
+  ends.size <= letters.size and every offset: Size {
+    offsets.has(offset) == any at in 0..ends.size { ends[at] and letters[at].space_at == offset }
+  }
+}
 
 // Returns the bytes of the text before which this division puts a space.
 pub fn space_offsets(letters: [Letter], ends: [Bool]) -> List<Size> {
   require ends.size == letters.size
+  claim are_spaces_of(result, letters, ends)
+  claim every text: Text {
+    if has_room_for_spaces(text, letters) { are_rising(text, result) }
+  }
 
   var offsets = List<Size>()
   for at, letter in letters {
+    invariant are_spaces_of(offsets, letters, ends[..at])
+    invariant every text: Text {
+      if has_room_for_spaces(text, letters) { are_rising(text, offsets) }
+    }
+
     if ends[at] and letter.space_at is some(offset) { offsets.push(offset) }
   }
 
@@ -15,15 +49,24 @@ pub fn space_offsets(letters: [Letter], ends: [Bool]) -> List<Size> {
 }
 
 pub fn with_spaces(text: Str, offsets: [Size]) -> Text {
-  var spaced = "", done: Size = 0
-  for offset in offsets {
-    spaced.add(piece(text, done, offset))
-    spaced.push(' ')
+  proved require are_rising(text, offsets)
+  claim result == spaced(text, offsets, 0)
+
+  var written = "", done: Size = 0
+  for at, offset in offsets {
+    invariant done == if at == 0 { 0 } else { offsets[at - 1] }
+    invariant written + spaced(text, offsets[at..], done) == spaced(text, offsets, 0)
+
+    proof copies_up_to(text, offsets[at..], done, offset)
+    proof passes_first_offset(text, offsets[at..])
+    written.add(piece(text, done, offset))
+    written.push(' ')
     done = offset
   }
 
-  spaced.add(piece(text, done, text.size))
-  spaced
+  proof copies_up_to(text, offsets[offsets.size..], done, text.size)
+  written.add(piece(text, done, text.size))
+  written
 }
 
 fn piece(text: Str, from: Size, to: Size) -> Str {

@@ -1,0 +1,81 @@
+// The lemmas that the proofs about inserted spaces use.
+
+part of spacing
+
+proof fn copies_up_to(text: [u8], offsets: [Size], from: Int, to: Int) {
+  require 0 <= from <= to <= text.size, every offset in offsets { offset >= to }
+  decreases to - from
+  claim spaced(text, offsets, from) == text[from..to] + spaced(text, offsets, to)
+
+  if from < to { copies_up_to(text, offsets, from + 1, to) }
+}
+
+proof fn passes_first_offset(text: [u8], offsets: [Size]) {
+  require offsets.size > 0, are_rising(text, offsets)
+  claim spaced(text, offsets, offsets[0]) == [' '] + spaced(text, offsets[1..], offsets[0])
+
+  prove every from in offsets[0] + 1..=text.size {
+    spaced(text, offsets, from) == spaced(text, offsets[1..], from)
+  } by {
+    ignores_passed_offset(text, offsets, from)
+  }
+}
+
+proof fn ignores_passed_offset(text: [u8], offsets: [Size], from: Int) {
+  require offsets.size > 0, offsets[0] < from <= text.size
+  decreases text.size - from
+  claim spaced(text, offsets, from) == spaced(text, offsets[1..], from)
+
+  if from < text.size { ignores_passed_offset(text, offsets, from + 1) }
+}
+
+// Nothing but spaces is added, and nothing is lost or moved.
+pub proof fn only_adds_spaces(text: [u8], offsets: [Size], from: Int) {
+  require 0 <= from <= text.size
+  decreases text.size - from
+  claim spaced(text, offsets, from).filter(byte => byte != ' ')
+    == text[from..].filter(byte => byte != ' ')
+
+  if from < text.size { only_adds_spaces(text, offsets, from + 1) }
+}
+
+// Two divisions that differ are written differently.
+pub proof fn choices_show(
+  text: [u8],
+  letters: [Letter],
+  a: [Bool],
+  a_offsets: [Size],
+  b: [Bool],
+  b_offsets: [Size],
+) {
+  require has_room_for_spaces(text, letters), is_division(letters, a), is_division(letters, b)
+  require are_spaces_of(a_offsets, letters, a), are_spaces_of(b_offsets, letters, b)
+  claim if spaced(text, a_offsets, 0) == spaced(text, b_offsets, 0) { a == b }
+
+  if spaced(text, a_offsets, 0) == spaced(text, b_offsets, 0) {
+    prove every at, letter in letters {
+      if letter.space_at is some(offset) {
+        a_offsets.has(offset) == a[at] and b_offsets.has(offset) == b[at]
+      }
+    }
+
+    offsets_show(text, a_offsets, b_offsets, 0)
+    prove every at in 0..letters.size { a[at] == b[at] }
+  }
+}
+
+proof fn offsets_show(text: [u8], a: [Size], b: [Size], from: Int) {
+  require 0 <= from <= text.size, spaced(text, a, from) == spaced(text, b, from)
+  require every at in 0..text.size { a.has(at) == b.has(at) or text[at] != ' ' }
+  decreases text.size - from
+  claim every at in from..text.size { a.has(at) == b.has(at) }
+
+  if from < text.size {
+    prove spaced(text, a, from)[0] == if a.has(from) { ' ' } else { text[from] }
+    prove a.has(from) == b.has(from)
+    spec width = if a.has(from) { 2 } else { 1 }
+    prove spaced(text, a, from + 1) == spaced(text, a, from)[width..]
+    prove spaced(text, b, from + 1) == spaced(text, b, from)[width..]
+    offsets_show(text, a, b, from + 1)
+  }
+}
