@@ -8,14 +8,19 @@ pub type Node = Size
 
 pub const root: Node = 0
 
+// Counts are added up in an i128, so no share of their total takes more than 127 bits.
+const max_cost = 12_700
+
+pub type Cost = Int where 0 <= it <= max_cost
+
 pub type Lexicon {
   children: Map<(Node, Char), Node> = Map(),
-  word_costs: Map<Node, Int> = Map(),
-  pair_costs: Map<(Node, Node), Int> = Map(),
+  word_costs: Map<Node, Cost> = Map(),
+  pair_costs: Map<(Node, Node), Cost> = Map(),
   pair_leaders: Set<Node> = Set(),
   spelled_hints: Map<Node, Int> = Map(),
   // The cost of the rarest counted word, or 0 if there are none.
-  pub readonly rarest_cost: Int = 0,
+  pub readonly rarest_cost: Cost = 0,
 }
 
 // A count was below zero. The entry is what it was given for.
@@ -39,10 +44,10 @@ pub fn Lexicon.new(words: [(Text, Int)], pairs: [(Text, Text, Int)] = []) -> Lex
 pub fn Lexicon.child(self, parent: Node, key: Char) -> Node? { @children.get((parent, key)) }
 
 // Returns none if the word wasn't counted.
-pub fn Lexicon.word_cost(self, word: Node) -> Int? { @word_costs.get(word) }
+pub fn Lexicon.word_cost(self, word: Node) -> Cost? { @word_costs.get(word) }
 
 // Returns the cost of the second word right after the first, or none if that pair wasn't counted.
-pub fn Lexicon.pair_cost(self, first: Node, second: Node) -> Int? {
+pub fn Lexicon.pair_cost(self, first: Node, second: Node) -> Cost? {
   @pair_costs.get((first, second))
 }
 
@@ -111,9 +116,9 @@ fn Lexicon.add_words(edit self, entry: Str) -> List<Node> {
   words
 }
 
-fn cost_of_share(count: i128, total: i128) -> Int {
+fn cost_of_share(count: i128, total: i128) -> Cost {
   require 0 < count <= total
 
   bits = (F64(total) / F64(count)).log2()
-  (100.0 * bits).round().to_int() else panic("a share of an i128 takes at most 127 bits")
+  (100.0 * bits).round().to_int(0, max_cost) else panic("a count is a share of its total")
 }

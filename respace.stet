@@ -46,6 +46,8 @@ pub fn Restorer.restore(self, text: Str) -> Text { @divisions(text, 1)[0].text }
 pub fn Restorer.divisions(self, text: Str, limit: Size = 5) -> List<Division> {
   spec parts = letters_of(text)
 
+  claim terminates
+
   // Each division is the text with a space before each byte of `inserted_at`, and no other change.
   claim every division in result {
     are_rising(text, division.inserted_at)
@@ -56,11 +58,10 @@ pub fn Restorer.divisions(self, text: Str, limit: Size = 5) -> List<Division> {
     division.text.bytes.filter(byte => byte != ' ') == text.bytes.filter(byte => byte != ' ')
   }
 
-  // No division costs less than the first.
+  // There's always a first division, and no other costs less.
+  claim result.is_empty() == (limit == 0)
   claim every ends: List<Bool> {
-    if limit > 0 and is_division(parts, ends) {
-      result.size > 0 and result[0].cost <= @prices.walk(parts, ends).cost
-    }
+    if limit > 0 and is_division(parts, ends) { result[0].cost <= @prices.walk(parts, ends).cost }
   }
 
   // They all read differently, and come in order of cost, with ties going to fewer words.
@@ -96,6 +97,7 @@ pub fn Restorer.divisions(self, text: Str, limit: Size = 5) -> List<Division> {
 
   all_letters = letters_of(text)
   best = search.cheapest(@prices, all_letters, limit)
+  prove is_division(parts, parts.map(letter => letter.gap.may_end))
   var written = List<Division>()
   for at, found in best {
     invariant written.size == at

@@ -212,6 +212,7 @@ fn merged(left: [Path], right: [Path], limit: Size) -> List<Path> {
 
   var best = List<Path>(), i: Size = 0, j: Size = 0
   while best.size < limit and (i < left.size or j < right.size) {
+    decreases limit - best.size
     invariant i <= left.size and j <= right.size and best.size == i + j and best.size <= limit
     invariant is_in_order(best)
     invariant every path in best { left[..i].has(path) or right[..j].has(path) }
@@ -256,6 +257,7 @@ fn Path.ends(self) -> List<Bool> {
   var backward = List<Bool>(), path = copy self
   loop {
     invariant path.choices() + backward.reversed() == @choices()
+    decreases path.choices().size
 
     backward.grow_by(path.unfinished, false)
     earlier = path.earlier else return backward.reversed()
