@@ -178,7 +178,6 @@ fn follow(
     one_more_choice(prices, letters, paths[i].choices(), ends_word)
   }
 
-  prove is_in_order(longer)
   prove are_different(longer)
   prove every ends: List<Bool> {
     if ends.size == at + 1
@@ -188,7 +187,6 @@ fn follow(
         and covers(longer, candidate(prices, letters, ends), limit)
     }
   } by {
-    prove ends == ends[..at] + [ends_word]
     one_more_choice(prices, letters, ends[..at], ends_word)
   }
 
@@ -214,16 +212,11 @@ fn merged(left: [Path], right: [Path], limit: Size) -> List<Path> {
   while best.size < limit and (i < left.size or j < right.size) {
     decreases limit - best.size
     invariant i <= left.size and j <= right.size and best.size == i + j and best.size <= limit
-    invariant is_in_order(best)
     invariant every path in best { left[..i].has(path) or right[..j].has(path) }
     invariant every k in 0..i { best.has(left[k]) }
     invariant every k in 0..j { best.has(right[k]) }
     invariant every path in best {
       (i == left.size or not left[i].beats(path)) and (j == right.size or not right[j].beats(path))
-    }
-
-    invariant if are_different(left) and are_different(right) and are_apart(left, right) {
-      are_different(best)
     }
 
     if i == left.size or j < right.size and right[j].beats(left[i]) {

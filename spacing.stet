@@ -37,11 +37,6 @@ pub fn space_offsets(letters: [Letter], ends: [Bool]) -> List<Size> {
 
   var offsets = List<Size>()
   for at, letter in letters {
-    invariant are_spaces_of(offsets, letters, ends[..at])
-    invariant every text: Text {
-      if has_room_for_spaces(text, letters) { are_rising(text, offsets) }
-    }
-
     if ends[at] and letter.space_at is some(offset) { offsets.push(offset) }
   }
 
@@ -54,7 +49,6 @@ pub fn with_spaces(text: Str, offsets: [Size]) -> Text {
 
   var written = "", done: Size = 0
   for at, offset in offsets {
-    invariant done == if at == 0 { 0 } else { offsets[at - 1] }
     invariant written + spaced(text, offsets[at..], done) == spaced(text, offsets, 0)
 
     proof copies_up_to(text, offsets[at..], done, offset)

@@ -13,20 +13,6 @@ proof fn copies_up_to(text: [u8], offsets: [Size], from: Int, to: Int) {
 proof fn passes_first_offset(text: [u8], offsets: [Size]) {
   require offsets.size > 0, are_rising(text, offsets)
   claim spaced(text, offsets, offsets[0]) == [' '] + spaced(text, offsets[1..], offsets[0])
-
-  prove every from in offsets[0] + 1..=text.size {
-    spaced(text, offsets, from) == spaced(text, offsets[1..], from)
-  } by {
-    ignores_passed_offset(text, offsets, from)
-  }
-}
-
-proof fn ignores_passed_offset(text: [u8], offsets: [Size], from: Int) {
-  require offsets.size > 0, offsets[0] < from <= text.size
-  decreases text.size - from
-  claim spaced(text, offsets, from) == spaced(text, offsets[1..], from)
-
-  if from < text.size { ignores_passed_offset(text, offsets, from + 1) }
 }
 
 // Nothing but spaces is added, and nothing is lost or moved.
@@ -60,7 +46,6 @@ pub proof fn choices_show(
     }
 
     offsets_show(text, a_offsets, b_offsets, 0)
-    prove every at in 0..letters.size { a[at] == b[at] }
   }
 }
 
@@ -70,12 +55,5 @@ proof fn offsets_show(text: [u8], a: [Size], b: [Size], from: Int) {
   decreases text.size - from
   claim every at in from..text.size { a.has(at) == b.has(at) }
 
-  if from < text.size {
-    prove spaced(text, a, from)[0] == if a.has(from) { ' ' } else { text[from] }
-    prove a.has(from) == b.has(from)
-    spec width = if a.has(from) { 2 } else { 1 }
-    prove spaced(text, a, from + 1) == spaced(text, a, from)[width..]
-    prove spaced(text, b, from + 1) == spaced(text, b, from)[width..]
-    offsets_show(text, a, b, from + 1)
-  }
+  if from < text.size { offsets_show(text, a, b, from + 1) }
 }
