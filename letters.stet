@@ -144,6 +144,7 @@ fn gap_after(text: Str, glyphs: [Glyph], at: Size) -> (Gap, Size?) {
   if between == "'" or between == "’" { return (:apostrophe, next.start) }
   if not between.is_empty() and between != soft_hyphen {
     if unicode.trim(between).is_empty() { return (:space, none) }
+    if text.first_bytes(next.start).ends_with("www.") { return (:stop, none) }
     offset = space_in_punctuation(between, glyphs[at].kind, next.kind)
     return (:stop, offset.map(size => glyphs[at].end + size))
   }

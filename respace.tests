@@ -39,6 +39,7 @@ test restored {
   "thisisatest"        => "this is a test"
   "#ilovenewyork"      => "#i love new york"
   "www.thetopdog.com"  => "www.the top dog.com"
+  "www.PenIsland.com"  => "www.Pen Island.com"
   "THISISATEST"        => "THIS IS A TEST"
   "thezorblyxishere"   => "the zorblyx is here"
   "aﬁnecafe\u{301}now" => "a ﬁne cafe\u{301} now"
