@@ -1,8 +1,9 @@
 # Notes
 
 ## Open questions about the spec
-- **What is a division?** It's taken to be a choice of where words end, inside each run of letters and digits. No space goes inside one visible character, and no word reaches across a space or punctuation.
+- **What is a division?** It's taken to be a choice of where words end, inside each run of letters and digits. No space goes inside one visible character, and no word reaches across a space or punctuation, apart from an apostrophe or a soft hyphen.
 - **How many is "a few"?** Five, including the best, unless the caller asks for another number.
+- **Should punctuation get a space?** The spec doesn't say. Extracted documents need one and domain names don't, so it goes by the fixed rule below, which is the same in every division and costs nothing.
 
 ## Rules that must always hold
 1. Taking out the inserted spaces gives back my text exactly, and the spaces that I had are still there.
@@ -11,3 +12,15 @@
 4. Divisions come cheapest first, and of two that cost the same, the one with fewer words comes first.
 5. The cost beside a division is what that division costs.
 6. I always get an answer, however long or strange the words that I didn't count.
+
+## Other rules
+- Divisions that tie in both cost and words come in a fixed order, which doesn't depend on how many are asked for.
+- A text with no letters or digits has one division: itself, with no words and a cost of 0. Punctuation and symbols aren't words.
+- Lookups ignore case, how an accent is encoded, and an apostrophe or a soft hyphen between letters. So "dont" matches "don't". Accents themselves count.
+- An unknown word's length is that of its case-folded letters, so "ß" is two.
+- Entries for the same word or pair add up. A count of 0 is the same as no entry.
+- An entry is read as a text is. "well-known" counts for both its words, and one with no letters or digits counts for nothing. In a pair, the last word of the first entry goes with the first word of the second.
+- A pair applies across existing whitespace, but not across punctuation. Its words needn't be in the word counts.
+- If only closing marks (`,;:!?.…)]}”`) and then opening marks (`([{“¿¡`) stand between two words, a space goes after the closing ones. So `f(x)` and `page?id` get one too.
+- That space is left out between two digits and after `www.`. A lone full stop only gets it before a capital, and not after one.
+- Other marks, such as hyphens, slashes, `#` and straight quotes, get no space. An apostrophe between two letters may get one after it, as in "dogs' bone".
