@@ -39,7 +39,23 @@ pub fn Restorer.new(
 }
 
 // Returns the text of the cheapest division.
-pub fn Restorer.restore(self, text: Str) -> Text { @divisions(text, 1)[0].text }
+pub fn Restorer.restore(self, text: Str) -> Text {
+  spec parts = letters_of(text)
+
+  claim terminates
+  claim result.bytes.filter(byte => byte != ' ') == text.bytes.filter(byte => byte != ' ')
+
+  // It's the text with the spaces of one division. No other is cheaper, or as cheap in fewer words.
+  claim any best: Division {
+    result == spaced(text, best.inserted_at, 0)
+      and (any ends: List<Bool> { is_division(parts, ends) and @describes(best, parts, ends) })
+      and every ends: List<Bool> {
+        if is_division(parts, ends) { @is_as_good(best, parts, ends) }
+      }
+  }
+
+  @divisions(text, 1)[0].text
+}
 
 // Returns the cheapest division, and then the next best alternatives: `limit` in all, or fewer if
 // there are no more. They're in order of cost, and a tie goes to fewer words.
@@ -84,14 +100,7 @@ pub fn Restorer.divisions(self, text: Str, limit: Size = 5) -> List<Division> {
   claim every ends: List<Bool> {
     if is_division(parts, ends) {
       (any division in result { @describes(division, parts, ends) })
-        or result.size == limit and every division in result {
-          not outranks(
-            @prices.walk(parts, ends).cost,
-            ends.count_of(true),
-            division.cost,
-            division.word_count,
-          )
-        }
+        or result.size == limit and every division in result { @is_as_good(division, parts, ends) }
     }
   }
 
@@ -143,4 +152,14 @@ spec fn Restorer.describes(self, division: Division, parts: [Letter], ends: [Boo
   are_spaces_of(division.inserted_at, parts, ends)
     and division.cost == @prices.walk(parts, ends).cost
     and division.word_count == ends.count_of(true)
+}
+
+// Whether the division is cheaper than these choices, or as cheap with no more words.
+spec fn Restorer.is_as_good(self, division: Division, parts: [Letter], ends: [Bool]) -> Bool {
+  not outranks(
+    @prices.walk(parts, ends).cost,
+    ends.count_of(true),
+    division.cost,
+    division.word_count,
+  )
 }
