@@ -17,9 +17,11 @@
 - Divisions that tie in both cost and words come in a fixed order, which doesn't depend on how many are asked for.
 - A text with no letters or digits has one division: itself, with no words and a cost of 0. Punctuation and symbols aren't words.
 - Lookups ignore case, how an accent is encoded, and an apostrophe or a soft hyphen between letters. So "dont" matches "don't". Accents themselves count.
+- A soft hyphen between letters hides no hint. There is no hint across an apostrophe.
+- A word's own spelling is the one with the most hints, in any word or pair that counts.
 - An unknown word's length is that of its case-folded letters, so "ß" is two.
 - Entries for the same word or pair add up. A count of 0 is the same as no entry.
-- An entry is read as a text is. "well-known" counts for both its words, and one with no letters or digits counts for nothing. In a pair, the last word of the first entry goes with the first word of the second.
+- An entry is read as a text is. "well-known" counts for both its words, and one with no letters or digits counts for nothing. In a pair, the last word of the first entry goes with the first word of the second, and if either has no word, the whole pair counts for nothing.
 - A pair applies across existing whitespace, but not across punctuation. Its words needn't be in the word counts.
 - If only closing marks (`,;:!?.…)]}”`) and then opening marks (`([{“¿¡`) stand between two words, a space goes after the closing ones. So `f(x)` and `page?id` get one too.
 - That space is left out between two digits and after `www.`. A lone full stop only gets it before a capital, and not after one.

@@ -140,19 +140,27 @@ fn gap_after(text: Str, glyphs: [Glyph], at: Size) -> (Gap, Size?) {
   claim if result.0.may_go_on { result.1 == glyphs[at + 1].start }
 
   next = glyphs.get(at + 1) else return (:stop, none)
-  between = text.slice(glyphs[at].end, next.start) else panic("glyphs are in the text's order")
+  between = text_between(text, glyphs[at], next)
   if between == "'" or between == "’" { return (:apostrophe, next.start) }
-  if not between.is_empty() and between != soft_hyphen {
+  if not is_unseen(between) {
     if unicode.trim(between).is_empty() { return (:space, none) }
     if text.first_bytes(next.start).ends_with("www.") { return (:stop, none) }
     offset = space_in_punctuation(between, glyphs[at].kind, next.kind)
     return (:stop, offset.map(size => glyphs[at].end + size))
   }
 
-  is_small_next =
-    glyphs.get(at + 2) is some(third) and third.start == next.end and third.kind is :small
+  is_small_next = glyphs.get(at + 2) is some(third)
+    and third.kind is :small
+    and is_unseen(text_between(text, next, third))
   (gap_between(glyphs[at].kind, next.kind, is_small_next), next.start)
 }
+
+fn text_between(text: Str, left: Glyph, right: Glyph) -> Str {
+  text.slice(left.end, right.start) else panic("glyphs are in the text's order")
+}
+
+// Two glyphs touch if this is all that stands between them.
+fn is_unseen(between: Str) -> Bool { between.is_empty() or between == soft_hyphen }
 
 // The gap between two glyphs that touch. The last column says that a small letter follows them.
 table gap_between(left: Kind, right: Kind, is_small_next: Bool) -> Gap {

@@ -39,3 +39,7 @@ test "a word may go on past an apostrophe or a soft hyphen between two letters" 
   expect gaps(each("o'B", "o’B")) == "apostrophe stop" and gaps("a\u{ad}b") == "plain stop"
   expect gaps("'a' b''c") == "stop stop stop"
 }
+
+test "a soft hyphen hides no hint" {
+  expect gaps(each("A\u{ad}Bc", "AB\u{ad}c")) == "hint plain stop"
+}

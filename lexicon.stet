@@ -1,7 +1,7 @@
 // Turns counts into whole-number costs, and keeps them in a trie. A cost is in hundredths of a bit,
 // so a word that's half as common costs 100 more.
 
-import ./letters { letters_of }
+import ./letters { Letter, letters_of }
 
 // A node of the trie, which stands for the letters that lead to it.
 pub type Node = Size
@@ -61,7 +61,7 @@ fn Lexicon.count_words(edit self, words: [(Text, Int)]) -> Map<Node, i128> {
   for (entry, count) in words {
     if count < 0 { fail NegativeCount { entry } }
     if count == 0 { continue }
-    for word in @add_words(entry) { counts.get_or_insert(word, 0) += count }
+    for word in @add_words(letters_of(entry)) { counts.get_or_insert(word, 0) += count }
   }
 
   counts
@@ -72,9 +72,11 @@ fn Lexicon.count_pairs(edit self, pairs: [(Text, Text, Int)]) -> Map<(Node, Node
   for (left, right, count) in pairs {
     if count < 0 { fail NegativeCount { entry: "{left} {right}" } }
     if count == 0 { continue }
-    if @add_words(left).last() is some(first) and @add_words(right).first() is some(second) {
-      counts.get_or_insert((first, second), 0) += count
-    }
+    (left_letters, right_letters) = (letters_of(left), letters_of(right))
+    if left_letters.is_empty() or right_letters.is_empty() { continue }
+    firsts = @add_words(left_letters)
+    seconds = @add_words(right_letters)
+    counts.get_or_insert((firsts[firsts.size - 1], seconds[0]), 0) += count
   }
 
   counts
@@ -100,9 +102,9 @@ fn Lexicon.price_pairs(edit self, counts: Map<(Node, Node), i128>, word_counts: 
 
 // Adds each word of an entry to the trie. An entry is read just as a text is, so "well-known" has
 // two words. Kept whole, it could never match.
-fn Lexicon.add_words(edit self, entry: Str) -> List<Node> {
+fn Lexicon.add_words(edit self, entry: [Letter]) -> List<Node> {
   var words = List<Node>(), node = root, hints = 0
-  for letter in letters_of(entry) {
+  for letter in entry {
     unused = @children.size + 1
     node = @children.get_or_insert((node, letter.key), unused)
     if letter.gap is :hint { hints += 1 }

@@ -132,3 +132,8 @@ test "taking out the inserted spaces gives back any text" (text: Text) {
     expect bytes == text.bytes
   }
 }
+
+test "a pair counts for nothing if either entry has no word, even as a spelling" {
+  pair: (Text, Text, Int) = each(("iPhone", "?!", 1), ("?!", "iPhone", 1))
+  expect Restorer.new([("iphone", 1)], [pair]).divisions("iPhone")[0].cost == 800
+}

@@ -1,178 +1,170 @@
 // Compares the package with a plain model, which tries every way to put spaces in a text and prices
-// each one word by word. The model only knows ASCII, and calls none of the package's code.
+// each one word by word. The model calls none of the package's code.
 
 import random
-import respace { Restorer, Weights }
+import respace { Division, Restorer, Weights }
+import ./reading { Reading, Word }
 
-data Model { words: List<(Text, Int)>, pairs: List<(Text, Text, Int)>, weights: Weights }
+data Counts {
+  words: List<(Text, Int)> = [],
+  pairs: List<(Text, Text, Int)> = [],
+  weights: Weights = Weights {},
+}
+
+fn Counts.restorer(self) -> Restorer { Restorer.new(@words, @pairs, @weights) }
+
+// The counts, with each entry taken apart into the keys of its words.
+data Model {
+  words: List<(Text, Int)> = [],
+  pairs: List<(Text, Text, Int)> = [],
+  // The number of hints in each spelling.
+  spellings: List<(Text, Int)> = [],
+  weights: Weights,
+}
+
+fn Model.new(counts: Counts) -> Model {
+  var model = Model { weights: counts.weights }
+  for (entry, count) in counts.words.filter(entry => entry.1 > 0) {
+    for (key, _) in spellings_in(entry) { model.words.push((key, count)) }
+    model.spellings += spellings_in(entry)
+  }
+
+  for (left, right, count) in counts.pairs.filter(pair => pair.2 > 0) {
+    (firsts, seconds) = (spellings_in(left), spellings_in(right))
+    if firsts.last() is some((first, _)) and seconds.first() is some((second, _)) {
+      model.pairs.push((first, second, count))
+      model.spellings += firsts + seconds
+    }
+  }
+
+  model
+}
+
+fn spellings_in(entry: Str) -> List<(Text, Int)> {
+  text = Reading.new(entry)
+  text.whole_words().map(word => (text.key(word), text.hints_in(word)))
+}
 
 fn hundredths_of_bits(count: Int, total: Int) -> Int {
   (-100.0 * (F64(count) / F64(total)).log2()).round().to_int() else panic("a count of zero")
 }
 
-fn key(word: Str) -> Text { word.lower_ascii().replace("'", "") }
-
-fn is_capital(byte: u8) -> Bool { byte is 'A'..='Z' }
-
-fn is_small(byte: u8) -> Bool { byte is 'a'..='z' }
-
-fn is_in_word(byte: u8) -> Bool { byte.is_letter() or byte.is_digit() }
-
-// Whether the text suggests that a word starts at this byte.
-fn is_hint(text: Str, at: Int) -> Bool {
-  if not is_in_word(text[at - 1]) or not is_in_word(text[at]) { return false }
-  (before, here) = (text[at - 1], text[at])
-  before.is_digit() != here.is_digit()
-    or is_small(before) and is_capital(here)
-    or is_capital(before)
-      and is_capital(here)
-      and text.get(at + 1) is some(after)
-      and is_small(after)
+fn Model.own_hints(self, key: Str) -> Int {
+  @spellings.filter(spelling => spelling.0 == key).map(spelling => spelling.1).max() else 0
 }
 
-fn hints_in(text: Str, from: Int, to: Int) -> Int {
-  var hints = 0
-  for at in from + 1..to {
-    if is_hint(text, at) { hints += 1 }
-  }
+fn Model.count(self, key: Str) -> Int { @words.filter(word => word.0 == key).sum(word => word.1) }
 
-  hints
-}
-
-fn Model.own_hints(self, word: Str) -> Int {
-  spellings = @words.filter(entry => entry.1 > 0).map(entry => entry.0)
-    + @pairs.filter(pair => pair.2 > 0).flat_map(pair => [pair.0, pair.1])
-  same = spellings.filter(spelling => key(spelling) == key(word))
-  same.map(spelling => hints_in(spelling, 0, spelling.size)).max() else 0
-}
-
-fn Model.count(self, word: Str) -> Int {
-  @words.sum(((entry, count)) => if key(entry) == key(word) { count } else { 0 })
-}
-
-fn Model.counted_cost(self, word: Str) -> Int? {
-  if @count(word) == 0 { return none }
-  hundredths_of_bits(@count(word), @words.sum(entry => entry.1))
-}
-
-fn Model.unknown_cost(self, word: Str) -> Int {
-  rarest = @words.filter_map(entry => @counted_cost(entry.0)).max() else 0
-  rarest + @weights.unknown_word + key(word).size * @weights.unknown_letter
+fn Model.counted_cost(self, key: Str) -> Int? {
+  if @count(key) == 0 { return none }
+  hundredths_of_bits(@count(key), @words.sum(word => word.1))
 }
 
 fn Model.pair_cost(self, first: Str, second: Str) -> Int? {
-  led = @pairs.filter(pair => key(pair.0) == key(first))
-  count = led.filter(pair => key(pair.1) == key(second)).sum(pair => pair.2)
+  led = @pairs.filter(pair => pair.0 == first)
+  count = led.filter(pair => pair.1 == second).sum(pair => pair.2)
   if count == 0 { return none }
   hundredths_of_bits(count, max(@count(first), led.sum(pair => pair.2)))
 }
 
-// Prices text[from..to]. The previous word is empty at the start of a phrase.
-fn Model.word_cost(self, previous: Str, text: Str, from: Int, to: Int) -> Int {
-  word = text.slice(from, to) else panic("not ASCII")
-  hints = hints_in(text, from, to)
-  var costs: List<Int> = [@unknown_cost(word) + hints * @weights.strong_hint]
-  penalty = max(hints - @own_hints(word), 0) * @weights.weak_hint
-  if @counted_cost(word) is some(cost) { costs.push(cost + penalty) }
-  if @pair_cost(previous, word) is some(cost) { costs.push(cost + penalty) }
-  if word.bytes.find_last('\'') is some(stem_size) {
-    mark = from + stem_size
-    ending =
-      (to - mark - 1) * @weights.unknown_letter + hints_in(text, mark, to) * @weights.strong_hint
-    costs.push(@word_cost(previous, text, from, mark) + ending)
+fn Model.unknown_letters_cost(self, text: Reading, part: Word) -> Int {
+  text.key(part).char_count() * @weights.unknown_letter + text.hints_in(part) * @weights.strong_hint
+}
+
+// The previous word's key is empty at the start of a phrase.
+fn Model.word_cost(self, previous: Str, text: Reading, word: Word) -> Int {
+  key = text.key(word)
+  rarest = @words.filter_map(counted => @counted_cost(counted.0)).max() else 0
+  var costs: List<Int> = [rarest + @weights.unknown_word + @unknown_letters_cost(text, word)]
+  penalty = max(text.hints_in(word) - @own_hints(key), 0) * @weights.weak_hint
+  if @counted_cost(key) is some(cost) { costs.push(cost + penalty) }
+  if @pair_cost(previous, key) is some(cost) { costs.push(cost + penalty) }
+  for at in word.first..word.last {
+    if not text.is_apostrophe_after(at) { continue }
+    ending = @unknown_letters_cost(text, Word { ..word, first: at + 1 })
+    costs.push(@word_cost(previous, text, Word { ..word, last: at }) + ending)
   }
 
   costs.sorted()[0]
 }
 
-// Returns the cost and the number of words of a text in which each | is an inserted space.
-fn Model.rank(self, marked: Str) -> (Int, Int) {
-  text = marked.replace("|", "")
-  var cost = 0, word_count = 0, at = 0
-  for phrase in marked.split('-') {
-    var previous = ""
-    for run in phrase.split(' ') {
-      for word in run.split('|').filter(part => not part.is_empty()) {
-        cost += @word_cost(previous, text, at, at + word.size)
-        if word.ends_with("'") { cost += @weights.weak_hint }
-        if at > 0 and text[at - 1].is_digit() and text[at].is_digit() {
-          cost += @weights.strong_hint
-        }
-
-        previous = word
-        word_count += 1
-        at += word.size
-      }
-
-      at += 1
-    }
+fn Model.division(self, text: Reading, words: [Word]) -> Division {
+  var cost = 0, previous = ""
+  for word in words {
+    cost += @word_cost(previous, text, word)
+    if text.is_apostrophe_after(word.last) { cost += @weights.weak_hint }
+    if text.is_in_number(word.last) { cost += @weights.strong_hint }
+    previous = if text.may_pair(word.last) { text.key(word) } else { "" }
   }
 
-  (cost, word_count)
-}
-
-fn all_markings(text: Str) -> List<Text> {
-  var markings: List<Text> = [""]
-  for at, byte in text.bytes {
-    if at > 0 and (is_in_word(text[at - 1]) or text[at - 1] == '\'') and is_in_word(byte) {
-      markings.append(markings.map(marked => "{marked}|"))
-    }
-
-    for edit marked in markings { marked.push_char(Char(byte)) }
+  marked = text.marked(words)
+  var inserted_at = List<Size>()
+  for at, byte in marked.bytes {
+    if byte == '|' { inserted_at.push(at - inserted_at.size) }
   }
 
-  markings
+  Division { text: marked.replace("|", " "), cost, word_count: words.size, inserted_at }
 }
 
-fn expect_agreement(model: Model, text: Str, limit: Size) {
-  found = Restorer.new(model.words, model.pairs, model.weights).divisions(text, limit)
-  ranks = Map.of(all_markings(text), marked => (marked.replace("|", " "), model.rank(marked)))
-  best_ranks = ranks.values().sorted()
-  expect found.map(division => (division.cost, division.word_count))
-    == best_ranks.first_items(limit)
-  expect Set.of(found.map(division => division.text)).size == found.size
+fn rank(division: Division) -> (Int, Int) { (division.cost, division.word_count) }
+
+fn expect_agreement(counts: Counts, text: Str, limit: Size = 200) {
+  (model, characters) = (Model.new(counts), Reading.new(text))
+  all = characters.divisions().map(words => model.division(characters, words))
+  best_ranks = all.map(rank).sorted()
+  restorer = counts.restorer()
+  found = restorer.divisions(text, limit)
   for division in found {
-    expect ranks.get(division.text) == (division.cost, division.word_count)
-  }
-}
-
-// The letters are few and the numbers are round, so that words overlap and costs tie.
-fn random_text(edit rng: random.Rng, alphabet: Str, size: Int) -> Text {
-  chars = List.filled_by(size, _ => Char(alphabet[rng.below(alphabet.size)]))
-  with_apostrophes(edit rng, Text.from_chars(chars))
-}
-
-// Puts apostrophes between some letters.
-fn with_apostrophes(edit rng: random.Rng, text: Str) -> Text {
-  var marked = ""
-  for at, byte in text.bytes {
-    if at > 0 and is_in_word(text[at - 1]) and is_in_word(byte) and rng.below(8) == 0 {
-      marked.push('\'')
-    }
-
-    marked.push_char(Char(byte))
+    expect all.filter(other => other.text == division.text) == [division]
   }
 
-  marked
+  expect found.map(rank) == best_ranks.first_items(limit)
+  expect Set.of(found.map(division => division.text)).size == found.size
+  expect restorer.restore(text) == found[0].text
 }
 
-fn random_word(edit rng: random.Rng) -> Text {
-  size = 1 + rng.below(3)
-  random_text(edit rng, "aaabbbA1", size)
+// What random texts and entries are made of, with a | between the pieces. Each has few letters, so
+// that words overlap.
+table Alphabet | pieces: Str {
+  ascii        | "a|a|a|a|b|b|b|b|A|A|B|1|1|c|'|'| |-"
+  joiners      | "a|a|a|A|A|A|1|'|’|\u{ad}|\u{ad}"
+  folding      | "s|s|S|ß|ß|ẞ|f|i|ﬀ|ﬃ|İ|’"
+  accents      | "e|é|e\u{301}|É|E\u{301}|q|q\u{323}\u{307}|Q\u{307}\u{323}|\u{ad}"
+  scripts      | "ς|Σ|ǅ|東|ー|한|\u{1112}\u{1161}\u{11ab}|क्षि|٣|3|🇫🇷|👩\u{200d}🚀"
+  phrases      | "a|a|a|b|b|A|aB|1| | |\r\n|\u{a0}|-|,|.|(|”"
 }
 
+fn random_text(edit rng: random.Rng, alphabet: Alphabet, size: Int) -> Text {
+  pieces = alphabet.pieces.split('|').list()
+  List.filled_by(size, _ => pieces[rng.below(pieces.size)]).join("")
+}
+
+// An entry may have several words, or none.
+fn random_entry(edit rng: random.Rng, alphabet: Alphabet) -> Text {
+  size = [0, 1, 1, 1, 2, 2, 2, 3, 3, 5][rng.below(10)]
+  random_text(edit rng, alphabet, size)
+}
+
+// The numbers are round, so that costs tie.
 fn random_count(edit rng: random.Rng) -> Int { [0, 1, 1, 2, 4, 8][rng.below(6)] }
 
-fn random_weight(edit rng: random.Rng) -> u16 { u16([0, 50, 100, 400][rng.below(4)]) }
+fn random_weight(edit rng: random.Rng) -> u16 { u16([0, 50, 100, 400, 65_535][rng.below(5)]) }
 
-fn random_model(edit rng: random.Rng) -> Model {
+fn random_counts(edit rng: random.Rng, alphabet: Alphabet) -> Counts {
   word_count = rng.below(10)
   pair_count = rng.below(12)
-  Model {
-    words: List.filled_by(word_count, _ => (random_word(edit rng), random_count(edit rng))),
+  Counts {
+    words: List.filled_by(
+      word_count,
+      _ => (random_entry(edit rng, alphabet), random_count(edit rng)),
+    ),
     pairs: List.filled_by(
       pair_count,
-      _ => (random_word(edit rng), random_word(edit rng), random_count(edit rng)),
+      _ => (
+        random_entry(edit rng, alphabet),
+        random_entry(edit rng, alphabet),
+        random_count(edit rng),
+      ),
     ),
     weights: Weights {
       unknown_word: random_weight(edit rng),
@@ -183,23 +175,34 @@ fn random_model(edit rng: random.Rng) -> Model {
   }
 }
 
-const text_alphabet = "aaaabbbbAAB11c -"
-
 test "the divisions are the best of all that there are" (seed: u64) {
   var rng = random.new(seed)
-  model = random_model(edit rng)
-  for size in 0..=8 {
-    text = random_text(edit rng, text_alphabet, size)
-    expect_agreement(model, text, [1, 2, 5, 200][rng.below(4)])
+  for alphabet in Alphabet.all {
+    counts = random_counts(edit rng, alphabet)
+    for size in 0..=8 {
+      text = random_text(edit rng, alphabet, size)
+      expect_agreement(counts, text, [1, 2, 5, 200][rng.below(4)])
+    }
   }
 }
 
 test "asking for more divisions doesn't change the first ones, even in a tie" (seed: u64) {
   var rng = random.new(seed)
-  model = random_model(edit rng)
-  restorer = Restorer.new(model.words, model.pairs, model.weights)
-  text = random_text(edit rng, text_alphabet, 20)
-  many = restorer.divisions(text, 12)
-  expect restorer.restore(text) == many[0].text
-  expect restorer.divisions(text, 3) == many.first_items(3)
+  for alphabet in Alphabet.all {
+    restorer = random_counts(edit rng, alphabet).restorer()
+    text = random_text(edit rng, alphabet, 20)
+    many = restorer.divisions(text, 12)
+    expect restorer.restore(text) == many[0].text
+    expect restorer.divisions(text, 3) == many.first_items(3)
+  }
+}
+
+const marks = `,;:!?.…)]}”([{“¿¡-/#"'’ ` + "\u{ad}"
+
+test "any one or two marks get the space that the rule gives them" {
+  (left, right) = (each("a", "A", "1", "www"), each("b", "B", "2"))
+  for first in marks.chars {
+    expect_agreement(Counts {}, "{first}{left}{first}{right}{first}")
+    for second in marks.chars { expect_agreement(Counts {}, "{left}{first}{second}{right}") }
+  }
 }

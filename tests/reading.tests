@@ -1,0 +1,167 @@
+// How the model reads a text, going by README.md and NOTES.md. It looks characters up in a list
+// that was written by hand, so it shares neither the package's code nor Unicode's tables.
+
+pub type Kind = small | capital | digit
+
+// Each visible character beyond ASCII that's part of a word, and the letters that it's looked up
+// by.
+const known_characters: List<(Text, Text, Kind)> = [
+  ("é", "é", :small),
+  ("e\u{301}", "é", :small),
+  ("É", "é", :capital),
+  ("E\u{301}", "é", :capital),
+  ("q\u{323}\u{307}", "q\u{323}\u{307}", :small),
+  ("Q\u{307}\u{323}", "q\u{323}\u{307}", :capital),
+  ("ß", "ss", :small),
+  ("ẞ", "ss", :capital),
+  ("ﬀ", "ff", :small),
+  ("ﬃ", "ffi", :small),
+  ("İ", "i\u{307}", :capital),
+  ("ς", "σ", :small),
+  ("Σ", "σ", :capital),
+  ("ǅ", "ǆ", :capital),
+  ("東", "東", :small),
+  ("ー", "ー", :small),
+  ("한", "한", :small),
+  ("\u{1112}\u{1161}\u{11ab}", "한", :small),
+  ("क्षि", "क्षि", :small),
+  ("٣", "٣", :digit),
+]
+
+// One visible letter or digit, and whatever stands between it and the next one.
+pub data Character { shape: Text, key: Text, kind: Kind, after: Text = "" }
+
+pub data Reading { before: Text = "", characters: List<Character> = [] }
+
+fn first_character(text: Str) -> Character? {
+  for (shape, key, kind) in known_characters {
+    if text.starts_with(shape) { return Character { shape, key, kind } }
+  }
+
+  kind: Kind = match text[0] {
+    'a'..='z' => :small
+    'A'..='Z' => :capital
+    '0'..='9' => :digit
+    else => return none
+  }
+
+  Character { shape: text.first_bytes(1), key: text.first_bytes(1).lower_ascii(), kind }
+}
+
+// This takes a Text, because `stet test` would damage a Str, and the model can only divide short
+// ones.
+pub fn Reading.new(text: Text) -> Reading {
+  var reading = Reading {}, rest: Str = text
+  while not rest.is_empty() {
+    if first_character(rest) is some(character) {
+      rest = rest.trim_prefix(character.shape)
+      reading.characters.push(character)
+    } else if rest.next_char() is some(mark) {
+      count = reading.characters.size
+      edit marks = if count == 0 { reading.before } else { reading.characters[count - 1].after }
+      marks.push_char(mark)
+    }
+  }
+
+  reading
+}
+
+// What stands between this character and the next, or none if it's the last.
+fn Reading.between(self, at: Int) -> Str? {
+  if at + 1 == @characters.size { return none }
+  @characters[at].after
+}
+
+fn Reading.touches_next(self, at: Int) -> Bool { @between(at) is some("" | "\u{ad}") }
+
+pub fn Reading.is_apostrophe_after(self, at: Int) -> Bool { @between(at) is some("'" | "’") }
+
+pub fn Reading.may_go_on(self, at: Int) -> Bool { @touches_next(at) or @is_apostrophe_after(at) }
+
+pub fn Reading.may_pair(self, at: Int) -> Bool {
+  @may_go_on(at) or @characters[at].after.chars.all(mark => " \t\r\n\u{a0}".chars.has(mark))
+}
+
+pub fn Reading.is_in_number(self, at: Int) -> Bool {
+  @touches_next(at) and @characters[at].kind is :digit and @characters[at + 1].kind is :digit
+}
+
+pub fn Reading.is_hint_after(self, at: Int) -> Bool {
+  if not @touches_next(at) { return false }
+  (here, next) = (@characters[at].kind, @characters[at + 1].kind)
+  if here is :digit or next is :digit { return here != next }
+  next is :capital
+    and (here is :small or @touches_next(at + 1) and @characters[at + 2].kind is :small)
+}
+
+// The characters from `first` to `last`, including both.
+pub data Word { first: Int, last: Int }
+
+pub fn Reading.key(self, word: Word) -> Text {
+  @characters[word.first..word.last + 1].map(character => character.key).join("")
+}
+
+pub fn Reading.hints_in(self, word: Word) -> Int {
+  var hints = 0
+  for at in word.first..word.last {
+    if @is_hint_after(at) { hints += 1 }
+  }
+
+  hints
+}
+
+// The words, if each goes on for as long as it may.
+pub fn Reading.whole_words(self) -> List<Word> {
+  var words = List<Word>(), first = 0
+  for last in 0..@characters.size {
+    if @may_go_on(last) { continue }
+    words.push(Word { first, last })
+    first = last + 1
+  }
+
+  words
+}
+
+// Every way to divide the characters from `first` on.
+pub fn Reading.divisions(self, first: Int = 0) -> List<List<Word>> {
+  if first == @characters.size { return [[]] }
+  var all = List<List<Word>>()
+  for last in first..@characters.size {
+    start: List<Word> = [Word { first, last }]
+    for rest in @divisions(last + 1) { all.push(start + rest) }
+    if not @may_go_on(last) { break }
+  }
+
+  all
+}
+
+// Writes the text with a | for each space that this division inserts.
+pub fn Reading.marked(self, words: [Word]) -> Text {
+  var text = @before
+  for at, character in @characters {
+    text.add(character.shape)
+    if not words.any(word => word.last == at) or at + 1 == @characters.size {
+      text.add(character.after)
+    } else if @may_go_on(at) {
+      text.add("{character.after}|")
+    } else {
+      text.add(marked_punctuation(text, character, @characters[at + 1]))
+    }
+  }
+
+  text
+}
+
+fn marked_punctuation(written: Str, left: Character, right: Character) -> Text {
+  marks = left.after
+  closing = Text.from_chars(marks.char_list().filter(mark => `,;:!?.…)]}”`.chars.has(mark)))
+  opening = Text.from_chars(marks.char_list().filter(mark => `([{“¿¡`.chars.has(mark)))
+  if closing + opening != marks { return marks }
+  if left.kind is :digit and right.kind is :digit { return marks }
+  if marks == "." {
+    starts_sentence = right.kind is :capital and left.kind is not :capital
+    if not starts_sentence or written.replace("|", "").ends_with("www") { return marks }
+  }
+
+  "{closing}|{opening}"
+}
