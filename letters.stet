@@ -52,11 +52,26 @@ pub spec fn is_division(letters: [Letter], ends: [Bool]) -> Bool {
   ends.size == letters.size and is_allowed(letters, ends)
 }
 
-// Each letter's space has a byte of the text to itself. And wherever a word may either end or go
-// on, the choice shows, since it puts a space before something that isn't one.
-pub spec fn has_room_for_spaces(text: [u8], letters: [Letter]) -> Bool {
+// Whether this byte is where one visible character ends and the next begins, or an end of the text.
+// The characters are Unicode's graphemes, counted off from the start.
+pub spec fn is_between_characters(text: Str, offset: Int) -> Bool {
+  decreases offset
+  claim if result { text.bytes.is_boundary(offset) }
+
+  if not text.bytes.is_boundary(offset) { return false }
+  offset == 0 or any start in 0..offset {
+    is_between_characters(text, start)
+      and offset == start + unicode.first_grapheme_size(text.last_bytes(text.size - start))
+  }
+}
+
+// Each letter's space has the start of a visible character to itself. And wherever a word may
+// either end or go on, the choice shows, since it puts a space before something that isn't one.
+pub spec fn has_room_for_spaces(text: Str, letters: [Letter]) -> Bool {
   (every letter in letters {
-    if letter.space_at is some(offset) { offset < text.size }
+    if letter.space_at is some(offset) {
+      offset < text.size and is_between_characters(text, offset)
+    }
   })
     and (every letter in letters {
       if letter.gap.may_end and letter.gap.may_go_on {
@@ -72,10 +87,13 @@ pub spec fn has_room_for_spaces(text: [u8], letters: [Letter]) -> Bool {
     }
 }
 
-// The glyphs are in the text's order, and none starts with a space.
-spec fn are_in(text: [u8], glyphs: [Glyph]) -> Bool {
+// The glyphs are whole characters in the text's order, and none starts with a space.
+spec fn are_in(text: Str, glyphs: [Glyph]) -> Bool {
   (every glyph in glyphs {
-    glyph.start < glyph.end <= text.size and text[glyph.start] != ' '
+    glyph.start < glyph.end <= text.size
+      and text[glyph.start] != ' '
+      and is_between_characters(text, glyph.start)
+      and is_between_characters(text, glyph.end)
   }) and every at in 1..glyphs.size { glyphs[at - 1].end <= glyphs[at].start }
 }
 
@@ -105,17 +123,28 @@ fn glyphs_of(text: Str) -> List<Glyph> {
   claim are_in(text, result)
 
   var glyphs = List<Glyph>(), start: Size = 0
-  for grapheme in unicode.graphemes(text) {
+  while start < text.size {
+    decreases text.size - start
+    invariant is_between_characters(text, start)
     invariant are_in(text, glyphs) and every glyph in glyphs { glyph.end <= start }
 
-    end = start + grapheme.size
-    shape = text.slice(start, end) else panic("the graphemes make up the text")
+    shape = character_at(text, start)
+    end = start + shape.size
     kind = kind_of(shape)
     if kind is :small | :capital | :digit { glyphs.push(Glyph { start, end, shape, kind }) }
     start = end
   }
 
   glyphs
+}
+
+// Returns the visible character that begins at this byte.
+fn character_at(text: Str, start: Size) -> Str {
+  proved require start < text.size and is_between_characters(text, start)
+  claim result.size > 0 and is_between_characters(text, start + result.size)
+  claim result == text.bytes[start..start + result.size]
+
+  unicode.first_graphemes(text.last_bytes(text.size - start), 1)
 }
 
 fn kind_of(shape: Str) -> Kind {
@@ -136,7 +165,11 @@ fn kind_of(shape: Str) -> Kind {
 
 // Returns the gap after glyphs[at], and where it takes a space.
 fn gap_after(text: Str, glyphs: [Glyph], at: Size) -> (Gap, Size?) {
-  claim if result.1 is some(offset) { glyphs[at].end <= offset <= glyphs[at + 1].start }
+  proved require at < glyphs.size and are_in(text, glyphs)
+  claim if result.1 is some(offset) {
+    glyphs[at].end <= offset <= glyphs[at + 1].start and is_between_characters(text, offset)
+  }
+
   claim if result.0.may_go_on { result.1 == glyphs[at + 1].start }
 
   next = glyphs.get(at + 1) else return (:stop, none)
@@ -145,8 +178,7 @@ fn gap_after(text: Str, glyphs: [Glyph], at: Size) -> (Gap, Size?) {
   if not is_unseen(between) {
     if unicode.trim(between).is_empty() { return (:space, none) }
     if text.first_bytes(next.start).ends_with("www.") { return (:stop, none) }
-    offset = space_in_punctuation(between, glyphs[at].kind, next.kind)
-    return (:stop, offset.map(size => glyphs[at].end + size))
+    return (:stop, space_in_punctuation(text, glyphs[at], next))
   }
 
   is_small_next = glyphs.get(at + 2) is some(third)
@@ -175,13 +207,35 @@ table gap_between(left: Kind, right: Kind, is_small_next: Bool) -> Gap {
 
 // Returns where a space goes in the marks between two words, as in "late, so" or "it. (Then". This
 // is a fixed rule, and has no cost.
-fn space_in_punctuation(marks: Str, left: Kind, right: Kind) -> Size? {
-  claim if result is some(offset) { offset <= marks.size }
+fn space_in_punctuation(text: Str, left: Glyph, right: Glyph) -> Size? {
+  proved require is_between_characters(text, left.end)
+  claim if result is some(offset) {
+    left.end <= offset <= right.start and is_between_characters(text, offset)
+  }
 
   // These are left as in "1,000", "12:30", "example.com" and "U.S.A".
-  if left is :digit and right is :digit { return none }
-  if marks == "." and (left is :capital or right is not :capital) { return none }
+  if left.kind is :digit and right.kind is :digit { return none }
+  is_lone_dot = text_between(text, left, right) == "."
+  if is_lone_dot and (left.kind is :capital or right.kind is not :capital) { return none }
 
-  (closing, rest) = unicode.split_prefix_where(marks, c => closing_marks.chars.has(c))
-  if rest.chars.all(c => opening_marks.chars.has(c)) { closing.size } else { none }
+  closed = skip_marks(text, left.end, closing_marks)
+  if skip_marks(text, closed, opening_marks) == right.start { closed } else { none }
+}
+
+// Returns where a run of these marks ends.
+fn skip_marks(text: Str, start: Size, marks: Str) -> Size {
+  proved require is_between_characters(text, start)
+  claim result >= start and is_between_characters(text, result)
+
+  var end = start
+  while end < text.size {
+    decreases text.size - end
+    invariant end >= start and is_between_characters(text, end)
+
+    character = character_at(text, end)
+    if not marks.contains(character) { break }
+    end += character.size
+  }
+
+  end
 }

@@ -5,7 +5,7 @@
 
 pub module
 
-import ./letters { Letter, is_division, letters_of }
+import ./letters { Letter, is_between_characters, is_division, letters_of }
 import ./lexicon { Lexicon }
 import ./pricing { Prices }
 import ./search { outranks }
@@ -48,6 +48,7 @@ pub fn Restorer.restore(self, text: Str) -> Text {
   // It's the text with the spaces of one division. No other is cheaper, or as cheap in fewer words.
   claim any best: Division {
     result == spaced(text, best.inserted_at, 0)
+      and (every offset in best.inserted_at { is_between_characters(text, offset) })
       and (any ends: List<Bool> { is_division(parts, ends) and @describes(best, parts, ends) })
       and every ends: List<Bool> {
         if is_division(parts, ends) { @is_as_good(best, parts, ends) }
@@ -72,6 +73,11 @@ pub fn Restorer.divisions(self, text: Str, limit: Size = 5) -> List<Division> {
 
   claim every division in result {
     division.text.bytes.filter(byte => byte != ' ') == text.bytes.filter(byte => byte != ' ')
+  }
+
+  // No space goes inside a visible character, as between a letter and its accent.
+  claim every division in result {
+    every offset in division.inserted_at { is_between_characters(text, offset) }
   }
 
   // There's always a first division, and no other costs less.

@@ -1,3 +1,5 @@
+import unicode
+
 const english: List<(Text, Int)> = [
   ("the", 5000),
   ("a", 2500),
@@ -136,4 +138,22 @@ test "taking out the inserted spaces gives back any text" (text: Text) {
 test "a pair counts for nothing if either entry has no word, even as a spelling" {
   pair: (Text, Text, Int) = each(("iPhone", "?!", 1), ("?!", "iPhone", 1))
   expect Restorer.new([("iphone", 1)], [pair]).divisions("iPhone")[0].cost == 800
+}
+
+// Characters that join their neighbors into one visible character, and some for them to join.
+const joining = "aA1,.(' \r\n\u{ad}\u{301}\u{200d}\u{fe0f}\u{20e3}\u{600}\u{d4e}\u{e33}\u{ff9e}"
+  + "\u{915}\u{94d}\u{93f}\u{1112}\u{1161}\u{11ab}\u{1f1eb}\u{2139}\u{1f469}"
+
+test "no space goes inside a visible character" {
+  restorer = Restorer.new([])
+  for first in joining.chars {
+    for second in joining.chars {
+      for third in joining.chars {
+        text = "a{first}{second}{third}B"
+        for division in restorer.divisions(text, 16) {
+          expect division.inserted_at.all(offset => unicode.grapheme_start(text, offset) == offset)
+        }
+      }
+    }
+  }
 }

@@ -27,7 +27,7 @@ pub proof fn only_adds_spaces(text: [u8], offsets: [Size], from: Int) {
 
 // Two divisions that differ are written differently.
 pub proof fn choices_show(
-  text: [u8],
+  text: Str,
   letters: [Letter],
   a: [Bool],
   a_offsets: [Size],
