@@ -1,6 +1,7 @@
 // Reads a text as the letters of its words, and the gaps between them. Digits count as letters.
 
 import unicode
+import ./limits { max_letters, too_large }
 
 // Text that was extracted from a page often has these unseen inside its words.
 const soft_hyphen = "\u{ad}"
@@ -100,6 +101,7 @@ spec fn are_in(text: Str, glyphs: [Glyph]) -> Bool {
 pub fn letters_of(text: Str) -> List<Letter> {
   claim result.is_empty() or result[result.size - 1].gap is :stop
   claim has_room_for_spaces(text, result)
+  claim result.size <= max_letters
 
   glyphs = glyphs_of(text)
   var letters = List<Letter>()
@@ -111,13 +113,17 @@ pub fn letters_of(text: Str) -> List<Letter> {
 
     (gap, space_at) = gap_after(text, glyphs, at)
     var keys = unicode.name_key(glyph.shape).char_list()
-    last = keys.pop() else panic("a letter folds to at least one letter")
+    last = keys.pop() else folds_to_nothing()
     for key in keys { letters.push(Letter { key, gap: :inside, space_at: none }) }
     letters.push(Letter { key: last, gap, space_at })
   }
 
+  if letters.size > max_letters { too_large() }
   letters
 }
+
+// No letter does, in Unicode's tables. test/every_character.stet tries them all.
+pub fn folds_to_nothing() -> never { panic("a letter folds to at least one letter") }
 
 fn glyphs_of(text: Str) -> List<Glyph> {
   claim are_in(text, result)
@@ -148,10 +154,11 @@ fn character_at(text: Str, start: Size) -> Str {
 }
 
 fn kind_of(shape: Str) -> Kind {
-  claim shape.size > 0 and (result is :space or shape[0] != ' ')
+  proved require shape.size > 0
+  claim result is :space or shape[0] != ' '
 
   var rest = shape
-  first = rest.next_char() else panic("a grapheme isn't empty")
+  first = rest.next_char() else never
 
   // A few letters join whatever follows them into one grapheme, even a space.
   if first.is_space() or rest.next_back() is some(last) and last.is_space() { return :space }
@@ -188,7 +195,9 @@ fn gap_after(text: Str, glyphs: [Glyph], at: Size) -> (Gap, Size?) {
 }
 
 fn text_between(text: Str, left: Glyph, right: Glyph) -> Str {
-  text.slice(left.end, right.start) else panic("glyphs are in the text's order")
+  proved require left.end <= right.start, text.is_boundary(left.end), text.is_boundary(right.start)
+
+  text.slice(left.end, right.start) else never
 }
 
 // Two glyphs touch if this is all that stands between them.
@@ -208,7 +217,8 @@ table gap_between(left: Kind, right: Kind, is_small_next: Bool) -> Gap {
 // Returns where a space goes in the marks between two words, as in "late, so" or "it. (Then". This
 // is a fixed rule, and has no cost.
 fn space_in_punctuation(text: Str, left: Glyph, right: Glyph) -> Size? {
-  proved require is_between_characters(text, left.end)
+  proved require is_between_characters(text, left.end), is_between_characters(text, right.start)
+  proved require left.end <= right.start
   claim if result is some(offset) {
     left.end <= offset <= right.start and is_between_characters(text, offset)
   }

@@ -9,7 +9,7 @@ pub type Node = Size
 pub const root: Node = 0
 
 // Counts are added up in an i128, so no share of their total takes more than 127 bits.
-const max_cost = 12_700
+pub const max_cost = 12_700
 
 pub type Cost = Int where 0 <= it <= max_cost
 
@@ -18,7 +18,7 @@ pub type Lexicon {
   word_costs: Map<Node, Cost> = Map(),
   pair_costs: Map<(Node, Node), Cost> = Map(),
   pair_leaders: Set<Node> = Set(),
-  spelled_hints: Map<Node, Int> = Map(),
+  spelled_hints: Map<Node, Size> = Map(),
   // The cost of the rarest counted word, or 0 if there are none.
   pub readonly rarest_cost: Cost = 0,
 }
@@ -54,7 +54,7 @@ pub fn Lexicon.pair_cost(self, first: Node, second: Node) -> Cost? {
 pub fn Lexicon.leads_a_pair(self, word: Node) -> Bool { @pair_leaders.has(word) }
 
 // Returns the most hints that an entry had inside this word. "iPhone" and "mp3" each have one.
-pub fn Lexicon.own_hints(self, word: Node) -> Int { @spelled_hints.get(word) else 0 }
+pub fn Lexicon.own_hints(self, word: Node) -> Size { @spelled_hints.get(word) else 0 }
 
 fn Lexicon.count_words(edit self, words: [(Text, Int)]) -> Map<Node, i128> {
   var counts = Map<Node, i128>()

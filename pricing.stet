@@ -4,7 +4,8 @@
 // only the cheapest few are worth following, and the search needs no limit on a word's length.
 
 import ./letters { Gap, Letter }
-import ./lexicon { Lexicon, Node, root }
+import ./lexicon { Lexicon, Node, max_cost, root }
+import ./limits { max_letters }
 
 // The costs that don't come from the counts. They're in hundredths of a bit, like all others.
 pub data Weights {
@@ -39,8 +40,21 @@ pub const start = Place {}
 
 pub data Step { place: Place, cost: Int }
 
+// The most that one letter can cost, by starting an unknown word and going against a hint.
+pub const max_letter_cost = max_cost + 3 * 65_535
+
+// Whether this many letters could have run up what the place holds.
+pub spec fn Place.is_within(self, letter_count: Int) -> Bool {
+  0 <= @owed <= letter_count * max_letter_cost and 0 <= @hints <= letter_count
+}
+
 // Reads one letter, and then either ends its word or goes on with it.
 pub fn Prices.step(self, place: Place, letter: Letter, ends_word: Bool) -> Step {
+  proved require place.is_within(max_letters)
+  claim never panics
+  claim result.cost >= 0 and result.place.owed >= 0 and 0 <= result.place.hints <= place.hints + 1
+  claim result.cost + result.place.owed <= place.owed + max_letter_cost
+
   reached = @after_letter(place, letter.key)
   if ends_word { @end_word(reached, letter.gap) } else { @go_on(reached, letter.gap) }
 }
@@ -49,7 +63,10 @@ pub fn Prices.step(self, place: Place, letter: Letter, ends_word: Bool) -> Step 
 pub spec data Walk { place: Place, cost: Int }
 
 pub spec fn Prices.walk(self, letters: [Letter], ends: [Bool]) -> Walk {
-  if ends.size == 0 or ends.size > letters.size { return Walk { place: start, cost: 0 } }
+  claim result.place.is_within(ends.size)
+  claim result.cost >= 0 and result.cost + result.place.owed <= ends.size * max_letter_cost
+
+  if not 0 < ends.size <= min(letters.size, max_letters) { return Walk { place: start, cost: 0 } }
   last = ends.size - 1
   before = @walk(letters, ends[..last])
   step = @step(before.place, letters[last], ends[last])
@@ -57,6 +74,8 @@ pub spec fn Prices.walk(self, letters: [Letter], ends: [Bool]) -> Walk {
 }
 
 fn Prices.after_letter(self, place: Place, key: Char) -> Place {
+  proved require place.is_within(max_letters)
+
   opening = if place.node == root { @unknown_word_cost() } else { 0 }
   Place {
     ..place,
@@ -66,6 +85,8 @@ fn Prices.after_letter(self, place: Place, key: Char) -> Place {
 }
 
 fn Prices.end_word(self, place: Place, gap: Gap) -> Step {
+  proved require place.is_within(max_letters + 1)
+
   may_pair = gap is not :stop and place.node is some(word) and @lexicon.leads_a_pair(word)
   Step {
     place: if may_pair { Place { previous: place.node } } else { start },
@@ -82,6 +103,8 @@ fn Prices.ending_cost(self, gap: Gap) -> u16 {
 }
 
 fn Prices.go_on(self, reached: Place, gap: Gap) -> Step {
+  proved require reached.is_within(max_letters + 1)
+
   var place = reached
   if gap is :hint {
     place.owed += @weights.strong_hint
@@ -98,6 +121,8 @@ fn Prices.go_on(self, reached: Place, gap: Gap) -> Step {
 
 // What's left to pay for a word that ends at this place.
 fn Prices.word_cost(self, place: Place) -> Int {
+  proved require place.is_within(max_letters + 1)
+
   word = place.node else return place.owed
   counted = @counted_cost(place.previous, word) else return place.owed
   ignored_hints = max(place.hints - @lexicon.own_hints(word), 0)

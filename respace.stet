@@ -7,6 +7,7 @@ pub module
 
 import ./letters { Letter, is_between_characters, is_division, letters_of }
 import ./lexicon { Lexicon }
+import ./limits { too_large }
 import ./pricing { Prices }
 import ./search { outranks }
 import ./spacing { are_rising, are_spaces_of, spaced }
@@ -43,6 +44,7 @@ pub fn Restorer.restore(self, text: Str) -> Text {
   spec parts = letters_of(text)
 
   claim terminates
+  claim never panics except [too_large, letters.folds_to_nothing]
   claim result.bytes.filter(byte => byte != ' ') == text.bytes.filter(byte => byte != ' ')
 
   // It's the text with the spaces of one division. No other is cheaper, or as cheap in fewer words.
@@ -64,6 +66,7 @@ pub fn Restorer.divisions(self, text: Str, limit: Size = 5) -> List<Division> {
   spec parts = letters_of(text)
 
   claim terminates
+  claim never panics except [too_large, letters.folds_to_nothing]
 
   // Each division is the text with a space before each byte of `inserted_at`, and no other change.
   claim every division in result {

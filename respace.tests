@@ -157,3 +157,10 @@ test "no space goes inside a visible character" {
     }
   }
 }
+
+test "the highest weights add up exactly" {
+  most: u16 = 65_535
+  weights = Weights { unknown_word: most, unknown_letter: most, weak_hint: most, strong_hint: most }
+  best = Restorer.new([], weights: weights).divisions("a1".repeat(10_000), 1)[0]
+  expect best.cost == 40_000 * 65_535 and best.word_count == 1
+}

@@ -4,6 +4,7 @@
 part proofs/search
 
 import ./letters { Letter, is_allowed, is_division }
+import ./limits { max_letters }
 import ./pricing { Place, Prices, start }
 
 // A division, which says for each letter whether a word ends there.
@@ -31,6 +32,7 @@ type Frontier = Map<Place, List<Path>>
 // Returns the best divisions in order: `limit` of them, or all that there are if that's fewer.
 pub fn cheapest(prices: Prices, letters: [Letter], limit: Size) -> List<Found> {
   proved require letters.is_empty() or letters[letters.size - 1].gap is :stop
+  proved require letters.size <= max_letters
   claim result.size <= limit
   claim every found in result {
     is_division(letters, found.ends)
@@ -68,7 +70,10 @@ pub fn cheapest(prices: Prices, letters: [Letter], limit: Size) -> List<Found> {
     frontier = advanced(prices, letters, at, frontier, limit)
   }
 
-  paths = frontier.get(start) else panic("the last letter ends a word")
+  // Ending a word wherever one may end is a division, so some path has come back to the start.
+  spec shortest = letters.map(letter => letter.gap.may_end)
+  prove is_division(letters, shortest) and prices.walk(letters, shortest).place == start
+  paths = frontier.get(start) else never
   found =
     paths.map(path => Found { ends: path.ends(), cost: path.cost, word_count: path.word_count })
   prove every ends: List<Bool> {
@@ -88,7 +93,7 @@ fn advanced(
   frontier: Frontier,
   limit: Size,
 ) -> Frontier {
-  proved require at < letters.size and limit > 0
+  proved require at < letters.size <= max_letters and limit > 0
   proved require is_sound(prices, letters, at, frontier, limit)
   proved require is_complete(prices, letters, at, frontier, limit)
   claim is_sound(prices, letters, at + 1, result, limit)
@@ -132,7 +137,9 @@ fn follow(
   ends_word: Bool,
   limit: Size,
 ) {
-  proved require at < letters.size and limit > 0 and letters[at].gap.allows(ends_word)
+  proved require at < letters.size <= max_letters
+    and limit > 0
+    and letters[at].gap.allows(ends_word)
   proved require are_sound(prices, letters, at, place, paths, limit)
   proved require is_sound(prices, letters, at + 1, next, limit)
   proved require every _, kept in next {
@@ -234,6 +241,8 @@ fn merged(left: [Path], right: [Path], limit: Size) -> List<Path> {
 fn Path.beats(self, other: Path) -> Bool { (@cost, @word_count) < (other.cost, other.word_count) }
 
 fn Path.extended(self, ends_word: Bool, step_cost: Int) -> Path {
+  proved require 0 <= @cost + step_cost <= Int.max_value()
+  proved require @word_count <= @choices().size < max_letters
   claim result.choices() == @choices() + [ends_word]
 
   cost = @cost + step_cost

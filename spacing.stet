@@ -44,7 +44,7 @@ pub fn space_offsets(letters: [Letter], ends: [Bool]) -> List<Size> {
 }
 
 pub fn with_spaces(text: Str, offsets: [Size]) -> Text {
-  proved require are_rising(text, offsets)
+  proved require are_rising(text, offsets), every offset in offsets { text.is_boundary(offset) }
   claim result == spaced(text, offsets, 0)
 
   var written = "", done: Size = 0
@@ -64,5 +64,7 @@ pub fn with_spaces(text: Str, offsets: [Size]) -> Text {
 }
 
 fn piece(text: Str, from: Size, to: Size) -> Str {
-  text.slice(from, to) else panic("spaces go between characters, from left to right")
+  proved require from <= to, text.is_boundary(from), text.is_boundary(to)
+
+  text.slice(from, to) else never
 }

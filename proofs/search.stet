@@ -70,7 +70,8 @@ spec fn are_sound(
   paths: [Path],
   limit: Int,
 ) -> Bool {
-  paths.size <= limit
+  place.is_within(done)
+    and paths.size <= limit
     and is_in_order(paths)
     and are_different(paths)
     and every path in paths { is_real(prices, letters, done, place, path) }
@@ -129,7 +130,7 @@ spec fn comes_from(
 }
 
 proof fn one_more_choice(prices: Prices, letters: [Letter], ends: [Bool], ends_word: Bool) {
-  require ends.size < letters.size
+  require ends.size < letters.size <= max_letters
 
   spec before = prices.walk(letters, ends)
   spec after = prices.walk(letters, ends + [ends_word])
