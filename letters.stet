@@ -44,6 +44,14 @@ type Kind = small | capital | digit | space | symbol
 // One visible character of a word, which is text[start..end].
 data Glyph { start: Size, end: Size, shape: Str, kind: Kind }
 
+// What a word is looked up by.
+pub spec fn key_of(word: [Letter]) -> [Char] { word.map(letter => letter.key) }
+
+// The number of hints that a word runs across.
+pub spec fn hints_in(word: [Letter]) -> Int {
+  if word.size == 0 { 0 } else { word[..word.size - 1].count(letter => letter.gap is :hint) }
+}
+
 // Whether these are fair choices for the first letters. Each says if a word ends at its letter.
 pub spec fn is_allowed(letters: [Letter], ends: [Bool]) -> Bool {
   ends.size <= letters.size and every at, ends_word in ends { letters[at].gap.allows(ends_word) }

@@ -22,6 +22,8 @@ pub type Lexicon {
   // The cost of the rarest counted word, or 0 if there are none.
   pub readonly rarest_cost: Cost = 0,
 }
+  claim every _, child in @children { child != root }
+  claim every pair, _ in @pair_costs { @pair_leaders.has(pair.0) }
 
 // A count was below zero. The entry is what it was given for.
 pub data NegativeCount { entry: Text }
@@ -42,6 +44,14 @@ pub fn Lexicon.new(words: [(Text, Int)], pairs: [(Text, Text, Int)] = []) -> Lex
 
 // Returns none if no word of the lexicon starts with those letters.
 pub fn Lexicon.child(self, parent: Node, key: Char) -> Node? { @children.get((parent, key)) }
+
+// The node that these letters lead to.
+pub spec fn Lexicon.node_of(self, key: [Char]) -> Node? {
+  claim (result == root) == (key.size == 0)
+
+  if key.size == 0 { return root }
+  @child(try @node_of(key[..key.size - 1]), key[key.size - 1])
+}
 
 // Returns none if the word wasn't counted.
 pub fn Lexicon.word_cost(self, word: Node) -> Cost? { @word_costs.get(word) }

@@ -3,7 +3,9 @@
 // All that later costs depend on is kept in a Place. So of the divisions that reach the same place,
 // only the cheapest few are worth following, and the search needs no limit on a word's length.
 
-import ./letters { Gap, Letter }
+part price_list, proofs/pricing
+
+import ./letters { Gap, Letter, hints_in, is_division, key_of }
 import ./lexicon { Lexicon, Node, max_cost, root }
 import ./limits { max_letters }
 

@@ -86,7 +86,7 @@ pub fn Restorer.divisions(self, text: Str, limit: Size = 5) -> List<Division> {
   // There's always a first division, and no other costs less.
   claim result.is_empty() == (limit == 0)
   claim every ends: List<Bool> {
-    if limit > 0 and is_division(parts, ends) { result[0].cost <= @prices.walk(parts, ends).cost }
+    if limit > 0 and is_division(parts, ends) { result[0].cost <= @prices.total(parts, ends) }
   }
 
   // They all read differently, and come in order of cost, with ties going to fewer words.
@@ -97,7 +97,7 @@ pub fn Restorer.divisions(self, text: Str, limit: Size = 5) -> List<Division> {
     }
   }
 
-  // Each is a real division, with its own cost and number of words.
+  // Each is a real division, with its own number of words, and costs the sum of their prices.
   claim every division in result {
     any ends: List<Bool> {
       is_division(parts, ends) and @describes(division, parts, ends)
@@ -116,6 +116,12 @@ pub fn Restorer.divisions(self, text: Str, limit: Size = 5) -> List<Division> {
   all_letters = letters_of(text)
   best = search.cheapest(@prices, all_letters, limit)
   prove is_division(parts, parts.map(letter => letter.gap.may_end))
+  prove every ends: List<Bool> {
+    if is_division(parts, ends) { @prices.walk(parts, ends).cost == @prices.total(parts, ends) }
+  } by {
+    pricing.walk_is_total(@prices, parts, ends)
+  }
+
   var written = List<Division>()
   for at, found in best {
     invariant written.size == at
@@ -159,16 +165,11 @@ pub fn Restorer.divisions(self, text: Str, limit: Size = 5) -> List<Division> {
 // Whether the division has the spaces, the cost and the words that these choices give.
 spec fn Restorer.describes(self, division: Division, parts: [Letter], ends: [Bool]) -> Bool {
   are_spaces_of(division.inserted_at, parts, ends)
-    and division.cost == @prices.walk(parts, ends).cost
+    and division.cost == @prices.total(parts, ends)
     and division.word_count == ends.count_of(true)
 }
 
 // Whether the division is cheaper than these choices, or as cheap with no more words.
 spec fn Restorer.is_as_good(self, division: Division, parts: [Letter], ends: [Bool]) -> Bool {
-  not outranks(
-    @prices.walk(parts, ends).cost,
-    ends.count_of(true),
-    division.cost,
-    division.word_count,
-  )
+  not outranks(@prices.total(parts, ends), ends.count_of(true), division.cost, division.word_count)
 }

@@ -1,0 +1,79 @@
+// README.md's costs, word by word, as the claims use them. None of this runs. It must call nothing
+// in pricing.stet, which is proved to agree with it.
+
+part of pricing
+
+// What a division costs: the sum of its words. Each choice says if a word ends at its letter.
+pub spec fn Prices.total(self, letters: [Letter], ends: [Bool]) -> Int {
+  decreases ends.size
+
+  if not 0 < ends.size <= letters.size { return 0 }
+  earlier = ends[..word_start(ends[..ends.size - 1])]
+  @total(letters, earlier)
+    + @price(word_to_pair(letters, earlier), letters[earlier.size..ends.size])
+    + @price_to_end(letters[ends.size - 1].gap)
+}
+
+// Where the word begins that these choices leave unfinished.
+spec fn word_start(ends: [Bool]) -> Int {
+  claim 0 <= result <= ends.size
+
+  if ends.size == 0 or ends[ends.size - 1] { ends.size } else { word_start(ends[..ends.size - 1]) }
+}
+
+// The last of these words, or no letters if punctuation follows it.
+spec fn word_to_pair(letters: [Letter], ends: [Bool]) -> [Letter] {
+  if not 0 < ends.size <= letters.size or letters[ends.size - 1].gap is :stop { return [] }
+  letters[word_start(ends[..ends.size - 1])..ends.size]
+}
+
+// A word takes the cheapest price that applies to it.
+spec fn Prices.price(self, previous: [Letter], word: [Letter]) -> Int {
+  decreases word.size
+
+  unknown = @lexicon.rarest_cost + @weights.unknown_word + @price_of_unknown(word)
+  whole = min(unknown, @price_if_counted(previous, word) else unknown)
+  stem = stem_size(word)
+  if stem == 0 { return whole }
+  min(whole, @price(previous, word[..stem]) + @price_of_unknown(word[stem..]))
+}
+
+spec fn Prices.price_of_unknown(self, letters: [Letter]) -> Int {
+  letters.size * @weights.unknown_letter + hints_in(letters) * @weights.strong_hint
+}
+
+// The price of a word that was counted, alone or as the second of a pair.
+spec fn Prices.price_if_counted(self, previous: [Letter], word: [Letter]) -> Int? {
+  node = try @lexicon.node_of(key_of(word))
+  penalty = max(hints_in(word) - @lexicon.own_hints(node), 0) * @weights.weak_hint
+  alone = @lexicon.word_cost(node)
+  if previous.size > 0
+      and @lexicon.node_of(key_of(previous)) is some(first)
+      and @lexicon.pair_cost(first, node) is some(paired) {
+    return min(paired, alone else paired) + penalty
+  }
+
+  (try alone) + penalty
+}
+
+// The number of letters before the last apostrophe inside a word, or 0 if it has none.
+spec fn stem_size(word: [Letter]) -> Int {
+  claim result == 0 or 0 < result < word.size
+
+  if word.size < 2 { return 0 }
+  if word[word.size - 2].gap is :apostrophe {
+    word.size - 1
+  } else {
+    stem_size(word[..word.size - 1])
+  }
+}
+
+spec fn Prices.price_to_end(self, gap: Gap) -> Int {
+  if gap is :in_number {
+    @weights.strong_hint
+  } else if gap is :apostrophe {
+    @weights.weak_hint
+  } else {
+    0
+  }
+}
