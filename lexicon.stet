@@ -1,12 +1,9 @@
 // Turns counts into whole-number costs, and keeps them in a trie. A cost is in hundredths of a bit,
 // so a word that's half as common costs 100 more.
 
-import ./letters { Letter, letters_of }
-
-// A node of the trie, which stands for the letters that lead to it.
-pub type Node = Size
-
-pub const root: Node = 0
+import ./entries { most_hints, run_start, spellings_in }
+import ./letters { Letter, key_of, letters_of }
+import ./trie { Node, Trie, no_two_keys_share_a_node, root }
 
 // Counts are added up in an i128, so no share of their total takes more than 127 bits.
 pub const max_cost = 12_700
@@ -14,7 +11,7 @@ pub const max_cost = 12_700
 pub type Cost = Int where 0 <= it <= max_cost
 
 pub type Lexicon {
-  children: Map<(Node, Char), Node> = Map(),
+  pub readonly trie: Trie = Trie.new(),
   word_costs: Map<Node, Cost> = Map(),
   pair_costs: Map<(Node, Node), Cost> = Map(),
   pair_leaders: Set<Node> = Set(),
@@ -22,7 +19,7 @@ pub type Lexicon {
   // The cost of the rarest counted word, or 0 if there are none.
   pub readonly rarest_cost: Cost = 0,
 }
-  claim every _, child in @children { child != root }
+  claim every word, _ in @spelled_hints { @trie.has(word) }
   claim every pair, _ in @pair_costs { @pair_leaders.has(pair.0) }
 
 // A count was below zero. The entry is what it was given for.
@@ -42,17 +39,6 @@ pub fn Lexicon.new(words: [(Text, Int)], pairs: [(Text, Text, Int)] = []) -> Lex
   lexicon
 }
 
-// Returns none if no word of the lexicon starts with those letters.
-pub fn Lexicon.child(self, parent: Node, key: Char) -> Node? { @children.get((parent, key)) }
-
-// The node that these letters lead to.
-pub spec fn Lexicon.node_of(self, key: [Char]) -> Node? {
-  claim (result == root) == (key.size == 0)
-
-  if key.size == 0 { return root }
-  @child(try @node_of(key[..key.size - 1]), key[key.size - 1])
-}
-
 // Returns none if the word wasn't counted.
 pub fn Lexicon.word_cost(self, word: Node) -> Cost? { @word_costs.get(word) }
 
@@ -65,6 +51,17 @@ pub fn Lexicon.leads_a_pair(self, word: Node) -> Bool { @pair_leaders.has(word) 
 
 // Returns the most hints that an entry had inside this word. "iPhone" and "mp3" each have one.
 pub fn Lexicon.own_hints(self, word: Node) -> Size { @spelled_hints.get(word) else 0 }
+
+// Claims look costs and hints up by the words' letters.
+pub spec fn Lexicon.cost_alone(self, key: [Char]) -> Cost? { @word_cost(try @trie.node_of(key)) }
+
+pub spec fn Lexicon.cost_paired(self, first: [Char], second: [Char]) -> Cost? {
+  @pair_cost(try @trie.node_of(first), try @trie.node_of(second))
+}
+
+pub spec fn Lexicon.hints_spelled(self, key: [Char]) -> Int {
+  if @trie.node_of(key) is some(word) { @own_hints(word) } else { 0 }
+}
 
 fn Lexicon.count_words(edit self, words: [(Text, Int)]) -> Map<Node, i128> {
   var counts = Map<Node, i128>()
@@ -113,19 +110,56 @@ fn Lexicon.price_pairs(edit self, counts: Map<(Node, Node), i128>, word_counts: 
 // Adds each word of an entry to the trie. An entry is read just as a text is, so "well-known" has
 // two words. Kept whole, it could never match.
 fn Lexicon.add_words(edit self, entry: [Letter]) -> List<Node> {
+  claim @trie.extends(old @trie) and @are_nodes_of(result, spellings_in(entry))
+  claim identical(self, Lexicon { ..old self, trie: @trie, spelled_hints: @spelled_hints })
+  claim every key: List<Char> {
+    @hints_spelled(key) == max((old self).hints_spelled(key), most_hints(spellings_in(entry), key))
+  }
+
   var words = List<Node>(), node = root, hints = 0
-  for letter in entry {
-    unused = @children.size + 1
-    node = @children.get_or_insert((node, letter.key), unused)
+  for at, letter in entry {
+    invariant @trie.extends(old @trie) and @are_nodes_of(words, spellings_in(entry[..at]))
+    invariant identical(self, Lexicon { ..old self, trie: @trie, spelled_hints: @spelled_hints })
+    invariant @trie.node_of(key_of(entry[run_start(entry[..at])..at])) == node
+    invariant hints == entry[run_start(entry[..at])..at].count(earlier => earlier.gap is :hint)
+    invariant every key: List<Char> {
+      @hints_spelled(key)
+        == max((old self).hints_spelled(key), most_hints(spellings_in(entry[..at]), key))
+    }
+
+    spec begun = entry[run_start(entry[..at])..at]
+    spec word = entry[run_start(entry[..at])..at + 1]
+    prove entry[..at + 1][..at] == entry[..at] and word == entry[..at + 1][run_start(entry[..at])..]
+    prove word[..word.size - 1] == begun and key_of(word)[..word.size - 1] == key_of(begun)
+    node = @trie.add_child(node, letter.key)
+    prove @trie.node_of(key_of(word)) == node
     if letter.gap is :hint { hints += 1 }
     if not letter.gap.may_go_on {
       words.push(node)
-      if hints > @own_hints(node) { @spelled_hints[node] = hints }
+      @add_spelling(node, hints, proof_only(key_of(word)))
       (node, hints) = (root, 0)
     }
   }
 
   words
+}
+
+fn Lexicon.add_spelling(edit self, word: Node, hints: Size, key: ProofOnly<List<Char>>) {
+  proved require @trie.node_of(key) == word
+  claim identical(self, Lexicon { ..old self, spelled_hints: @spelled_hints })
+  claim every other: List<Char> {
+    @hints_spelled(other)
+      == max((old self).hints_spelled(other), if other == key { hints } else { 0 })
+  } by {
+    no_two_keys_share_a_node(@trie, key, other)
+  }
+
+  if hints > @own_hints(word) { @spelled_hints[word] = hints }
+}
+
+spec fn Lexicon.are_nodes_of(self, nodes: [Node], spellings: [entries.Spelling]) -> Bool {
+  nodes.size == spellings.size
+    and every at, node in nodes { @trie.node_of(spellings[at].key) == node }
 }
 
 fn cost_of_share(count: i128, total: i128) -> Cost {

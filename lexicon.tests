@@ -1,6 +1,6 @@
 fn Lexicon.find(self, word: Str) -> Node? {
   var node = root
-  for key in word.chars { node = try @child(node, key) }
+  for key in word.chars { node = try @trie.child(node, key) }
   node
 }
 

@@ -44,12 +44,10 @@ spec fn Prices.price_of_unknown(self, letters: [Letter]) -> Int {
 
 // The price of a word that was counted, alone or as the second of a pair.
 spec fn Prices.price_if_counted(self, previous: [Letter], word: [Letter]) -> Int? {
-  node = try @lexicon.node_of(key_of(word))
-  penalty = max(hints_in(word) - @lexicon.own_hints(node), 0) * @weights.weak_hint
-  alone = @lexicon.word_cost(node)
-  if previous.size > 0
-      and @lexicon.node_of(key_of(previous)) is some(first)
-      and @lexicon.pair_cost(first, node) is some(paired) {
+  key = key_of(word)
+  penalty = max(hints_in(word) - @lexicon.hints_spelled(key), 0) * @weights.weak_hint
+  alone = @lexicon.cost_alone(key)
+  if previous.size > 0 and @lexicon.cost_paired(key_of(previous), key) is some(paired) {
     return min(paired, alone else paired) + penalty
   }
 

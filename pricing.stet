@@ -6,8 +6,9 @@
 part price_list, proofs/pricing
 
 import ./letters { Gap, Letter, hints_in, is_division, key_of }
-import ./lexicon { Lexicon, Node, max_cost, root }
+import ./lexicon { Lexicon, max_cost }
 import ./limits { max_letters }
+import ./trie { Node, root }
 
 // The costs that don't come from the counts. They're in hundredths of a bit, like all others.
 pub data Weights {
@@ -81,7 +82,7 @@ fn Prices.after_letter(self, place: Place, key: Char) -> Place {
   opening = if place.node == root { @unknown_word_cost() } else { 0 }
   Place {
     ..place,
-    node: if place.node is some(parent) { @lexicon.child(parent, key) } else { none },
+    node: if place.node is some(parent) { @lexicon.trie.child(parent, key) } else { none },
     owed: place.owed + opening + @weights.unknown_letter,
   }
 }

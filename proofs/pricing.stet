@@ -30,7 +30,7 @@ spec fn Prices.carried(self, previous: [Letter], begun: [Letter]) -> Int {
 
 // The node of the previous word, if it leads a pair.
 spec fn Prices.leader(self, previous: [Letter]) -> Node? {
-  node = try @lexicon.node_of(key_of(previous))
+  node = try @lexicon.trie.node_of(key_of(previous))
   if previous.size > 0 and @lexicon.leads_a_pair(node) { node } else { none }
 }
 
@@ -42,7 +42,7 @@ spec fn Prices.stands_for(
   previous: [Letter],
   begun: [Letter],
 ) -> Bool {
-  place.node == @lexicon.node_of(key_of(begun))
+  place.node == @lexicon.trie.node_of(key_of(begun))
     and paid + place.owed == @carried(previous, begun)
     and if place.node is not none {
       paid == 0
@@ -53,7 +53,7 @@ spec fn Prices.stands_for(
 
 // The same, just after a letter and before its gap.
 spec fn Prices.has_read(self, place: Place, paid: Int, previous: [Letter], word: [Letter]) -> Bool {
-  place.node == @lexicon.node_of(key_of(word))
+  place.node == @lexicon.trie.node_of(key_of(word))
     and paid + place.owed == @uncounted(previous, word)
     and if place.node is not none {
       paid == 0 and place.previous == @leader(previous) and place.hints == hints_in(word)
