@@ -1,8 +1,14 @@
 // Turns counts into whole-number costs, and keeps them in a trie. A cost is in hundredths of a bit,
 // so a word that's half as common costs 100 more.
 
-import ./entries { most_hints, run_start, spellings_in }
+part proofs/lexicon
+
+import ./entries {
+  hints_in_pairs, hints_in_words, led_count, most_hints, pair_count, run_start, spellings_in,
+  total_count, word_count,
+}
 import ./letters { Letter, key_of, letters_of }
+import ./tally { Tally }
 import ./trie { Node, Trie, no_two_keys_share_a_node, root }
 
 // Counts are added up in an i128, so no share of their total takes more than 127 bits.
@@ -63,45 +69,118 @@ pub spec fn Lexicon.hints_spelled(self, key: [Char]) -> Int {
   if @trie.node_of(key) is some(word) { @own_hints(word) } else { 0 }
 }
 
-fn Lexicon.count_words(edit self, words: [(Text, Int)]) -> Map<Node, i128> {
-  var counts = Map<Node, i128>()
-  for (entry, count) in words {
+fn Lexicon.count_words(edit self, words: [(Text, Int)]) -> Tally<Node> {
+  proved require @is_unpriced()
+  claim @is_unpriced()
+  claim fails == words.any(entry => entry.1 < 0)
+  claim if succeeds { tallies_words(@trie, result, words) }
+  claim if succeeds {
+    every key: List<Char> {
+      @hints_spelled(key) == max((old self).hints_spelled(key), hints_in_words(words, key))
+    }
+  }
+
+  var counts = Tally<Node>.new()
+  for at, (entry, count) in words {
+    invariant @is_unpriced() and tallies_words(@trie, counts, words[..at])
+    invariant every key: List<Char> {
+      @hints_spelled(key) == max((old self).hints_spelled(key), hints_in_words(words[..at], key))
+    }
+
     if count < 0 { fail NegativeCount { entry } }
-    if count == 0 { continue }
-    for word in @add_words(letters_of(entry)) { counts.get_or_insert(word, 0) += count }
+    prove words[..at + 1][..at] == words[..at]
+    if count > 0 { @count_entry(edit counts, letters_of(entry), count) }
   }
 
   counts
 }
 
-fn Lexicon.count_pairs(edit self, pairs: [(Text, Text, Int)]) -> Map<(Node, Node), i128> {
-  var counts = Map<(Node, Node), i128>()
-  for (left, right, count) in pairs {
+fn Lexicon.count_entry(edit self, edit counts: Tally<Node>, entry: [Letter], count: Int) {
+  spec spellings = spellings_in(entry)
+
+  proved require count > 0, @is_unpriced(), are_words(@trie, counts)
+  claim @is_unpriced() and are_words(@trie, counts)
+  claim counts.total == old counts.total + count * spellings.size
+  claim every key: List<Char> {
+    tallied(@trie, counts, key)
+      == tallied(old @trie, old counts, key) + count * spellings.count(word => word.key == key)
+  }
+
+  claim every key: List<Char> {
+    @hints_spelled(key) == max((old self).hints_spelled(key), most_hints(spellings, key))
+  }
+
+  nodes = @add_words(entry)
+  for at, node in nodes {
+    invariant are_words(@trie, counts) and counts.total == old counts.total + count * at
+    invariant every key: List<Char> {
+      tallied(@trie, counts, key)
+        == tallied(old @trie, old counts, key)
+          + count * spellings[..at].count(word => word.key == key)
+    }
+
+    spec before = counts
+    counts.add(node, count)
+    prove every key: List<Char> {
+      tallied(@trie, counts, key)
+        == tallied(@trie, before, key) + if key == spellings[at].key { count } else { 0 }
+    } by {
+      no_two_keys_share_a_node(@trie, key, spellings[at].key)
+    }
+  }
+}
+
+// How often each pair occurs, and the sum of the pairs that each word leads.
+data PairCounts { pairs: Tally<(Node, Node)> = Tally.new(), led: Tally<Node> = Tally.new() }
+
+fn Lexicon.count_pairs(edit self, pairs: [(Text, Text, Int)]) -> PairCounts {
+  proved require @is_unpriced()
+  claim @is_unpriced() and @trie.extends(old @trie)
+  claim fails == pairs.any(pair => pair.2 < 0)
+  claim if succeeds { tallies_pairs(@trie, result, pairs) }
+  claim if succeeds {
+    every key: List<Char> {
+      @hints_spelled(key) == max((old self).hints_spelled(key), hints_in_pairs(pairs, key))
+    }
+  }
+
+  var counts = PairCounts {}
+  for at, (left, right, count) in pairs {
+    invariant @is_unpriced() and @trie.extends(old @trie)
+    invariant tallies_pairs(@trie, counts, pairs[..at])
+    invariant every key: List<Char> {
+      @hints_spelled(key) == max((old self).hints_spelled(key), hints_in_pairs(pairs[..at], key))
+    }
+
     if count < 0 { fail NegativeCount { entry: "{left} {right}" } }
+    prove pairs[..at + 1][..at] == pairs[..at]
     if count == 0 { continue }
     (left_letters, right_letters) = (letters_of(left), letters_of(right))
     if left_letters.is_empty() or right_letters.is_empty() { continue }
+    spec trie_before = @trie
+    spec before = counts
     firsts = @add_words(left_letters)
     seconds = @add_words(right_letters)
-    counts.get_or_insert((firsts[firsts.size - 1], seconds[0]), 0) += count
+    (first, second) = (firsts[firsts.size - 1], seconds[0])
+    counts.pairs.add((first, second), count)
+    counts.led.add(first, count)
+    proof pairs_outlast_growth(trie_before, @trie, before, pairs[..at])
+    proof one_more_pair(@trie, before, counts, pairs[..at + 1], first, second)
   }
 
   counts
 }
 
-fn Lexicon.price_words(edit self, counts: Map<Node, i128>) {
-  total = counts.values().sum()
-  for word, count in counts { @word_costs[word] = cost_of_share(count, total) }
+fn Lexicon.price_words(edit self, words: Tally<Node>) {
+  for word, count in words.counts { @word_costs[word] = cost_of_share(count, words.total) }
   @rarest_cost = @word_costs.values().max() else 0
 }
 
 // A pair is priced as a share of the times that its first word occurs. The two lists may come from
 // different sources, so if a word's pairs add up to more than its count, their sum is used instead.
-fn Lexicon.price_pairs(edit self, counts: Map<(Node, Node), i128>, word_counts: Map<Node, i128>) {
-  var totals = Map<Node, i128>()
-  for (first, _), count in counts { totals.get_or_insert(first, 0) += count }
-  for (first, second), count in counts {
-    occurrences = max(totals[first], word_counts.get(first) else 0)
+fn Lexicon.price_pairs(edit self, counts: PairCounts, words: Tally<Node>) {
+  for (first, second), count in counts.pairs.counts {
+    occurrences = max(counts.led.count(first), words.count(first))
     @pair_costs[(first, second)] = cost_of_share(count, occurrences)
     @pair_leaders.add(first)
   }
@@ -155,11 +234,6 @@ fn Lexicon.add_spelling(edit self, word: Node, hints: Size, key: ProofOnly<List<
   }
 
   if hints > @own_hints(word) { @spelled_hints[word] = hints }
-}
-
-spec fn Lexicon.are_nodes_of(self, nodes: [Node], spellings: [entries.Spelling]) -> Bool {
-  nodes.size == spellings.size
-    and every at, node in nodes { @trie.node_of(spellings[at].key) == node }
 }
 
 fn cost_of_share(count: i128, total: i128) -> Cost {
