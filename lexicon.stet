@@ -8,6 +8,7 @@ import ./entries {
   total_count, word_count,
 }
 import ./letters { Letter, key_of, letters_of }
+import ./limits { max_total }
 import ./tally { Tally }
 import ./trie { Node, Trie, no_two_keys_share_a_node, root }
 
@@ -37,12 +38,40 @@ pub NegativeCount is Shown {
 
 pub fn Lexicon.new(words: [(Text, Int)], pairs: [(Text, Text, Int)] = []) -> Lexicon
     fails NegativeCount {
+  claim fails == (words.any(entry => entry.1 < 0) or pairs.any(pair => pair.2 < 0))
+  claim if succeeds { result.is_made_from(words, pairs) }
+
   var lexicon = Lexicon {}
   word_counts = lexicon.count_words(words)
   pair_counts = lexicon.count_pairs(pairs)
+  prove tallies_words(lexicon.trie, word_counts, words)
   lexicon.price_words(word_counts)
   lexicon.price_pairs(pair_counts, word_counts)
   lexicon
+}
+
+// Every word and pair has the cost that README.md gives it, and no other has one.
+pub spec fn Lexicon.is_made_from(self, words: [(Text, Int)], pairs: [(Text, Text, Int)]) -> Bool {
+  (every word: List<Char> {
+    is_cost_of(@cost_alone(word), word_count(words, word), total_count(words))
+      and (@cost_alone(word) else 0) <= @rarest_cost
+      and @hints_spelled(word) == max(hints_in_words(words, word), hints_in_pairs(pairs, word))
+  })
+    and (@rarest_cost == 0 or any word: List<Char> { @cost_alone(word) == @rarest_cost })
+    and every first: List<Char> {
+      every second: List<Char> {
+        is_cost_of(
+          @cost_paired(first, second),
+          pair_count(pairs, first, second),
+          max(word_count(words, first), led_count(pairs, first)),
+        )
+      }
+    }
+}
+
+spec fn is_cost_of(cost: Cost?, count: Int, total: Int) -> Bool {
+  if count == 0 { return cost is none }
+  0 < count <= total <= max_total and cost == cost_of_share(i128(count), i128(total))
 }
 
 // Returns none if the word wasn't counted.
@@ -172,13 +201,41 @@ fn Lexicon.count_pairs(edit self, pairs: [(Text, Text, Int)]) -> PairCounts {
 }
 
 fn Lexicon.price_words(edit self, words: Tally<Node>) {
+  proved require @word_costs.size == 0, are_words(@trie, words)
+  claim identical(self, Lexicon { ..old self, word_costs: @word_costs, rarest_cost: @rarest_cost })
+  claim every word: Node { is_cost_of(@word_cost(word), words.count(word), words.total) }
+  claim every _, cost in @word_costs { cost <= @rarest_cost }
+  claim @rarest_cost == 0 or any word: List<Char> { @cost_alone(word) == @rarest_cost }
+
   for word, count in words.counts { @word_costs[word] = cost_of_share(count, words.total) }
   @rarest_cost = @word_costs.values().max() else 0
+  prove @rarest_cost == 0 or any _, cost in @word_costs { cost == @rarest_cost }
+  prove every node, cost in @word_costs {
+    any word: List<Char> { @cost_alone(word) == cost }
+  } by {
+    prove is_cost_of(@word_cost(node), words.count(node), words.total)
+    prove words.counts.has(node)
+  }
 }
 
 // A pair is priced as a share of the times that its first word occurs. The two lists may come from
 // different sources, so if a word's pairs add up to more than its count, their sum is used instead.
 fn Lexicon.price_pairs(edit self, counts: PairCounts, words: Tally<Node>) {
+  proved require @pair_costs.size == 0, counts.are_shares()
+  claim identical(self, Lexicon {
+    ..old self,
+    pair_costs: @pair_costs,
+    pair_leaders: @pair_leaders,
+  })
+
+  claim every pair: (Node, Node) {
+    is_cost_of(
+      @pair_costs.get(pair),
+      counts.pairs.count(pair),
+      max(counts.led.count(pair.0), words.count(pair.0)),
+    )
+  }
+
   for (first, second), count in counts.pairs.counts {
     occurrences = max(counts.led.count(first), words.count(first))
     @pair_costs[(first, second)] = cost_of_share(count, occurrences)

@@ -1,3 +1,5 @@
+import big { Nat }
+
 fn Lexicon.find(self, word: Str) -> Node? {
   var node = root
   for key in word.chars { node = try @trie.child(node, key) }
@@ -43,6 +45,19 @@ test "counts may add up to more than an Int holds" {
 }
 
 type Count = Int where it > 0
+
+// A cost c is rightly rounded if (total / count)^200 is between 2^(2c - 1) and 2^(2c + 1).
+test "a share's cost is right by exact arithmetic" (count: Count, others: u64, times: u32) {
+  cost = cost_of_share(count, i128(count) + i128(others) * i128(times))
+  part = Nat.from_u64(u64(count))
+  whole = part.add(Nat.from_u64(others).mul(Nat.from_u64(times)))
+  (low, high) = (part.pow(200).shl(2 * cost), whole.pow(200))
+  expect low.compare(high.shl(1)) <= 0 and high.compare(low.shl(1)) <= 0
+}
+
+test "the smallest share that there can be has a cost" {
+  expect cost_of_share(1, max_total) == 12_600
+}
 
 test "a commoner word never costs more, and no cost is negative" (a: Count, b: Count, c: Count) {
   lexicon = Lexicon.new([("common", max(a, b)), ("rare", min(a, b)), ("other", c)])

@@ -36,6 +36,11 @@ pub fn Restorer.new(
   pairs: [(Text, Text, Int)] = [],
   weights: Weights = Weights {},
 ) -> Restorer fails NegativeCount {
+  claim fails == (words.any(entry => entry.1 < 0) or pairs.any(pair => pair.2 < 0))
+  claim if succeeds {
+    result.prices.lexicon.is_made_from(words, pairs) and result.prices.weights == weights
+  }
+
   Restorer { prices: Prices { lexicon: Lexicon.new(words, pairs), weights } }
 }
 
