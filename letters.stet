@@ -143,6 +143,9 @@ fn glyphs_of(text: Str) -> List<Glyph> {
     invariant are_in(text, glyphs) and every glyph in glyphs { glyph.end <= start }
 
     shape = character_at(text, start)
+
+    // Without this, `stet add` warns users that the loop may not end.
+    if shape.size == 0 { never }
     end = start + shape.size
     kind = kind_of(shape)
     if kind is :small | :capital | :digit { glyphs.push(Glyph { start, end, shape, kind }) }
@@ -251,6 +254,7 @@ fn skip_marks(text: Str, start: Size, marks: Str) -> Size {
     invariant end >= start and is_between_characters(text, end)
 
     character = character_at(text, end)
+    if character.size == 0 { never }
     if not marks.contains(character) { break }
     end += character.size
   }

@@ -297,5 +297,8 @@ fn cost_of_share(count: i128, total: i128) -> Cost {
   require 0 < count <= total
 
   bits = (F64(total) / F64(count)).log2()
-  (100.0 * bits).round().to_int(0, max_cost) else panic("a count is a share of its total")
+  (100.0 * bits).round().to_int(0, max_cost) else logarithm_is_out_of_range()
 }
+
+// The prover can't follow `log2`, so lexicon.tests checks its results.
+pub fn logarithm_is_out_of_range() -> never { panic("a share takes from 0 to 127 bits") }

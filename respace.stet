@@ -5,6 +5,8 @@
 
 pub module
 
+must only panic explicitly
+
 import ./letters { Letter, is_between_characters, is_division, letters_of }
 import ./lexicon { Lexicon }
 import ./limits { too_large }
@@ -36,6 +38,8 @@ pub fn Restorer.new(
   pairs: [(Text, Text, Int)] = [],
   weights: Weights = Weights {},
 ) -> Restorer fails NegativeCount {
+  claim terminates
+  claim never panics except [too_large, letters.folds_to_nothing, lexicon.logarithm_is_out_of_range]
   claim fails == (words.any(entry => entry.1 < 0) or pairs.any(pair => pair.2 < 0))
   claim if succeeds {
     result.prices.lexicon.is_made_from(words, pairs) and result.prices.weights == weights
