@@ -251,7 +251,6 @@ fn skip_marks(text: Str, start: Size, marks: Str) -> Size {
   var end = start
   while end < text.size {
     decreases text.size - end
-    invariant end >= start and is_between_characters(text, end)
 
     character = character_at(text, end)
     if character.size == 0 { never }

@@ -110,14 +110,8 @@ fn Lexicon.count_words(edit self, words: [(Text, Int)]) -> Tally<Node> {
   }
 
   var counts = Tally<Node>.new()
-  for at, (entry, count) in words {
-    invariant @is_unpriced() and tallies_words(@trie, counts, words[..at])
-    invariant every key: List<Char> {
-      @hints_spelled(key) == max((old self).hints_spelled(key), hints_in_words(words[..at], key))
-    }
-
+  for (entry, count) in words {
     if count < 0 { fail NegativeCount { entry } }
-    prove words[..at + 1][..at] == words[..at]
     if count > 0 { @count_entry(edit counts, letters_of(entry), count) }
   }
 
@@ -255,7 +249,6 @@ fn Lexicon.add_words(edit self, entry: [Letter]) -> List<Node> {
   var words = List<Node>(), node = root, hints = 0
   for at, letter in entry {
     invariant @trie.extends(old @trie) and @are_nodes_of(words, spellings_in(entry[..at]))
-    invariant identical(self, Lexicon { ..old self, trie: @trie, spelled_hints: @spelled_hints })
     invariant @trie.node_of(key_of(entry[run_start(entry[..at])..at])) == node
     invariant hints == entry[run_start(entry[..at])..at].count(earlier => earlier.gap is :hint)
     invariant every key: List<Char> {

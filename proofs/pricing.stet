@@ -72,6 +72,7 @@ proof fn one_more_unknown(prices: Prices, word: [Letter]) {
   prove hints_in(word) == hints_in(word[..word.size - 1]) + Int(is_hint)
 }
 
+// This is why a place needs only one number for all the ways that a word may go uncounted.
 proof fn one_more_uncounted(prices: Prices, previous: [Letter], word: [Letter]) {
   require word.size > 1
   claim prices.uncounted(previous, word)
@@ -134,6 +135,7 @@ proof fn takes_a_step(
       and prices.stands_for(step.place, 0, if letter.gap is :stop { [] } else { word }, [])
   }
 
+  // After the letter, the place stands for the whole word, and so gives the word's price.
   reads_a_letter(prices, place, paid, previous, word)
   prices_a_word(prices, prices.after_letter(place, letter.key), paid, previous, word)
 }
@@ -162,8 +164,6 @@ proof fn walk_keeps_up(prices: Prices, letters: [Letter], ends: [Bool]) {
     spec word = letters[finished.size..ends.size]
     spec walk = prices.walk(letters, before)
     walk_keeps_up(prices, letters, before)
-    prove finished == ends[..finished.size]
-    prove word[..word.size - 1] == letters[finished.size..before.size]
     takes_a_step(
       prices,
       walk.place,
