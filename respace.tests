@@ -164,3 +164,8 @@ test "the highest weights add up exactly" {
   best = Restorer.new([], weights: weights).divisions("a1".repeat(10_000), 1)[0]
   expect best.cost == 40_000 * 65_535 and best.word_count == 1
 }
+
+test "the default weights are those in README.md" {
+  expect Weights {}
+    == Weights { unknown_word: 100, unknown_letter: 350, weak_hint: 800, strong_hint: 4000 }
+}

@@ -27,4 +27,7 @@ fn main() {
     List.filled_by(200_000, n => word(n * 7 % vocabulary_size)).join(" "),
   )
   check("one unknown word", restorer, "z".repeat(1_000_000))
+  check("long punctuation", restorer, "zzz{")".repeat(500_000)} {"(".repeat(500_000)}zzz")
+  check("a row of flags", restorer, "zzz{"🇫🇷".repeat(125_000)}zzz")
+  check("one long character", restorer, "zzzz{"\u{307}\u{323}".repeat(250_000)}")
 }
