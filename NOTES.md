@@ -10,8 +10,9 @@
 2. No division of my text costs less than the first one that I get.
 3. I never get the same division twice.
 4. Divisions come cheapest first, and of two that cost the same, the one with fewer words comes first.
-5. The cost beside a division is what that division costs.
+5. The cost beside a division is what that division costs: the sum of its words, each priced as README.md says.
 6. I always get an answer, however long or strange the words that I didn't count.
+7. No space goes inside one visible character.
 
 ## Other rules
 - Divisions that tie in both cost and words come in a fixed order, which doesn't depend on how many are asked for.

@@ -53,15 +53,37 @@ To change those four, pass something like `weights: Weights { unknown_letter: 30
 There's no limit on the length of a word or a text. Time grows in proportion to the text, and also with `limit` and with how many counted words overlap at a letter. With 333,000 words and 286,000 pairs, `Restorer.new` took 2.5 s, so make one and keep it. A megabyte with no spaces then took 9 s to restore and 18 s for five divisions, in 150 MB.
 
 ## What's proved
-For any counts, weights and text, when `divisions` returns:
+These hold for any counts, weights and text. The claims are in respace.stet.
+
+**Your text**
 - Each division is your text with spaces added at `inserted_at`. Nothing else changes, so your own spaces stay.
+- No space goes inside a visible character, such as between a letter and its accent. A visible character is a grapheme, as Stet's `unicode` library finds them.
+
+**The ranking**
 - Unless `limit` is 0 there's a first division, and no other division costs less.
 - The divisions all read differently, and come in order of cost, with ties going to fewer words.
 - Each has its own cost and number of words, and none is left out in favor of a worse one.
+- `restore` keeps your text in the same ways. No division is cheaper than the one that it gives, or as cheap in fewer words.
 
-It's also proved never to loop forever.
+**The costs**
+- A division costs the sum of its words, each priced as under Costs, with its pair, hints and apostrophes. price_list.stet has those rules as the claims use them.
+- `Restorer.new` prices each word and pair from the right count and total, and prices no others. Repeated entries add up, and an entry counts for each of its words. It also finds the rarest word's cost, and the most hints in your spellings of each word.
+- `Restorer.new` fails if a count is negative, and only then.
+
+**An answer**
+- All three calls come to an end. If memory lasts, none of them panics, overflows or reads out of range, except in these three ways:
+
+| A call would panic if | Why it shouldn't |
+|-|-|
+| A text or an entry has more than 2^44 letters, or the counts add up to more than 2^126 | No machine holds that much input. |
+| A letter turns into nothing when its case is folded | Only tested, on every Unicode character. |
+| The logarithm of a share is below 0 or above 127, in `Restorer.new` | Only tested, on generated counts and at both extremes. |
+
+Those are the 3 calls of `panic` that `stet add` reports. The 2 guards that it reports are on counters, and the claims rule them out.
 
 ## What's only tested
-The proofs take the package's word for where a text may be divided and what each letter adds to a division's cost. That these follow the rules above is tested against a plain model, which tries every division of short ASCII texts. Other scripts, the spaces beside punctuation, and `restore` are tested by examples.
+**Reading a text or an entry.** The proofs take the package's word for which characters are letters, what they fold to, where words may end, where the hints are, and which punctuation gets a space or parts a pair. So "no other division" means none that this reading allows. It's tested against a plain model that shares no code with the package, and tries every division of short texts. Those have several scripts, accents, letters that fold to several, apostrophes, soft hyphens and punctuation, and their entries may have several words or none. Beyond ASCII, the model knows 20 letters and digits.
 
-That a call doesn't panic is tested too, on generated text, every Unicode character and texts of a megabyte. Sums and indexes that aren't proved are checked at run time.
+**The logarithm.** That a count and its total give 100 × log2(total ÷ count), rounded, is tested against exact arithmetic.
+
+**The rest.** Tests also check that asking for more divisions doesn't reorder ties, and that texts of a megabyte finish. Nothing is proved about time or memory.
