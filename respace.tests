@@ -125,6 +125,17 @@ test "a script without spaces or capitals is divided too" {
   expect restorer.restore("東京大学の学生") == "東京 大学 の 学生"
 }
 
+test "a vowel sign is part of its word, even if it's a grapheme of its own" {
+  restorer = Restorer.new([("ဆရာ", 4), ("စာ", 2), ("စား", 1), ("ဖတ်", 1)])
+  expect restorer.restore("ဆရာစာဖတ်") == "ဆရာ စာ ဖတ်"
+  expect restorer.divisions("စာ").map(division => division.cost) == [200]
+  expect restorer.divisions("စား").map(division => division.cost) == [300]
+}
+
+test "a numeral that's written as a letter is part of its word" {
+  expect Restorer.new([("二〇二〇", 1), ("年", 1)]).restore("二〇二〇年") == "二〇二〇 年"
+}
+
 test "taking out the inserted spaces gives back any text" (text: Text) {
   found = Restorer.new(english).divisions(text)
   expect Set.of(found.map(division => division.text)).size == found.size > 0
