@@ -1,15 +1,61 @@
 // Puts every Unicode character in a text, since reading one relies on facts about Unicode's tables,
-// such as that no letter folds to nothing.
+// such as that no letter folds to nothing, and no claim says that it's read rightly.
 
 import respace { Restorer }
+import unicode
 
-fn main() {
-  restorer = Restorer.new([("a", 1)])
-  for code in 0..=0x10_ffff {
-    char = Char.of(u32(code)) else continue
-    text = "{char}a{char}"
-    if restorer.restore(text).replace(" ", "") != text.replace(" ", "") {
-      panic("U+{code.hex(4)} wasn't kept")
+const all_categories = "L M N P S Z C"
+
+// Returns the characters of these general categories.
+fn characters_in(categories: Str) -> List<Char> {
+  var characters = List<Char>()
+  for category in categories.words() {
+    ranges = unicode.category_ranges(category) else panic("{category} is a category")
+    for range in ranges.chunks(2) {
+      for code in range[0]..=range[1] {
+        if Char.of(u32(code)) is some(char) { characters.push(char) }
+      }
     }
   }
+
+  characters
+}
+
+fn check(categories: Str, rule: Str, holds: fn(Char) -> Bool) {
+  wrong = characters_in(categories).filter(char => not holds(char))
+  if wrong.first() is some(first) {
+    Console.print("\"{rule}\" is false of {wrong.size} characters, from U+{Int(first).hex(4)}")
+    panic("a character is misread")
+  }
+}
+
+fn is_part_of_counted_word(char: Char) -> Bool {
+  // A few letters join whatever follows them, and so can't end a word.
+  word = if unicode.grapheme_count("{char}a") == 1 { "a{char}a" } else { "a{char}" }
+  restorer = Restorer.new([(word, 1)]) catch _ { panic("1 isn't negative") }
+  best = restorer.divisions("{word}{word}", 1)[0]
+  best.text == "{word} {word}"
+    and (best.cost, best.word_count) == (0, 2)
+    and restorer.divisions("a", 1)[0].cost > 0
+}
+
+fn main() {
+  if characters_in(all_categories).size != 1_112_064 { panic("every character has a category") }
+  restorer = Restorer.new([("a", 1)])
+  check(all_categories, "it's kept", char => {
+    text = "{char}a{char}"
+    restorer.restore(text).replace(" ", "") == text.replace(" ", "")
+  })
+
+  check("L M Nd Nl", "a counted word may have it", is_part_of_counted_word)
+  check(
+    "M",
+    "no space parts it from its letter",
+    mark => restorer.divisions("a{mark}{mark}").size == 1,
+  )
+  check(
+    "M No P S Z C",
+    "it isn't a word by itself",
+    char => restorer.divisions("a\n{char}", 1)[0].word_count == 1,
+  )
 }
