@@ -17,6 +17,7 @@
 ## Other rules
 - Divisions that tie in both cost and words come in a fixed order, which doesn't depend on how many are asked for.
 - A text with no letters or digits has one division: itself, with no words and a cost of 0. Punctuation and symbols aren't words.
+- An accent or a vowel sign belongs to the letter just before it, and no space parts them. With no letter before it, it's a symbol. The numerals that Unicode calls letter numbers, such as 〇 and Ⅷ, are letters, while ² and ½ are symbols.
 - Lookups ignore case, how an accent is encoded, and an apostrophe or a soft hyphen between letters. So "dont" matches "don't". Accents themselves count.
 - A soft hyphen between letters hides no hint. There is no hint across an apostrophe.
 - A word's own spelling is the one with the most hints, in any word or pair that counts.

@@ -39,10 +39,10 @@ pub data Letter {
 }
 
 // A letter of a script that has no capitals is small.
-type Kind = small | capital | digit | space | symbol
+type Kind = small | capital | digit | mark | space | symbol
 
-// One visible character of a word, which is text[start..end].
-data Glyph { start: Size, end: Size, shape: Str, kind: Kind }
+// One visible character of a word, with any marks that follow it. It's text[start..end].
+data Glyph { start: Size, end: Size, kind: Kind }
 
 // What a word is looked up by.
 pub spec fn key_of(word: [Letter]) -> [Char] { word.map(letter => letter.key) }
@@ -120,7 +120,8 @@ pub fn letters_of(text: Str) -> List<Letter> {
     }
 
     (gap, space_at) = gap_after(text, glyphs, at)
-    var keys = unicode.name_key(glyph.shape).char_list()
+    shape = text.slice(glyph.start, glyph.end) else never
+    var keys = unicode.name_key(shape).char_list()
     last = keys.pop() else folds_to_nothing()
     for key in keys { letters.push(Letter { key, gap: :inside, space_at: none }) }
     letters.push(Letter { key: last, gap, space_at })
@@ -148,7 +149,10 @@ fn glyphs_of(text: Str) -> List<Glyph> {
     if shape.size == 0 { never }
     end = start + shape.size
     kind = kind_of(shape)
-    if kind is :small | :capital | :digit { glyphs.push(Glyph { start, end, shape, kind }) }
+    if kind is :small | :capital | :digit { glyphs.push(Glyph { start, end, kind }) }
+
+    // Some marks, such as Burmese vowel signs, aren't in their letter's grapheme.
+    if kind is :mark and glyphs.last()?.end == start { glyphs[glyphs.size - 1].end = end }
     start = end
   }
 
@@ -174,9 +178,10 @@ fn kind_of(shape: Str) -> Kind {
   // A few letters join whatever follows them into one grapheme, even a space.
   if first.is_space() or rest.next_back() is some(last) and last.is_space() { return :space }
   match unicode.category(first) {
-    :lowercase_letter | :modifier_letter | :other_letter => :small
+    :lowercase_letter | :modifier_letter | :other_letter | :letter_number => :small
     :uppercase_letter | :titlecase_letter => :capital
     :decimal_number => :digit
+    :nonspacing_mark | :spacing_mark | :enclosing_mark => :mark
     else => :symbol
   }
 }
