@@ -80,6 +80,12 @@ test "capitals and digits guide the division" {
   expect Restorer.new([("20", 9), ("27", 9)]).restore("2027") == "2027"
 }
 
+test "an acronym stays whole before a script that has no capitals" {
+  restorer = Restorer.new([("の", 50), ("新闻", 5)])
+  expect restorer.restore("NHKの") == "NHK の"
+  expect restorer.restore("BBC新闻") == "BBC 新闻"
+}
+
 test "the counts can outweigh a hint" {
   expect restored("theisLand") == "the is Land" and restored("theteSt") == "the teSt"
   restorer = Restorer.new(english + [("iPhone", 5), ("mp3", 5)])
