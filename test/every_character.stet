@@ -58,4 +58,11 @@ fn main() {
     "it isn't a word by itself",
     char => restorer.divisions("a\n{char}", 1)[0].word_count == 1,
   )
+
+  // With no counts, the spaces go just where the hints are.
+  hinted = Restorer.new([])
+  check("Ll", "it hints as a small letter", char => hinted.restore("AB{char}C") == "A B{char} C")
+  check("Lu Lt", "it hints as a capital", char => hinted.restore("AB{char}c") == "AB {char}c")
+  check("Nd", "it hints as a digit", char => hinted.restore("AB{char}1c") == "AB {char}1 c")
+  check("Lm Lo Nl", "it splits no acronym", char => hinted.restore("AB{char}") == "AB{char}")
 }

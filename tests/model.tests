@@ -130,7 +130,7 @@ table Alphabet | pieces: Str {
   joiners      | "a|a|a|A|A|A|1|'|’|\u{ad}|\u{ad}"
   folding      | "s|s|S|ß|ß|ẞ|f|i|ﬀ|ﬃ|İ|’"
   accents      | "e|é|e\u{301}|É|E\u{301}|q|q\u{323}\u{307}|Q\u{307}\u{323}|\u{ad}"
-  scripts      | "ς|Σ|ǅ|東|ー|한|\u{1112}\u{1161}\u{11ab}|क्षि|٣|3|🇫🇷|👩\u{200d}🚀"
+  scripts      | "ς|Σ|Σ|ǅ|စား|〇|東|ー|한|\u{1112}\u{1161}\u{11ab}|क्षि|٣|3|🇫🇷|👩\u{200d}🚀"
   phrases      | "a|a|a|b|b|A|aB|1| | |\r\n|\u{a0}|-|,|.|(|”"
 }
 

@@ -1,7 +1,7 @@
 // How the model reads a text, going by README.md and NOTES.md. It looks characters up in a list
 // that was written by hand, so it shares neither the package's code nor Unicode's tables.
 
-pub type Kind = small | capital | digit
+pub type Kind = small | capital | caseless | digit
 
 // Each visible character beyond ASCII that's part of a word, and the letters that it's looked up
 // by.
@@ -20,11 +20,13 @@ const known_characters: List<(Text, Text, Kind)> = [
   ("ς", "σ", :small),
   ("Σ", "σ", :capital),
   ("ǅ", "ǆ", :capital),
-  ("東", "東", :small),
-  ("ー", "ー", :small),
-  ("한", "한", :small),
-  ("\u{1112}\u{1161}\u{11ab}", "한", :small),
-  ("क्षि", "क्षि", :small),
+  ("東", "東", :caseless),
+  ("ー", "ー", :caseless),
+  ("한", "한", :caseless),
+  ("\u{1112}\u{1161}\u{11ab}", "한", :caseless),
+  ("क्षि", "क्षि", :caseless),
+  ("စား", "စား", :caseless),
+  ("〇", "〇", :caseless),
   ("٣", "٣", :digit),
 ]
 
@@ -91,7 +93,7 @@ pub fn Reading.is_hint_after(self, at: Int) -> Bool {
   (here, next) = (@characters[at].kind, @characters[at + 1].kind)
   if here is :digit or next is :digit { return here != next }
   next is :capital
-    and (here is :small or @touches_next(at + 1) and @characters[at + 2].kind is :small)
+    and (here is not :capital or @touches_next(at + 1) and @characters[at + 2].kind is :small)
 }
 
 // The characters from `first` to `last`, including both.
