@@ -42,7 +42,7 @@ A cost is a whole number of hundredths of a bit, so a division that costs 100 mo
 | Unknown, as most numbers are | The cost of the rarest counted word, plus `unknown_word` (100), plus `unknown_letter` (350) for each letter or digit |
 | Written with an apostrophe | The part before the apostrophe, plus `unknown_letter` for each letter after it |
 
-Case is ignored when words are looked up, but it gives hints. A word probably starts at a capital after a small letter (`nowHere`), at the last capital of a run that goes on in small letters (`HTMLParser`), and where letters meet digits (`top10`).
+Case is ignored when words are looked up, but it gives hints. A word probably starts at a capital after a small letter or one with no case (`nowHere`, `東京Tower`), at the last capital of a run that goes on in small letters (`HTMLParser`), and where letters meet digits (`top10`).
 - A counted word pays `weak_hint` (800) for each hint that it runs across, beyond as many as your own spelling of it has. So list `iPhone` and `mp3` as they're written.
 - Unknown letters pay `strong_hint` (4000) for each.
 - Ending a word between two digits costs `strong_hint`, and ending one at an apostrophe between letters costs `weak_hint`.

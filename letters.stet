@@ -38,8 +38,7 @@ pub data Letter {
   space_at: Size?,
 }
 
-// A letter of a script that has no capitals is small.
-type Kind = small | capital | digit | mark | space | symbol
+type Kind = small | capital | caseless | digit | mark | space | symbol
 
 // One visible character of a word, with any marks that follow it. It's text[start..end].
 data Glyph { start: Size, end: Size, kind: Kind }
@@ -149,7 +148,7 @@ fn glyphs_of(text: Str) -> List<Glyph> {
     if shape.size == 0 { never }
     end = start + shape.size
     kind = kind_of(shape)
-    if kind is :small | :capital | :digit { glyphs.push(Glyph { start, end, kind }) }
+    if kind is :small | :capital | :caseless | :digit { glyphs.push(Glyph { start, end, kind }) }
 
     // Some marks, such as Burmese vowel signs, aren't in their letter's grapheme.
     if kind is :mark and glyphs.last()?.end == start { glyphs[glyphs.size - 1].end = end }
@@ -178,8 +177,9 @@ fn kind_of(shape: Str) -> Kind {
   // A few letters join whatever follows them into one grapheme, even a space.
   if first.is_space() or rest.next_back() is some(last) and last.is_space() { return :space }
   match unicode.category(first) {
-    :lowercase_letter | :modifier_letter | :other_letter | :letter_number => :small
+    :lowercase_letter => :small
     :uppercase_letter | :titlecase_letter => :capital
+    :modifier_letter | :other_letter | :letter_number => :caseless
     :decimal_number => :digit
     :nonspacing_mark | :spacing_mark | :enclosing_mark => :mark
     else => :symbol
@@ -221,13 +221,14 @@ fn is_unseen(between: Str) -> Bool { between.is_empty() or between == soft_hyphe
 
 // The gap between two glyphs that touch. The last column says that a small letter follows them.
 table gap_between(left: Kind, right: Kind, is_small_next: Bool) -> Gap {
-  :digit   | :digit   | _    => :in_number
-  :digit   | _        | _    => :hint
-  _        | :digit   | _    => :hint
-  :small   | :capital | _    => :hint
+  :digit    | :digit   | _    => :in_number
+  :digit    | _        | _    => :hint
+  _         | :digit   | _    => :hint
+  :small    | :capital | _    => :hint
+  :caseless | :capital | _    => :hint
   // The last capital of a run starts the next word, as in "HTMLParser".
-  :capital | :capital | true => :hint
-  _        | _        | _    => :plain
+  :capital  | :capital | true => :hint
+  _         | _        | _    => :plain
 }
 
 // Returns where a space goes in the marks between two words, as in "late, so" or "it. (Then". This
