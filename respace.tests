@@ -110,6 +110,11 @@ test "the punctuation of numbers, addresses and spaced text is left alone" {
   expect restored(text) == text
 }
 
+test "the dot after www gets no space, whatever its case" {
+  www = each("www", "Www", "WWW")
+  expect restored("{www}.PenIsland.com") == "{www}.Pen Island.com"
+}
+
 test "a pair can change the best division" {
   expect restored("itisnowhere") == "it is nowhere"
   restorer = Restorer.new(english, [("now", "here", 50)])
