@@ -26,5 +26,5 @@
 - An entry is read as a text is. "well-known" counts for both its words, and one with no letters or digits counts for nothing. In a pair, the last word of the first entry goes with the first word of the second, and if either has no word, the whole pair counts for nothing.
 - A pair applies across existing whitespace, but not across punctuation. Its words needn't be in the word counts.
 - If only closing marks (`,;:!?.…)]}”`) and then opening marks (`([{“¿¡`) stand between two words, a space goes after the closing ones. So `f(x)` and `page?id` get one too.
-- That space is left out between two digits and after `www.`. A lone full stop only gets it before a capital, and not after one.
+- That space is left out between two digits and after `www.`, in any case. A lone full stop only gets it before a capital, and not after one.
 - Other marks, such as hyphens, slashes, `#` and straight quotes, get no space. An apostrophe between two letters may get one after it, as in "dogs' bone".

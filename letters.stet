@@ -200,7 +200,8 @@ fn gap_after(text: Str, glyphs: [Glyph], at: Size) -> (Gap, Size?) {
   if between == "'" or between == "’" { return (:apostrophe, next.start) }
   if not is_unseen(between) {
     if unicode.trim(between).is_empty() { return (:space, none) }
-    if text.first_bytes(next.start).ends_with("www.") { return (:stop, none) }
+    is_after_www = text.first_bytes(next.start).last_bytes(4).equals_no_case_ascii("www.")
+    if is_after_www { return (:stop, none) }
     return (:stop, space_in_punctuation(text, glyphs[at], next))
   }
 

@@ -200,7 +200,7 @@ test "asking for more divisions doesn't change the first ones, even in a tie" (s
 const marks = `,;:!?.…)]}”([{“¿¡-/#"'’ ` + "\u{ad}"
 
 test "any one or two marks get the space that the rule gives them" {
-  (left, right) = (each("a", "A", "1", "ww", "www"), each("b", "B", "2"))
+  (left, right) = (each("a", "A", "1", "ww", "www", "Www"), each("b", "B", "2"))
   for first in marks.chars {
     expect_agreement(Counts {}, "{first}{left}{first}{right}{first}")
     for second in marks.chars { expect_agreement(Counts {}, "{left}{first}{second}{right}") }

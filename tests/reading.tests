@@ -162,7 +162,8 @@ fn marked_punctuation(written: Str, left: Character, right: Character) -> Text {
   if left.kind is :digit and right.kind is :digit { return marks }
   if marks == "." {
     starts_sentence = right.kind is :capital and left.kind is not :capital
-    if not starts_sentence or written.replace("|", "").ends_with("www") { return marks }
+    is_address = written.replace("|", "").lower_ascii().ends_with("www")
+    if not starts_sentence or is_address { return marks }
   }
 
   "{closing}|{opening}"
