@@ -29,10 +29,21 @@ fn check(categories: Str, rule: Str, holds: fn(Char) -> Bool) {
   }
 }
 
+// That word costs 0, and any other costs more.
+fn counting_only(word: Str) -> Restorer {
+  Restorer.new([(word, 1)]) catch _ { panic("1 isn't negative") }
+}
+
+fn is_found_in_other_forms(char: Char) -> Bool {
+  word = "{char}"
+  restorer = counting_only(word)
+  [unicode.lower(word), unicode.nfd(word)].all(form => restorer.divisions(form, 1)[0].cost == 0)
+}
+
 fn is_part_of_counted_word(char: Char) -> Bool {
   // A few letters join whatever follows them, and so can't end a word.
   word = if unicode.grapheme_count("{char}a") == 1 { "a{char}a" } else { "a{char}" }
-  restorer = Restorer.new([(word, 1)]) catch _ { panic("1 isn't negative") }
+  restorer = counting_only(word)
   best = restorer.divisions("{word}{word}", 1)[0]
   best.text == "{word} {word}"
     and (best.cost, best.word_count) == (0, 2)
@@ -48,6 +59,7 @@ fn main() {
   })
 
   check("L M Nd Nl", "a counted word may have it", is_part_of_counted_word)
+  check("L Nl", "it's found in lower case, and with its accents apart", is_found_in_other_forms)
   check(
     "M",
     "no space parts it from its letter",
