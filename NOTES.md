@@ -3,7 +3,11 @@
 ## Open questions about the spec
 - **What is a division?** It's taken to be a choice of where words end, inside each run of letters and digits. No space goes inside one visible character, and no word reaches across a space or punctuation, apart from an apostrophe or a soft hyphen.
 - **How many is "a few"?** Five, including the best, unless the caller asks for another number.
-- **Should punctuation get a space?** The spec doesn't say. Extracted documents need one and domain names don't, so it goes by the fixed rule below, which is the same in every division and costs nothing.
+- **Should punctuation get a space?** The spec doesn't say. Extracted documents need one and domain names don't, so it goes by the fixed rule below, which is the same in every division and costs nothing. It breaks some addresses, as in `mail. Google.com` and `example.com: 8080`, and no alternative leaves them whole. An option could turn the rule off.
+- **Should the price of an unknown letter come from the counts?** It's 350 unless the caller changes it, which leaves Chinese and Japanese all but unsplit. Working it out from the counts would suit any script, but would change everyone's costs.
+- **Should an apostrophe matter in a lookup?** It doesn't, so `thegirls'team` can become `the girl s'team`, by way of "steam". An opening `'` gets its space on the wrong side too, as in `said' hello`. Charging for an apostrophe that the entry lacks would mend the first, but would work against lists that write "dont".
+- **Should an unknown acronym stay whole before small letters?** The hint for `HTMLParser` also gives `UR Ls` and `NAS A said`, unless those words are counted. That hint could be weaker than the others.
+- **Should lookups ignore more than case and how an accent is encoded?** Full-width letters, the Arabic presentation forms that PDFs have, and letters with a joiner or a variation selector don't match their plain forms. Turkish `İ` and `I` don't match `i` and `ı`. `ʼ` (U+02BC) is a letter and not an apostrophe, and a word joiner or a zero-width space ends a word and gets no space. Folding more would match these, and would also merge some words that differ.
 
 ## Rules that must always hold
 1. Taking out the inserted spaces gives back my text exactly, and the spaces that I had are still there.

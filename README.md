@@ -47,10 +47,14 @@ Case is ignored when words are looked up, but it gives hints. A word probably st
 - Unknown letters pay `strong_hint` (4000) for each.
 - Ending a word between two digits costs `strong_hint`, and ending one at an apostrophe between letters costs `weak_hint`.
 
-To change those four, pass something like `weights: Weights { unknown_letter: 300 }`. Punctuation ends a word, and gets the space that prose would give it, as in `late, so` but `example.com`. NOTES.md has the details.
+To change those four, pass something like `weights: Weights { unknown_letter: 300 }`. The defaults suit an alphabet. For Chinese or Japanese, raise `unknown_letter` to about 1200, or unknown text will cost less than your counted words and stay unsplit.
+
+Punctuation ends a word, and gets the space that prose would give it, as in `late, so` but `example.com`. NOTES.md has the details.
 
 ## Speed
-There's no limit on the length of a word or a text. Time grows in proportion to the text, and also with `limit` and with how many counted words overlap at a letter. With 333,000 words and 286,000 pairs, `Restorer.new` took 2.5 s, so make one and keep it. A megabyte with no spaces then took 9 s to restore and 18 s for five divisions, in 150 MB.
+There's no limit on the length of a word or a text. Time grows in proportion to the text, and also with `limit`. With 333,000 words and 286,000 pairs, `Restorer.new` took 2.5 s, so make one and keep it. A megabyte with no spaces then took 9 s to restore and 18 s for five divisions, in 150 MB.
+
+Repetitive text is slower if your counts have repetitive words. The work at a letter grows with the number of counted words that could be under way there, and at worst with its square, if they start pairs. With "a", "aa" and so on up to 40 letters, each starting a pair, five divisions of 10,000 a's took 15 s. So leave such words out if strangers supply the text.
 
 ## What's proved
 These hold for any counts, weights and text. The claims are in respace.stet.
@@ -82,8 +86,8 @@ These hold for any counts, weights and text. The claims are in respace.stet.
 Those are the 3 calls of `panic` that `stet add` reports. The 2 guards that it reports are on counters, and the claims rule them out.
 
 ## What's only tested
-**Reading a text or an entry.** The proofs take the package's word for which characters are letters, what they fold to, where words may end, where the hints are, and which punctuation gets a space or parts a pair. So "no other division" means none that this reading allows. It's tested against a plain model that shares no code with the package, and tries every division of short texts. Those have several scripts, accents, letters that fold to several, apostrophes, soft hyphens and punctuation, and their entries may have several words or none. Beyond ASCII, the model knows 20 letters and digits.
+**Reading a text or an entry.** The proofs take the package's word for which characters are letters, what they fold to, where words may end, where the hints are, and which punctuation gets a space or parts a pair. So "no other division" means none that this reading allows. It's tested against a plain model that shares no code with the package, and tries every division of short texts. Those have several scripts, accents, letters that fold to several, apostrophes, soft hyphens and punctuation, and their entries may have several words or none. Beyond ASCII, the model knows 22 letters and digits. A script also tries every Unicode character, for whether it can be part of a word, what it's looked up by and which hints it gives. It checks that no space parts a letter from its mark, even where they're two graphemes, as in Burmese.
 
-**The logarithm.** That a count and its total give 100 × log2(total ÷ count), rounded, is tested against exact arithmetic.
+**The logarithm.** That a count and its total give 100 × log2(total ÷ count), rounded, is tested against exact arithmetic. It uses floating point, so a cost that's all but halfway between two whole numbers may round to either.
 
 **The rest.** Tests also check that asking for more divisions doesn't reorder ties, and that texts of a megabyte finish. Nothing is proved about time or memory.
