@@ -194,6 +194,7 @@ fn gap_after(text: Str, glyphs: [Glyph], at: Size) -> (Gap, Size?) {
   }
 
   claim if result.0.may_go_on { result.1 == glyphs[at + 1].start }
+  claim if at == glyphs.size - 1 { result.0 is :stop }
 
   next = glyphs.get(at + 1) else return (:stop, none)
   between = text_between(text, glyphs[at], next)
