@@ -139,7 +139,7 @@ fn glyphs_of(text: Str) -> List<Glyph> {
   var glyphs = List<Glyph>(), start: Size = 0
   while start < text.size {
     decreases text.size - start
-    invariant is_between_characters(text, start)
+    invariant is_between_characters(text, start)  // Each pass takes one whole character.
     invariant are_in(text, glyphs) and every glyph in glyphs { glyph.end <= start }
 
     shape = character_at(text, start)

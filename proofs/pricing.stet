@@ -60,30 +60,11 @@ spec fn Prices.has_read(self, place: Place, paid: Int, previous: [Letter], word:
     }
 }
 
-proof fn one_more_unknown(prices: Prices, word: [Letter]) {
-  require word.size > 0
-
-  spec is_hint = word.size > 1 and word[word.size - 2].gap is :hint
-  claim prices.price_of_unknown(word)
-    == prices.price_of_unknown(word[..word.size - 1])
-      + prices.weights.unknown_letter
-      + if is_hint { prices.weights.strong_hint } else { 0 }
-
-  prove hints_in(word) == hints_in(word[..word.size - 1]) + Int(is_hint)
-}
-
 // This is why a place needs only one number for all the ways that a word may go uncounted.
 proof fn one_more_uncounted(prices: Prices, previous: [Letter], word: [Letter]) {
   require word.size > 1
   claim prices.uncounted(previous, word)
     == prices.carried(previous, word[..word.size - 1]) + prices.weights.unknown_letter
-
-  spec begun = word[..word.size - 1]
-  spec ending = word[stem_size(word)..]
-  one_more_unknown(prices, word)
-  one_more_unknown(prices, ending)
-  prove ending[..ending.size - 1] == begun[stem_size(word)..]
-  prove word[..stem_size(word)] == begun[..stem_size(word)]
 }
 
 proof fn reads_a_letter(
