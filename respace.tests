@@ -100,6 +100,37 @@ test "a word may have an apostrophe, whether or not its entry does" {
   expect restorer.restore("theisland'stopdog") == "the island's top dog"
 }
 
+const few_words: List<(Text, Int)> = [
+  ("the", 500),
+  ("new", 200),
+  ("girl", 60),
+  ("file", 50),
+  ("com", 50),
+  ("team", 40),
+  ("mail", 40),
+  ("girls", 30),
+  ("boss", 20),
+  ("steam", 10),
+]
+
+fn ranked(text: Str, limit: Size) -> List<Text> {
+  Restorer.new(few_words).divisions(text, limit).map(division => "{division.cost} {division.text}")
+}
+
+test "a plural possessive keeps its s, and is parted from the next word" {
+  expect ranked("thegirls'team", 3)
+    == ["1070 the girls' team", "1170 the girl s'team", "2006 the girls'team"]
+  restorer = Restorer.new(few_words)
+  expect restorer.divisions("thegirls'team")[0].inserted_at == [3, 9]
+  expect restorer.divisions("THEGIRLS’TEAM")[0]
+    == Division { text: "THE GIRLS’ TEAM", cost: 1070, word_count: 3, inserted_at: [3, 11] }
+}
+
+test "a singular possessive keeps its s, even after ss" {
+  expect ranked("theboss'steam", 2) == ["1478 the boss's team", "2128 the boss' steam"]
+  expect ranked("thegirl'steam", 2) == ["1070 the girl's team", "1970 the girl' steam"]
+}
+
 test "punctuation gets the space that prose would give it" {
   expect restored("Itislate,sohome.Thecat(adog)ishere!“No,”isit?")
     == "It is late, so home. The cat (a dog) is here! “No,” is it?"
