@@ -50,6 +50,11 @@ fn is_part_of_counted_word(char: Char) -> Bool {
     and restorer.divisions("a", 1)[0].cost > 0
 }
 
+// Whether a word ends at the apostrophe after this text for what it would cost at a space.
+fn has_free_apostrophe(restorer: Restorer, text: Str) -> Bool {
+  restorer.divisions("{text}'a", 1)[0].cost == restorer.divisions("{text} a", 1)[0].cost
+}
+
 fn main() {
   if characters_in(all_categories).size != 1_112_064 { panic("every character has a category") }
   restorer = Restorer.new([("a", 1)])
@@ -70,6 +75,16 @@ fn main() {
     "it isn't a word by itself",
     char => restorer.divisions("a\n{char}", 1)[0].word_count == 1,
   )
+
+  // A few letters join the apostrophe that follows them into one grapheme.
+  check("L M Nd Nl", "it makes an apostrophe free just if it's s or S", char => {
+    unicode.grapheme_count("{char}'") == 1
+      or has_free_apostrophe(restorer, "a{char}") == (char is 's' | 'S')
+  })
+
+  check("L M Nd Nl", "it doubles an s just if it's s or S", char => {
+    has_free_apostrophe(restorer, "a{char}s") == (char is not 's' | 'S')
+  })
 
   // With no counts, the spaces go just where the hints are.
   hinted = Restorer.new([])

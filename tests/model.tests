@@ -92,7 +92,10 @@ fn Model.division(self, text: Reading, words: [Word]) -> Division {
   var cost = 0, previous = ""
   for word in words {
     cost += @word_cost(previous, text, word)
-    if text.is_apostrophe_after(word.last) { cost += @weights.weak_hint }
+    if text.is_apostrophe_after(word.last) and text.run_of_s(word.last) != 1 {
+      cost += @weights.weak_hint
+    }
+
     if text.is_in_number(word.last) { cost += @weights.strong_hint }
     previous = if text.may_pair(word.last) { text.key(word) } else { "" }
   }
@@ -131,6 +134,7 @@ table Alphabet | pieces: Str {
   folding      | "s|s|S|ß|ß|ẞ|f|i|ﬀ|ﬃ|İ|’"
   accents      | "e|é|e\u{301}|É|E\u{301}|q|q\u{323}\u{307}|Q\u{307}\u{323}|\u{ad}"
   scripts      | "ς|Σ|Σ|ǅ|စား|〇|東|ー|한|\u{1112}\u{1161}\u{11ab}|क्षि|٣|3|🇫🇷|👩\u{200d}🚀"
+  possessives  | "s|s|s|s|S|a|a|1|ß|s\u{301}|'|'|'|’|\u{ad}| "
   phrases      | "a|a|a|b|b|A|aB|1| | |\r\n|\u{a0}|-|,|.|(|”"
 }
 
@@ -194,6 +198,17 @@ test "asking for more divisions doesn't change the first ones, even in a tie" (s
     many = restorer.divisions(text, 12)
     expect restorer.restore(text) == many[0].text
     expect restorer.divisions(text, 3) == many.first_items(3)
+  }
+}
+
+test "whatever comes before an apostrophe, ending a word there has its price" {
+  pieces = "|s|S|a|1|ß|ẞ|ś|s\u{301}|ſ|'|’|\u{ad}| |-".split('|').list()
+  counts = Counts { words: [("s", 4), ("as", 2), ("sa", 1), ("ssa", 1)] }
+  (start, apostrophe) = (each("", "a", "s"), each("'", "’"))
+  for first in pieces {
+    for second in pieces {
+      expect_agreement(counts, "{start}{first}{second}{apostrophe}a")
+    }
   }
 }
 

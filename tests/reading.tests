@@ -14,6 +14,9 @@ const known_characters: List<(Text, Text, Kind)> = [
   ("Q\u{307}\u{323}", "q\u{323}\u{307}", :capital),
   ("ß", "ss", :small),
   ("ẞ", "ss", :capital),
+  ("ś", "ś", :small),
+  ("s\u{301}", "ś", :small),
+  ("ſ", "s", :small),
   ("ﬀ", "ff", :small),
   ("ﬃ", "ffi", :small),
   ("İ", "i\u{307}", :capital),
@@ -77,6 +80,12 @@ fn Reading.between(self, at: Int) -> Str? {
 fn Reading.touches_next(self, at: Int) -> Bool { @between(at) is some("" | "\u{ad}") }
 
 pub fn Reading.is_apostrophe_after(self, at: Int) -> Bool { @between(at) is some("'" | "’") }
+
+// The number of times in a row that s or S is written, going back from this character.
+pub fn Reading.run_of_s(self, at: Int) -> Int {
+  if @characters[at].shape is not "s" | "S" { return 0 }
+  if at > 0 and @characters[at - 1].after.is_empty() { 1 + @run_of_s(at - 1) } else { 1 }
+}
 
 pub fn Reading.may_go_on(self, at: Int) -> Bool { @touches_next(at) or @is_apostrophe_after(at) }
 
