@@ -5,7 +5,7 @@
 - **How many is "a few"?** Five, including the best, unless the caller asks for another number.
 - **Should punctuation get a space?** The spec doesn't say. Extracted documents need one and domain names don't, so it goes by the fixed rule below, which is the same in every division and costs nothing. It breaks some addresses, as in `mail. Google.com` and `example.com: 8080`, and no alternative leaves them whole. An option could turn the rule off.
 - **Should the price of an unknown letter come from the counts?** It's 350 unless the caller changes it, which leaves Chinese and Japanese all but unsplit. Working it out from the counts would suit any script, but would change everyone's costs.
-- **Should an apostrophe matter in a lookup?** It doesn't, so `thegirls'team` can become `the girl s'team`, by way of "steam". An opening `'` gets its space on the wrong side too, as in `said' hello`. Charging for an apostrophe that the entry lacks would mend the first, but would work against lists that write "dont".
+- **Should an apostrophe matter in a lookup?** It doesn't, so `s'team` matches "steam". An opening `'` gets its space on the wrong side, as in `said' hello`. Charging for an apostrophe that the entry lacks would work against lists that write "dont".
 - **Should an unknown acronym stay whole before small letters?** The hint for `HTMLParser` also gives `UR Ls` and `NAS A said`, unless those words are counted. That hint could be weaker than the others.
 - **Should lookups ignore more than case and how an accent is encoded?** Full-width letters, the Arabic presentation forms that PDFs have, and letters with a joiner or a variation selector don't match their plain forms. Turkish `İ` and `I` don't match `i` and `ı`. `ʼ` (U+02BC) is a letter and not an apostrophe, and a word joiner or a zero-width space ends a word and gets no space. Folding more would match these, and would also merge some words that differ.
 
@@ -24,6 +24,7 @@
 - An accent or a vowel sign belongs to the letter just before it, and no space parts them. With no letter before it, it's a symbol. The numerals that Unicode calls letter numbers, such as 〇 and Ⅷ, are letters, while ² and ½ are symbols.
 - Lookups ignore case, how an accent is encoded, and an apostrophe or a soft hyphen between letters. So "dont" matches "don't". Accents themselves count.
 - A soft hyphen between letters hides no hint. There is no hint across an apostrophe.
+- The s before an apostrophe is judged by the text as it's written, wherever its words end. Two of them only count as two if nothing stands between them, not even a soft hyphen.
 - A word's own spelling is the one with the most hints, in any word or pair that counts.
 - An unknown word's length is that of its case-folded letters, so "ß" is two.
 - Entries for the same word or pair add up. A count of 0 is the same as no entry.

@@ -45,7 +45,8 @@ A cost is a whole number of hundredths of a bit, so a division that costs 100 mo
 Case is ignored when words are looked up, but it gives hints. A word probably starts at a capital after a small letter or one with no case (`nowHere`, `東京Tower`), at the last capital of a run that goes on in small letters (`HTMLParser`), and where letters meet digits (`top10`).
 - A counted word pays `weak_hint` (800) for each hint that it runs across, beyond as many as your own spelling of it has. So list `iPhone` and `mp3` as they're written.
 - Unknown letters pay `strong_hint` (4000) for each.
-- Ending a word between two digits costs `strong_hint`, and ending one at an apostrophe between letters costs `weak_hint`.
+- Ending a word between two digits costs `strong_hint`.
+- Ending one at an apostrophe between letters (`'` or `’`) costs `weak_hint`, unless the text before the apostrophe ends in `s` or `S`, but not in two of them. Then it costs nothing, so you get `the girls' team` but `the boss's team`. No other letter counts as an s, not even `ß` or `ś`. The text can't always settle this, so the rule is a guess that suits English.
 
 To change those four, pass something like `weights: Weights { unknown_letter: 300 }`. The defaults suit an alphabet. For Chinese or Japanese, raise `unknown_letter` to about 1200, or unknown text will cost less than your counted words and stay unsplit.
 
@@ -86,7 +87,7 @@ These hold for any counts, weights and text. The claims are in respace.stet.
 Those are the 3 calls of `panic` that `stet add` reports. The 2 guards that it reports are on counters, and the claims rule them out.
 
 ## What's only tested
-**Reading a text or an entry.** The proofs take the package's word for which characters are letters, what they fold to, where words may end, where the hints are, and which punctuation gets a space or parts a pair. So "no other division" means none that this reading allows. It's tested against a plain model that shares no code with the package, and tries every division of short texts. Those have several scripts, accents, letters that fold to several, apostrophes, soft hyphens and punctuation, and their entries may have several words or none. Beyond ASCII, the model knows 22 letters and digits. A script also tries every Unicode character, for whether it can be part of a word, what it's looked up by and which hints it gives. It checks that no space parts a letter from its mark, even where they're two graphemes, as in Burmese.
+**Reading a text or an entry.** The proofs take the package's word for which characters are letters, what they fold to, where words may end, where the hints are, which apostrophes follow a single s, and which punctuation gets a space or parts a pair. So "no other division" means none that this reading allows. It's tested against a plain model that shares no code with the package, and tries every division of short texts. Those have several scripts, accents, letters that fold to several, apostrophes, soft hyphens and punctuation, and their entries may have several words or none. Beyond ASCII, the model knows 25 letters and digits. A script also tries every Unicode character, for whether it can be part of a word, what it's looked up by, which hints it gives and whether it counts as an s. It checks that no space parts a letter from its mark, even where they're two graphemes, as in Burmese.
 
 **The logarithm.** That a count and its total give 100 × log2(total ÷ count), rounded, is tested against exact arithmetic. It uses floating point, so a cost that's all but halfway between two whole numbers may round to either.
 

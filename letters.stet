@@ -21,6 +21,8 @@ pub table Gap | may_end: Bool | may_go_on: Bool {
   in_number   | true          | true
   // An apostrophe between two letters. It isn't part of the key, so "dont" is the word "don't".
   apostrophe  | true          | true
+  // The same after a single s, where it may end a plural, as in "girls'".
+  plural      | true          | true
   space       | true          | false
   // Punctuation, a symbol or the end of the text.
   stop        | true          | false
@@ -29,6 +31,8 @@ pub table Gap | may_end: Bool | may_go_on: Bool {
 pub fn Gap.allows(self, ends_word: Bool) -> Bool {
   if ends_word { @may_end } else { @may_go_on }
 }
+
+pub fn Gap.is_apostrophe(self) -> Bool { self is :apostrophe | :plural }
 
 pub data Letter {
   // The letter with its case folded, as words are looked up.
@@ -198,7 +202,11 @@ fn gap_after(text: Str, glyphs: [Glyph], at: Size) -> (Gap, Size?) {
 
   next = glyphs.get(at + 1) else return (:stop, none)
   between = text_between(text, glyphs[at], next)
-  if between == "'" or between == "’" { return (:apostrophe, next.start) }
+  if between == "'" or between == "’" {
+    is_plural = ends_in_single_s(text.first_bytes(glyphs[at].end))
+    return (if is_plural { :plural } else { :apostrophe }, next.start)
+  }
+
   if not is_unseen(between) {
     if unicode.trim(between).is_empty() { return (:space, none) }
     is_after_www = text.first_bytes(next.start).last_bytes(4).equals_no_case_ascii("www.")
@@ -216,6 +224,11 @@ fn text_between(text: Str, left: Glyph, right: Glyph) -> Str {
   proved require left.end <= right.start, text.is_boundary(left.end), text.is_boundary(right.start)
 
   text.slice(left.end, right.start) else never
+}
+
+// This goes by the text as it's written, since other letters fold to s too.
+fn ends_in_single_s(text: Str) -> Bool {
+  text.last_bytes(1).equals_no_case_ascii("s") and not text.last_bytes(2).equals_no_case_ascii("ss")
 }
 
 // Two glyphs touch if this is all that stands between them.

@@ -40,6 +40,12 @@ test "a word may go on past an apostrophe or a soft hyphen between two letters" 
   expect gaps("'a' b''c") == "stop stop stop"
 }
 
+test "an apostrophe may end a plural if the text before it ends in a single s" {
+  expect gaps(each("as'b", "AS’B", "śs'b", "s\u{ad}s'b")) == "plain plural stop"
+  expect gaps(each("ss'b", "Ss'b", "aś'b", "as\u{301}'b", "aſ'b")) == "plain apostrophe stop"
+  expect gaps("ß'b") == "inside apostrophe stop" and gaps("s's'b") == "plural plural stop"
+}
+
 test "a soft hyphen hides no hint" {
   expect gaps(each("A\u{ad}Bc", "AB\u{ad}c")) == "hint plain stop"
 }

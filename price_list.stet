@@ -59,13 +59,14 @@ spec fn stem_size(word: [Letter]) -> Int {
   claim result == 0 or 0 < result < word.size
 
   if word.size < 2 { return 0 }
-  if word[word.size - 2].gap is :apostrophe {
+  if word[word.size - 2].gap is :apostrophe | :plural {
     word.size - 1
   } else {
     stem_size(word[..word.size - 1])
   }
 }
 
+// An apostrophe after a single s is a :plural, where a word ends for nothing.
 spec fn Prices.price_to_end(self, gap: Gap) -> Int {
   if gap is :in_number {
     @weights.strong_hint

@@ -17,7 +17,7 @@ pub data Weights {
   // What each letter or digit of an unknown word costs.
   unknown_letter: u16 = 350,
   // What a counted word pays for each hint that it runs across, beyond those of its own spelling,
-  // and what it costs to end a word at an apostrophe that a letter follows.
+  // and what it costs to end a word at an apostrophe between letters, except after a single s.
   weak_hint: u16 = 800,
   // What an unknown word pays for each hint that it runs across, and what it costs to end a word
   // between two digits.
@@ -101,7 +101,7 @@ fn Prices.ending_cost(self, gap: Gap) -> u16 {
   match gap {
     :in_number => @weights.strong_hint
     :apostrophe => @weights.weak_hint
-    :inside | :plain | :hint | :space | :stop => 0
+    :inside | :plain | :hint | :plural | :space | :stop => 0
   }
 }
 
@@ -115,7 +115,7 @@ fn Prices.go_on(self, reached: Place, gap: Gap) -> Step {
   }
 
   // The part before an apostrophe keeps its price, so "cat's" is cheap if "cat" was counted.
-  if gap is :apostrophe { place.owed = @word_cost(place) }
+  if gap.is_apostrophe() { place.owed = @word_cost(place) }
   if place.node is not none { return Step { place, cost: 0 } }
 
   // An unknown word pays as it goes, so that all of them share one place, wherever they began.

@@ -66,3 +66,8 @@ test "after an apostrophe, an unknown ending is charged by its letters alone" {
   expect price("dog's") == 320 + 4 * 7
   expect price("the'|cat") == 100 + 5 + 200
 }
+
+test "after a single s, a word ends at an apostrophe for nothing, or goes on as at any other" {
+  expect price("cats'|cat") == 300 + 200
+  expect price("cats'll") == 300 + 2 * 7
+}

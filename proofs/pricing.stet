@@ -22,7 +22,7 @@ spec fn Prices.uncounted(self, previous: [Letter], word: [Letter]) -> Int {
 spec fn Prices.carried(self, previous: [Letter], begun: [Letter]) -> Int {
   if begun.size == 0 { return 0 }
   match begun[begun.size - 1].gap {
-    :apostrophe => @price(previous, begun)
+    :apostrophe | :plural => @price(previous, begun)
     :hint => @uncounted(previous, begun) + @weights.strong_hint
     else => @uncounted(previous, begun)
   }
