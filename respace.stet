@@ -49,7 +49,7 @@ pub fn Restorer.new(
 }
 
 // Returns the text of the cheapest division.
-pub fn Restorer.restore(self, text: Str) -> Text {
+pub fn Restorer.restore(self, text: Str, space_punctuation: Bool = true) -> Text {
   spec parts = letters_of(text)
 
   claim terminates
@@ -66,12 +66,17 @@ pub fn Restorer.restore(self, text: Str) -> Text {
       }
   }
 
-  @divisions(text, 1)[0].text
+  @divisions(text, 1, space_punctuation)[0].text
 }
 
 // Returns the cheapest division, and then the next best alternatives: `limit` in all, or fewer if
 // there are no more. They're in order of cost, and a tie goes to fewer words.
-pub fn Restorer.divisions(self, text: Str, limit: Size = 5) -> List<Division> {
+pub fn Restorer.divisions(
+  self,
+  text: Str,
+  limit: Size = 5,
+  space_punctuation: Bool = true,
+) -> List<Division> {
   spec parts = letters_of(text)
 
   claim terminates

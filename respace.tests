@@ -146,6 +146,43 @@ test "the dot after www gets no space, whatever its case" {
   expect restored("{www}.PenIsland.com") == "{www}.Pen Island.com"
 }
 
+test "one restorer leaves an address's punctuation alone on request, and spaces it otherwise" {
+  restorer = Restorer.new(few_words)
+  expect restorer.divisions("mail.NewFile.Com:8080", space_punctuation: false)[0]
+    == Division { text: "mail.New File.Com:8080", cost: 3724, word_count: 5, inserted_at: [8] }
+  expect restorer.divisions("mail.NewFile.Com:8080")[0] == Division {
+    text: "mail. New File. Com: 8080",
+    cost: 3724,
+    word_count: 5,
+    inserted_at: [5, 8, 13, 17],
+  }
+}
+
+test "the alternatives and the best text alone leave punctuation alone too" {
+  restorer = Restorer.new(few_words)
+  found = restorer.divisions("newfile?id=3", 2, space_punctuation: false)
+  expect found.map(division => "{division.cost} {division.text}")
+    == ["3242 new file?id=3", "4006 new file?i d=3"]
+  expect restorer.restore("newfile?id=3", space_punctuation: false) == "new file?id=3"
+}
+
+test "a word that ends at an apostrophe gets its space, even if punctuation gets none" {
+  restorer = Restorer.new(few_words)
+  expect restorer.divisions("newfile,the girls'team", space_punctuation: false)[0] == Division {
+    text: "new file,the girls' team",
+    cost: 1734,
+    word_count: 5,
+    inserted_at: [3, 18],
+  }
+
+  expect restorer.divisions("newfile,the girls'team", space_punctuation: true)[0] == Division {
+    text: "new file, the girls' team",
+    cost: 1734,
+    word_count: 5,
+    inserted_at: [3, 8, 18],
+  }
+}
+
 test "a pair can change the best division" {
   expect restored("itisnowhere") == "it is nowhere"
   restorer = Restorer.new(english, [("now", "here", 50)])
