@@ -216,12 +216,14 @@ test "a numeral that's written as a letter is part of its word" {
 }
 
 test "taking out the inserted spaces gives back any text" (text: Text) {
-  found = Restorer.new(english).divisions(text)
-  expect Set.of(found.map(division => division.text)).size == found.size > 0
-  for division in found {
-    var bytes = copy division.text.bytes
-    for offset in division.inserted_at { expect bytes.remove(offset) == ' ' }
-    expect bytes == text.bytes
+  for space_punctuation in [true, false] {
+    found = Restorer.new(english).divisions(text, space_punctuation: space_punctuation)
+    expect Set.of(found.map(division => division.text)).size == found.size > 0
+    for division in found {
+      var bytes = copy division.text.bytes
+      for offset in division.inserted_at { expect bytes.remove(offset) == ' ' }
+      expect bytes == text.bytes
+    }
   }
 }
 

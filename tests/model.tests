@@ -88,7 +88,7 @@ fn Model.word_cost(self, previous: Str, text: Reading, word: Word) -> Int {
   costs.sorted()[0]
 }
 
-fn Model.division(self, text: Reading, words: [Word]) -> Division {
+fn Model.division(self, text: Reading, words: [Word], space_punctuation: Bool) -> Division {
   var cost = 0, previous = ""
   for word in words {
     cost += @word_cost(previous, text, word)
@@ -100,7 +100,7 @@ fn Model.division(self, text: Reading, words: [Word]) -> Division {
     previous = if text.may_pair(word.last) { text.key(word) } else { "" }
   }
 
-  marked = text.marked(words)
+  marked = text.marked(words, space_punctuation)
   var inserted_at = List<Size>()
   for at, byte in marked.bytes {
     if byte == '|' { inserted_at.push(at - inserted_at.size) }
@@ -113,17 +113,19 @@ fn rank(division: Division) -> (Int, Int) { (division.cost, division.word_count)
 
 fn expect_agreement(counts: Counts, text: Str, limit: Size = 200) {
   (model, characters) = (Model.new(counts), Reading.new(text))
-  all = characters.divisions().map(words => model.division(characters, words))
-  best_ranks = all.map(rank).sorted()
   restorer = counts.restorer()
-  found = restorer.divisions(text, limit)
-  for division in found {
-    expect all.filter(other => other.text == division.text) == [division]
-  }
+  for space_punctuation in [true, false] {
+    all = characters.divisions().map(words => model.division(characters, words, space_punctuation))
+    best_ranks = all.map(rank).sorted()
+    found = restorer.divisions(text, limit, space_punctuation)
+    for division in found {
+      expect all.filter(other => other.text == division.text) == [division]
+    }
 
-  expect found.map(rank) == best_ranks.first_items(limit)
-  expect Set.of(found.map(division => division.text)).size == found.size
-  expect restorer.restore(text) == found[0].text
+    expect found.map(rank) == best_ranks.first_items(limit)
+    expect Set.of(found.map(division => division.text)).size == found.size
+    expect restorer.restore(text, space_punctuation) == found[0].text
+  }
 }
 
 // What random texts and entries are made of, with a | between the pieces. Each has few letters, so
@@ -135,6 +137,7 @@ table Alphabet | pieces: Str {
   accents      | "e|é|e\u{301}|É|E\u{301}|q|q\u{323}\u{307}|Q\u{307}\u{323}|\u{ad}"
   scripts      | "ς|Σ|Σ|ǅ|စား|〇|東|ー|한|\u{1112}\u{1161}\u{11ab}|क्षि|٣|3|🇫🇷|👩\u{200d}🚀"
   possessives  | "s|s|s|s|S|a|a|1|ß|s\u{301}|'|'|'|’|\u{ad}| "
+  addresses    | "a|a|a|b|b|A|aB|s'|1|www.|.|.|:|?|/|=|(|)"
   phrases      | "a|a|a|b|b|A|aB|1| | |\r\n|\u{a0}|-|,|.|(|”"
 }
 
@@ -198,6 +201,23 @@ test "asking for more divisions doesn't change the first ones, even in a tie" (s
     many = restorer.divisions(text, 12)
     expect restorer.restore(text) == many[0].text
     expect restorer.divisions(text, 3) == many.first_items(3)
+  }
+}
+
+test "punctuation gets its spaces or not, in the same divisions in the same order" (seed: u64) {
+  var rng = random.new(seed)
+  for alphabet in [Alphabet.addresses, :phrases] {
+    counts = random_counts(edit rng, alphabet)
+    text = random_text(edit rng, alphabet, 20)
+
+    // The rule's spaces are those that the text gets even if no run of letters is divided.
+    characters = Reading.new(text)
+    by_rule = Model.new(counts).division(characters, characters.whole_words(), true).inserted_at
+    restorer = counts.restorer()
+    (on, off) = (restorer.divisions(text, 12), restorer.divisions(text, 12, false))
+    expect off.map(rank) == on.map(rank)
+    expect off.map(division => division.inserted_at)
+      == on.map(division => division.inserted_at.filter(offset => not by_rule.has(offset)))
   }
 }
 

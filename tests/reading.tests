@@ -147,7 +147,7 @@ pub fn Reading.divisions(self, first: Int = 0) -> List<List<Word>> {
 }
 
 // Writes the text with a | for each space that this division inserts.
-pub fn Reading.marked(self, words: [Word]) -> Text {
+pub fn Reading.marked(self, words: [Word], space_punctuation: Bool) -> Text {
   var text = @before
   for at, character in @characters {
     text.add(character.shape)
@@ -155,8 +155,10 @@ pub fn Reading.marked(self, words: [Word]) -> Text {
       text.add(character.after)
     } else if @may_go_on(at) {
       text.add("{character.after}|")
-    } else {
+    } else if space_punctuation {
       text.add(marked_punctuation(text, character, @characters[at + 1]))
+    } else {
+      text.add(character.after)
     }
   }
 
