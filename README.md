@@ -29,8 +29,8 @@ demo/main.stet splits its arguments, or some samples. Build it with `stet build 
 | Call | What it does |
 |-|-|
 | `Restorer.new(words, pairs, weights)` | Turns the counts into costs. Only `words` is needed. It fails with `NegativeCount` if a count is below zero. |
-| `restorer.restore(text)` | Returns the text of the cheapest division. |
-| `restorer.divisions(text, limit)` | Returns the best `limit` divisions (5 by default), or all of them if there are fewer. Each has its `text`, `cost` and `word_count`, and `inserted_at`, the byte offsets in your text where spaces went. |
+| `restorer.restore(text, space_punctuation)` | Returns the text of the cheapest division. |
+| `restorer.divisions(text, limit, space_punctuation)` | Returns the best `limit` divisions (5 by default), or all of them if there are fewer. Each has its `text`, `cost` and `word_count`, and `inserted_at`, the byte offsets in your text where spaces went. |
 
 ## Costs
 A cost is a whole number of hundredths of a bit, so a division that costs 100 more is half as likely. A division costs the sum of its words, and each word takes the cheapest price that applies to it.
@@ -50,7 +50,15 @@ Case is ignored when words are looked up, but it gives hints. A word probably st
 
 To change those four, pass something like `weights: Weights { unknown_letter: 300 }`. The defaults suit an alphabet. For Chinese or Japanese, raise `unknown_letter` to about 1200, or unknown text will cost less than your counted words and stay unsplit.
 
-Punctuation ends a word, and gets the space that prose would give it, as in `late, so` but `example.com`. NOTES.md has the details.
+## Punctuation
+Punctuation ends a word and parts a pair. By default it gets the space that prose would give it, as in `late, so` but `example.com`. NOTES.md has the details.
+
+That rule breaks addresses, so either call can turn it off. The divisions have the same words, costs and order both ways, and `inserted_at` lists only the spaces that went in. An apostrophe between letters isn't part of the rule, so a word that ends at one still gets its space.
+
+```stet
+restorer.restore("mail.NewFile.Com:8080")                            // mail. New File. Com: 8080
+restorer.restore("mail.NewFile.Com:8080", space_punctuation: false)  // mail.New File.Com:8080
+```
 
 ## Speed
 There's no limit on the length of a word or a text. Time grows in proportion to the text, and also with `limit`. With 333,000 words and 286,000 pairs, `Restorer.new` took 2.5 s, so make one and keep it. A megabyte with no spaces then took 9 s to restore and 18 s for five divisions, in 150 MB.

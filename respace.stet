@@ -48,7 +48,8 @@ pub fn Restorer.new(
   Restorer { prices: Prices { lexicon: Lexicon.new(words, pairs), weights } }
 }
 
-// Returns the text of the cheapest division.
+// Returns the text of the cheapest division. For an address, turn `space_punctuation` off, and its
+// punctuation gets no spaces.
 pub fn Restorer.restore(self, text: Str, space_punctuation: Bool = true) -> Text {
   spec parts = letters_of(text)
 
@@ -60,7 +61,9 @@ pub fn Restorer.restore(self, text: Str, space_punctuation: Bool = true) -> Text
   claim any best: Division {
     result == spaced(text, best.inserted_at, 0)
       and (every offset in best.inserted_at { is_between_characters(text, offset) })
-      and (any ends: List<Bool> { is_division(parts, ends) and @describes(best, parts, ends) })
+      and (any ends: List<Bool> {
+        is_division(parts, ends) and @describes(best, parts, ends, space_punctuation)
+      })
       and every ends: List<Bool> {
         if is_division(parts, ends) { @is_as_good(best, parts, ends) }
       }
@@ -70,7 +73,8 @@ pub fn Restorer.restore(self, text: Str, space_punctuation: Bool = true) -> Text
 }
 
 // Returns the cheapest division, and then the next best alternatives: `limit` in all, or fewer if
-// there are no more. They're in order of cost, and a tie goes to fewer words.
+// there are no more. They're in order of cost, and a tie goes to fewer words. Their words, costs
+// and order are the same with `space_punctuation` on or off.
 pub fn Restorer.divisions(
   self,
   text: Str,
@@ -114,7 +118,7 @@ pub fn Restorer.divisions(
   // Each is a real division, with its own number of words, and costs the sum of their prices.
   claim every division in result {
     any ends: List<Bool> {
-      is_division(parts, ends) and @describes(division, parts, ends)
+      is_division(parts, ends) and @describes(division, parts, ends, space_punctuation)
     }
   }
 
@@ -122,7 +126,7 @@ pub fn Restorer.divisions(
   claim result.size <= limit
   claim every ends: List<Bool> {
     if is_division(parts, ends) {
-      (any division in result { @describes(division, parts, ends) })
+      (any division in result { @describes(division, parts, ends, space_punctuation) })
         or result.size == limit and every division in result { @is_as_good(division, parts, ends) }
     }
   }
@@ -140,12 +144,12 @@ pub fn Restorer.divisions(
   for at, found in best {
     invariant written.size == at
     invariant every i, division in written {
-      @describes(division, parts, best[i].ends)
+      @describes(division, parts, best[i].ends, space_punctuation)
         and are_rising(text, division.inserted_at)
         and division.text == spaced(text, division.inserted_at, 0)
     }
 
-    inserted_at = spacing.space_offsets(all_letters, found.ends)
+    inserted_at = spacing.space_offsets(all_letters, found.ends, space_punctuation)
     written.push(Division {
       text: spacing.with_spaces(text, inserted_at),
       cost: found.cost,
@@ -170,6 +174,7 @@ pub fn Restorer.divisions(
       written[i].inserted_at,
       best[j].ends,
       written[j].inserted_at,
+      space_punctuation,
     )
   }
 
@@ -177,8 +182,14 @@ pub fn Restorer.divisions(
 }
 
 // Whether the division has the spaces, the cost and the words that these choices give.
-spec fn Restorer.describes(self, division: Division, parts: [Letter], ends: [Bool]) -> Bool {
-  are_spaces_of(division.inserted_at, parts, ends)
+spec fn Restorer.describes(
+  self,
+  division: Division,
+  parts: [Letter],
+  ends: [Bool],
+  space_punctuation: Bool,
+) -> Bool {
+  are_spaces_of(division.inserted_at, parts, ends, space_punctuation)
     and division.cost == @prices.total(parts, ends)
     and division.word_count == ends.count_of(true)
 }

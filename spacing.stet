@@ -20,23 +20,34 @@ pub spec fn are_rising(text: [u8], offsets: [Size]) -> Bool {
   }
 }
 
-// The offsets are just those of the spaces that these choices call for.
-pub spec fn are_spaces_of(offsets: [Size], letters: [Letter], ends: [Bool]) -> Bool {
+// The offsets are just those of the spaces that these choices call for. Unless punctuation is
+// spaced, a word only gets one where it could have gone on.
+pub spec fn are_spaces_of(
+  offsets: [Size],
+  letters: [Letter],
+  ends: [Bool],
+  space_punctuation: Bool,
+) -> Bool {
   ends.size <= letters.size and every offset: Size {
-    offsets.has(offset) == any at in 0..ends.size { ends[at] and letters[at].space_at == offset }
+    offsets.has(offset) == any at in 0..ends.size {
+      ends[at]
+        and letters[at].space_at == offset
+        and (space_punctuation or letters[at].gap.may_go_on)
+    }
   }
 }
 
 // Returns the bytes of the text before which this division puts a space.
-pub fn space_offsets(letters: [Letter], ends: [Bool]) -> List<Size> {
+pub fn space_offsets(letters: [Letter], ends: [Bool], space_punctuation: Bool) -> List<Size> {
   require ends.size == letters.size
-  claim are_spaces_of(result, letters, ends)
+  claim are_spaces_of(result, letters, ends, space_punctuation)
   claim every text: Text {
     if has_room_for_spaces(text, letters) { are_rising(text, result) }
   }
 
   var offsets = List<Size>()
   for at, letter in letters {
+    if not letter.gap.may_go_on and not space_punctuation { continue }
     if ends[at] and letter.space_at is some(offset) { offsets.push(offset) }
   }
 

@@ -33,14 +33,16 @@ pub proof fn choices_show(
   a_offsets: [Size],
   b: [Bool],
   b_offsets: [Size],
+  space_punctuation: Bool,
 ) {
   require has_room_for_spaces(text, letters), is_division(letters, a), is_division(letters, b)
-  require are_spaces_of(a_offsets, letters, a), are_spaces_of(b_offsets, letters, b)
+  require are_spaces_of(a_offsets, letters, a, space_punctuation)
+  require are_spaces_of(b_offsets, letters, b, space_punctuation)
   claim if spaced(text, a_offsets, 0) == spaced(text, b_offsets, 0) { a == b }
 
   if spaced(text, a_offsets, 0) == spaced(text, b_offsets, 0) {
     prove every at, letter in letters {
-      if letter.space_at is some(offset) {
+      if letter.gap.may_go_on and letter.space_at is some(offset) {
         a_offsets.has(offset) == a[at] and b_offsets.has(offset) == b[at]
       }
     }
