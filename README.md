@@ -66,7 +66,7 @@ There's no limit on the length of a word or a text. Time grows in proportion to 
 Repetitive text is slower if your counts have repetitive words. The work at a letter grows with the number of counted words that could be under way there, and at worst with its square, if they start pairs. With "a", "aa" and so on up to 40 letters, each starting a pair, five divisions of 10,000 a's took 15 s. So leave such words out if strangers supply the text.
 
 ## What's proved
-These hold for any counts, weights and text. The claims are in respace.stet.
+These hold for any counts, weights and text, with the spacing of punctuation on or off. The claims are in respace.stet.
 
 **Your text**
 - Each division is your text with spaces added at `inserted_at`. Nothing else changes, so your own spaces stay.
@@ -77,6 +77,10 @@ These hold for any counts, weights and text. The claims are in respace.stet.
 - The divisions all read differently, and come in order of cost, with ties going to fewer words.
 - Each has its own cost and number of words, and none is left out in favor of a worse one.
 - `restore` keeps your text in the same ways. No division is cheaper than the one that it gives, or as cheap in fewer words.
+
+**Turning off the spacing of punctuation**
+- `divisions` gives the same words at the same costs in the same order, ties included.
+- In both calls, the spaces that remain are just those at which a word ends and could have gone on.
 
 **The costs**
 - A division costs the sum of its words, each priced as under Costs, with its pair, hints and apostrophes. price_list.stet has those rules as the claims use them.
@@ -95,8 +99,8 @@ These hold for any counts, weights and text. The claims are in respace.stet.
 Those are the 3 calls of `panic` that `stet add` reports. The 2 guards that it reports are on counters, and the claims rule them out.
 
 ## What's only tested
-**Reading a text or an entry.** The proofs take the package's word for which characters are letters, what they fold to, where words may end, where the hints are, which apostrophes follow a single s, and which punctuation gets a space or parts a pair. So "no other division" means none that this reading allows. It's tested against a plain model that shares no code with the package, and tries every division of short texts. Those have several scripts, accents, letters that fold to several, apostrophes, soft hyphens and punctuation, and their entries may have several words or none. Beyond ASCII, the model knows 25 letters and digits. A script also tries every Unicode character, for whether it can be part of a word, what it's looked up by, which hints it gives and whether it counts as an s. It checks that no space parts a letter from its mark, even where they're two graphemes, as in Burmese.
+**Reading a text or an entry.** The proofs take the package's word for which characters are letters, what they fold to, where words may end, where the hints are, which apostrophes follow a single s, and which punctuation gets a space or parts a pair. So "no other division" means none that this reading allows. It's tested against a plain model that shares no code with the package, and tries every division of short texts, with punctuation spaced and not. Those have several scripts, accents, letters that fold to several, apostrophes, soft hyphens and punctuation, and their entries may have several words or none. Beyond ASCII, the model knows 25 letters and digits. A script also tries every Unicode character, for whether it can be part of a word, what it's looked up by, which hints it gives and whether it counts as an s. It checks that no space parts a letter from its mark, even where they're two graphemes, as in Burmese.
 
 **The logarithm.** That a count and its total give 100 × log2(total ÷ count), rounded, is tested against exact arithmetic. It uses floating point, so a cost that's all but halfway between two whole numbers may round to either.
 
-**The rest.** Tests also check that asking for more divisions doesn't reorder ties, and that texts of a megabyte finish. Nothing is proved about time or memory.
+**The rest.** Tests also check that asking for more divisions doesn't reorder ties, that `restore` breaks a tie as `divisions` does, and that texts of a megabyte finish. Nothing is proved about time or memory.

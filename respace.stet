@@ -131,6 +131,13 @@ pub fn Restorer.divisions(
     }
   }
 
+  // They're the search's divisions in the search's order, and it isn't told about the spacing.
+  spec searched = search.cheapest(@prices, parts, limit)
+  claim result.size == searched.size and every at, division in result {
+    is_division(parts, searched[at].ends)
+      and @describes(division, parts, searched[at].ends, space_punctuation)
+  }
+
   all_letters = letters_of(text)
   best = search.cheapest(@prices, all_letters, limit)
   prove is_division(parts, parts.map(letter => letter.gap.may_end))
@@ -179,6 +186,22 @@ pub fn Restorer.divisions(
   }
 
   written
+}
+
+// Turning off the spacing of punctuation only takes away the spaces of that rule. Each rank has the
+// same words at the same cost, even in a tie.
+pub proof fn spacing_changes_no_division(restorer: Restorer, text: Str, limit: Size) {
+  claim if restorer.divisions(text, limit, true) returns on {
+    if restorer.divisions(text, limit, false) returns off {
+      on.size == off.size and every at in 0..on.size {
+        any ends: List<Bool> {
+          is_division(letters_of(text), ends)
+            and restorer.describes(on[at], letters_of(text), ends, true)
+            and restorer.describes(off[at], letters_of(text), ends, false)
+        }
+      }
+    }
+  }
 }
 
 // Whether the division has the spaces, the cost and the words that these choices give.
