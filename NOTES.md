@@ -1,12 +1,7 @@
 # Notes
 
 ## Open questions about the spec
-- **What is a division?** It's taken to be a choice of where words end, inside each run of letters and digits. No space goes inside one visible character, and no word reaches across a space or punctuation, apart from an apostrophe or a soft hyphen.
-- **How many is "a few"?** Five, including the best, unless the caller asks for another number.
-- **Should the price of an unknown letter come from the counts?** It's 350 unless the caller changes it, which leaves Chinese and Japanese all but unsplit. Working it out from the counts would suit any script, but would change everyone's costs.
-- **Should an apostrophe matter in a lookup?** It doesn't, so `s'team` matches "steam". An opening `'` gets its space on the wrong side, as in `said' hello`. Charging for an apostrophe that the entry lacks would work against lists that write "dont".
-- **Should an unknown acronym stay whole before small letters?** The hint for `HTMLParser` also gives `UR Ls` and `NAS A said`, unless those words are counted. That hint could be weaker than the others.
-- **Should lookups ignore more than case and how an accent is encoded?** Full-width letters, the Arabic presentation forms that PDFs have, and letters with a joiner or a variation selector don't match their plain forms. Turkish `İ` and `I` don't match `i` and `ı`. `ʼ` (U+02BC) is a letter and not an apostrophe, and a word joiner or a zero-width space ends a word and gets no space. Folding more would match these, and would also merge some words that differ.
+- **Does a soft hyphen part two s's before an apostrophe?** It does, since the rule goes by the text as it's written. So "boss'" with a soft hyphen between its s's ends a word for nothing, though lookups and hints ignore soft hyphens.
 
 ## Rules that must always hold
 1. Whether or not punctuation is spaced, taking out the inserted spaces gives back my text exactly, and the spaces that I had are still there.
@@ -19,12 +14,17 @@
 8. Turning off the spacing of punctuation only takes away the spaces of that rule. It never changes the words, the costs or the order, even in a tie.
 
 ## Other rules
+- A division is a choice of where words end, inside each run of letters and digits. No word reaches across a space or punctuation, apart from an apostrophe or a soft hyphen.
+- "A few" divisions are five, including the best, unless the caller asks for another number.
+- The price of an unknown letter doesn't come from the counts. It's 350 in any script, unless the caller changes it.
 - Divisions that tie in both cost and words come in a fixed order, which doesn't depend on how many are asked for.
 - A text with no letters or digits has one division: itself, with no words and a cost of 0. Punctuation and symbols aren't words.
 - An accent or a vowel sign belongs to the letter just before it, and no space parts them. With no letter before it, it's a symbol. The numerals that Unicode calls letter numbers, such as 〇 and Ⅷ, are letters, while ² and ½ are symbols.
-- Lookups ignore case, how an accent is encoded, and an apostrophe or a soft hyphen between letters. So "dont" matches "don't". Accents themselves count.
+- Lookups ignore case, how an accent is encoded, and an apostrophe or a soft hyphen between letters. So "dont" matches "don't", and "s'team" matches "steam". They fold nothing more: accents themselves count, a letter with a joiner or a variation selector doesn't match its plain form, and `I` doesn't match Turkish `ı`.
+- `ʼ` (U+02BC) is a letter and not an apostrophe. A word joiner or a zero-width space ends a word, and gets no space.
+- The hint in `HTMLParser` is as strong as the others, so it also gives `UR Ls`, unless that word is counted.
 - A soft hyphen between letters hides no hint. There is no hint across an apostrophe.
-- The s before an apostrophe is judged by the text as it's written, wherever its words end. Two of them only count as two if nothing stands between them, not even a soft hyphen.
+- The s before an apostrophe is judged by the text as it's written, wherever its words end. Two of them only count as two if nothing stands between them.
 - A word's own spelling is the one with the most hints, in any word or pair that counts.
 - An unknown word's length is that of its case-folded letters, so "ß" is two.
 - Entries for the same word or pair add up. A count of 0 is the same as no entry.
@@ -32,4 +32,4 @@
 - A pair applies across existing whitespace, but not across punctuation. Its words needn't be in the word counts.
 - The fixed rule for punctuation, which costs nothing, applies unless the caller turns it off. If only closing marks (`,;:!?.…)]}”`) and then opening marks (`([{“¿¡`) stand between two words, a space goes after the closing ones. So `f(x)` and `page?id` get one too.
 - That space is left out between two digits and after `www.`, in any case. A lone full stop only gets it before a capital, and not after one.
-- Other marks, such as hyphens, slashes, `#` and straight quotes, get no space. An apostrophe between two letters may get one after it, as in "dogs' bone".
+- Other marks, such as hyphens, slashes, `#` and straight quotes, get no space. An apostrophe between two letters may get one after it, as in "dogs' bone". So an opening quote gets its space on the wrong side, as in "said' hello".

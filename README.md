@@ -60,6 +60,11 @@ restorer.restore("mail.NewFile.Com:8080")                            // mail. Ne
 restorer.restore("mail.NewFile.Com:8080", space_punctuation: false)  // mail.New File.Com:8080
 ```
 
+## Limits
+- An uncounted acronym splits before small letters, so `NASAsaid` becomes `NAS A said`. Count your acronyms.
+- Full-width letters, Arabic presentation forms and Turkish `İ` don't match their plain forms. So `ｃａｔ` isn't `cat`, `ﻻ` (U+FEFB) isn't `لا`, and `İzmir` isn't `izmir`.
+- Any `www.` is taken for an address, so even `Awww.That` gets no space after its full stop.
+
 ## Speed
 There's no limit on the length of a word or a text. Time grows in proportion to the text, and also with `limit`. With 333,000 words and 286,000 pairs, `Restorer.new` took 2.5 s, so make one and keep it. A megabyte with no spaces then took 9 s to restore and 18 s for five divisions, in 150 MB.
 

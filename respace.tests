@@ -257,6 +257,23 @@ test "the highest weights add up exactly" {
   expect best.cost == 40_000 * 65_535 and best.word_count == 1
 }
 
+test "an acronym splits before small letters, unless it's counted" {
+  expect Restorer.new([("a", 9), ("said", 1)]).restore("NASAsaid") == "NAS A said"
+  expect Restorer.new([("a", 9), ("said", 1), ("NASA", 1)]).restore("NASAsaid") == "NASA said"
+}
+
+test "full-width letters, presentation forms and İ don't match their plain forms" {
+  (form, plain) = each(("ｃａｔ", "cat"), ("\u{fefb}", "لا"), ("İzmir", "izmir"))
+  restorer = Restorer.new([(plain, 1)])
+  expect restorer.divisions(plain)[0].cost == 0 and restorer.divisions(form)[0].cost > 0
+}
+
+test "any www. is taken for an address" {
+  restorer = Restorer.new([])
+  expect restorer.restore("Awww.That") == "Awww.That"
+    and restorer.restore("Aww.That") == "Aww. That"
+}
+
 test "the default weights are those in README.md" {
   expect Weights {}
     == Weights { unknown_word: 100, unknown_letter: 350, weak_hint: 800, strong_hint: 4000 }
