@@ -10,9 +10,9 @@ fn word(number: Int) -> Text {
   Text.from_chars(List.filled_by(5, place => Char(u8(97 + number * 97 / 25.pow(place) % 25))))
 }
 
-fn check(name: Str, restorer: Restorer, spaced: Str) {
+fn check(name: Str, restorer: Restorer, spaced: Str, space_punctuation: Bool = true) {
   started = Clock.monotonic()
-  found = restorer.divisions(spaced.replace(" ", ""))
+  found = restorer.divisions(spaced.replace(" ", ""), 5, space_punctuation)
   if found.size != 5 or found[0].text != spaced { panic("{name}: wrong divisions") }
   Console.print("{name}: {spaced.size} bytes in {Clock.monotonic() - started}")
 }
@@ -30,4 +30,10 @@ fn main() {
   check("long punctuation", restorer, "zzz{")".repeat(500_000)} {"(".repeat(500_000)}zzz")
   check("a row of flags", restorer, "zzz{"🇫🇷".repeat(125_000)}zzz")
   check("one long character", restorer, "zzzz{"\u{307}\u{323}".repeat(250_000)}")
+  check(
+    "possessives in an address",
+    Restorer.new([("girls", 1), ("team", 1)]),
+    "girls' team:".repeat(90_000),
+    space_punctuation: false,
+  )
 }
