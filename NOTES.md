@@ -1,17 +1,19 @@
 # Notes
 
 ## Open questions about the spec
-- **Does a soft hyphen part two s's before an apostrophe?** It does, since the rule goes by the text as it's written. So "boss'" with a soft hyphen between its s's ends a word for nothing, though lookups and hints ignore soft hyphens.
+- **Which whitespace ends a web address?** Any of Unicode's, as between a pair of words. So a no-break space ends one, while a zero-width space or a soft hyphen doesn't.
+- **May a word end at an apostrophe or a soft hyphen that's at the edge of a kept part?** It goes by where the space would be, which is after the mark. So in "girls'team", keeping "girls'" allows "girls' team", and keeping "'team" lets no word end at the apostrophe.
 
 ## Rules that must always hold
 1. Whether or not punctuation is spaced, taking out the inserted spaces gives back my text exactly, and the spaces that I had are still there.
-2. No division of my text costs less than the first one that I get.
+2. No division that leaves my kept parts unbroken costs less than the first one that I get.
 3. Whether or not punctuation is spaced, I never get the same division twice.
 4. Divisions come cheapest first, and of two that cost the same, the one with fewer words comes first.
-5. The cost beside a division is what that division costs: the sum of its words, each priced as README.md says.
+5. The cost beside a division is what that division costs: the sum of its words, each priced as README.md says, and the price for splitting each time that a word ends where it could have gone on.
 6. I always get an answer, however long or strange the words that I didn't count.
 7. No space goes inside one visible character.
 8. Turning off the spacing of punctuation only takes away the spaces of that rule. It never changes the words, the costs or the order, even in a tie.
+9. Every kept part, whether I listed it or it's an address that was found, comes back unbroken in every division.
 
 ## Other rules
 - A division is a choice of where words end, inside each run of letters and digits. No word reaches across a space or punctuation, apart from an apostrophe or a soft hyphen.
@@ -24,7 +26,7 @@
 - `ʼ` (U+02BC) is a letter and not an apostrophe. A word joiner or a zero-width space ends a word, and gets no space.
 - The hint in `HTMLParser` is as strong as the others, so it also gives `UR Ls`, unless that word is counted.
 - A soft hyphen between letters hides no hint. There is no hint across an apostrophe.
-- The s before an apostrophe is judged by the text as it's written, wherever its words end. Two of them only count as two if nothing stands between them.
+- The s before an apostrophe is judged by the text as it's written, wherever its words end. Two of them only count as two if nothing stands between them, not even a soft hyphen.
 - A word's own spelling is the one with the most hints, in any word or pair that counts.
 - An unknown word's length is that of its case-folded letters, so "ß" is two.
 - Entries for the same word or pair add up. A count of 0 is the same as no entry.
@@ -33,3 +35,6 @@
 - The fixed rule for punctuation, which costs nothing, applies unless the caller turns it off. If only closing marks (`,;:!?.…)]}”`) and then opening marks (`([{“¿¡`) stand between two words, a space goes after the closing ones. So `f(x)` and `page?id` get one too.
 - That space is left out between two digits and after `www.`, in any case. A lone full stop only gets it before a capital, and not after one.
 - Other marks, such as hyphens, slashes, `#` and straight quotes, get no space. An apostrophe between two letters may get one after it, as in "dogs' bone". So an opening quote gets its space on the wrong side, as in "said' hello".
+- A kept part may start below 0, just as it may end past the text.
+- A space of the rule for punctuation that falls inside a kept part is left out, and isn't moved to the part's edge.
+- Addresses are found in the text as it's written, whatever parts are listed. Web and mail addresses are found apart, and may overlap.
