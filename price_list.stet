@@ -66,13 +66,12 @@ spec fn stem_size(word: [Letter]) -> Int {
   }
 }
 
-// An apostrophe after a single s is a :plural, where a word ends for nothing.
+// An apostrophe after a single s is a :plural, where a word only pays for splitting.
 spec fn Prices.price_to_end(self, gap: Gap) -> Int {
-  if gap is :in_number {
-    @weights.strong_hint
-  } else if gap is :apostrophe {
-    @weights.weak_hint
-  } else {
-    0
+  match gap {
+    :space | :stop => 0
+    :in_number => @split_price + @weights.strong_hint
+    :apostrophe => @split_price + @weights.weak_hint
+    :inside | :plain | :hint | :plural => @split_price
   }
 }

@@ -24,7 +24,13 @@ pub data Weights {
   strong_hint: u16 = 4000,
 }
 
-pub data Prices { lexicon: Lexicon, weights: Weights }
+// The prices of one call. The lexicon is borrowed, since it's too large to copy each time.
+pub data Prices {
+  lexicon: read Lexicon,
+  weights: Weights,
+  // What it costs to end a word where it could have gone on.
+  split_price: u16 = 0,
+}
 
 // Where a division stands between two letters.
 pub data Place {
@@ -43,8 +49,8 @@ pub const start = Place {}
 
 pub data Step { place: Place, cost: Int }
 
-// The most that one letter can cost, by starting an unknown word and going against a hint.
-pub const max_letter_cost = max_cost + 3 * 65_535
+// The most that one letter can cost, by starting an unknown word and splitting against a hint.
+pub const max_letter_cost = max_cost + 4 * 65_535
 
 // Whether this many letters could have run up what the place holds.
 pub spec fn Place.is_within(self, letter_count: Int) -> Bool {
@@ -91,9 +97,10 @@ fn Prices.end_word(self, place: Place, gap: Gap) -> Step {
   proved require place.is_within(max_letters + 1)
 
   may_pair = gap is not :stop and place.node is some(word) and @lexicon.leads_a_pair(word)
+  splitting = if gap.may_go_on { @split_price } else { 0 }
   Step {
     place: if may_pair { Place { previous: place.node } } else { start },
-    cost: @word_cost(place) + @ending_cost(gap),
+    cost: @word_cost(place) + @ending_cost(gap) + splitting,
   }
 }
 

@@ -1,20 +1,19 @@
 import ./letters { letters_of }
 
 // The words cost 100, 200, 300 and 300. So an unknown word costs 300 + 20, and 7 for each letter.
-fn sample() -> Prices {
-  lexicon = Lexicon.new(
+fn sample() -> Lexicon {
+  Lexicon.new(
     [("the", 4), ("cat", 2), ("cats", 1), ("at", 1)],
     [("cat", "at", 1), ("at", "the", 1), ("at", "my", 7)],
   )
-  Prices {
-    lexicon,
-    weights: Weights { unknown_word: 20, unknown_letter: 7, weak_hint: 5, strong_hint: 1000 },
-  }
 }
 
+const weights = Weights { unknown_word: 20, unknown_letter: 7, weak_hint: 5, strong_hint: 1000 }
+
 // Prices a text in which each | marks the end of a word.
-fn price(marked: Str) -> Int {
-  prices = sample()
+fn price(marked: Str, split_price: u16 = 0) -> Int {
+  counted = sample()
+  prices = Prices { lexicon: counted, weights, split_price }
   var ends = List<Bool>()
   for part in marked.split('|') {
     letters = letters_of(part)
@@ -70,4 +69,14 @@ test "after an apostrophe, an unknown ending is charged by its letters alone" {
 test "after a single s, a word ends at an apostrophe for nothing, or goes on as at any other" {
   expect price("cats'|cat") == 300 + 200
   expect price("cats'll") == 300 + 2 * 7
+}
+
+test "a word pays for splitting just where it could have gone on" {
+  for split in ["the|cat", "cat|at", "the|Cat", "1|2", "the'|cat", "cats'|cat", "the\u{ad}|cat"] {
+    expect price(split, split_price: 9) == price(split) + 9
+  }
+
+  for whole in ["", "the", "caT", "the'll", "ß", "the cat", "the,cat", "the-cat"] {
+    expect price(whole, split_price: 9) == price(whole)
+  }
 }

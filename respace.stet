@@ -18,7 +18,7 @@ pub type Weights = pricing.Weights
 pub type NegativeCount = lexicon.NegativeCount
 
 // Holds the costs that were worked out from your counts. Make one, and use it for many texts.
-pub type Restorer { prices: Prices }
+pub type Restorer { lexicon: Lexicon, weights: Weights }
 
 // One way to divide a text into words.
 pub data Division {
@@ -42,16 +42,21 @@ pub fn Restorer.new(
   claim never panics except [too_large, letters.folds_to_nothing, lexicon.logarithm_is_out_of_range]
   claim fails == (words.any(entry => entry.1 < 0) or pairs.any(pair => pair.2 < 0))
   claim if succeeds {
-    result.prices.lexicon.is_made_from(words, pairs) and result.prices.weights == weights
+    result.lexicon.is_made_from(words, pairs) and result.weights == weights
   }
 
-  Restorer { prices: Prices { lexicon: Lexicon.new(words, pairs), weights } }
+  Restorer { lexicon: Lexicon.new(words, pairs), weights }
 }
 
-// Returns the text of the cheapest division. For an address, turn `space_punctuation` off, and its
-// punctuation gets no spaces.
-pub fn Restorer.restore(self, text: Str, space_punctuation: Bool = true) -> Text {
+// Returns the text of the cheapest division. It takes the same choices as `divisions`.
+pub fn Restorer.restore(
+  self,
+  text: Str,
+  space_punctuation: Bool = true,
+  split_price: u16 = 0,
+) -> Text {
   spec parts = letters_of(text)
+  spec prices = @prices(split_price)
 
   claim terminates
   claim never panics except [too_large, letters.folds_to_nothing]
@@ -62,26 +67,29 @@ pub fn Restorer.restore(self, text: Str, space_punctuation: Bool = true) -> Text
     result == spaced(text, best.inserted_at, 0)
       and (every offset in best.inserted_at { is_between_characters(text, offset) })
       and (any ends: List<Bool> {
-        is_division(parts, ends) and @describes(best, parts, ends, space_punctuation)
+        is_division(parts, ends) and describes(prices, best, parts, ends, space_punctuation)
       })
       and every ends: List<Bool> {
-        if is_division(parts, ends) { @is_as_good(best, parts, ends) }
+        if is_division(parts, ends) { is_as_good(prices, best, parts, ends) }
       }
   }
 
-  @divisions(text, 1, space_punctuation)[0].text
+  @divisions(text, 1, space_punctuation, split_price)[0].text
 }
 
 // Returns the cheapest division, and then the next best alternatives: `limit` in all, or fewer if
-// there are no more. They're in order of cost, and a tie goes to fewer words. Their words, costs
-// and order are the same with `space_punctuation` on or off.
+// there are no more. They're in order of cost, and a tie goes to fewer words.
+// - With `space_punctuation` off, punctuation gets no spaces. The words, costs and order stay.
+// - A division pays `split_price` each time that a word ends where it could have gone on.
 pub fn Restorer.divisions(
   self,
   text: Str,
   limit: Size = 5,
   space_punctuation: Bool = true,
+  split_price: u16 = 0,
 ) -> List<Division> {
   spec parts = letters_of(text)
+  spec prices = @prices(split_price)
 
   claim terminates
   claim never panics except [too_large, letters.folds_to_nothing]
@@ -104,7 +112,7 @@ pub fn Restorer.divisions(
   // There's always a first division, and no other costs less.
   claim result.is_empty() == (limit == 0)
   claim every ends: List<Bool> {
-    if limit > 0 and is_division(parts, ends) { result[0].cost <= @prices.total(parts, ends) }
+    if limit > 0 and is_division(parts, ends) { result[0].cost <= prices.total(parts, ends) }
   }
 
   // They all read differently, and come in order of cost, with ties going to fewer words.
@@ -118,7 +126,7 @@ pub fn Restorer.divisions(
   // Each is a real division, with its own number of words, and costs the sum of their prices.
   claim every division in result {
     any ends: List<Bool> {
-      is_division(parts, ends) and @describes(division, parts, ends, space_punctuation)
+      is_division(parts, ends) and describes(prices, division, parts, ends, space_punctuation)
     }
   }
 
@@ -126,32 +134,33 @@ pub fn Restorer.divisions(
   claim result.size <= limit
   claim every ends: List<Bool> {
     if is_division(parts, ends) {
-      (any division in result { @describes(division, parts, ends, space_punctuation) })
-        or result.size == limit and every division in result { @is_as_good(division, parts, ends) }
+      (any division in result { describes(prices, division, parts, ends, space_punctuation) })
+        or result.size == limit
+          and every division in result { is_as_good(prices, division, parts, ends) }
     }
   }
 
   // They're the search's divisions in the search's order, and it isn't told about the spacing.
-  spec searched = search.cheapest(@prices, parts, limit)
+  spec searched = search.cheapest(prices, parts, limit)
   claim result.size == searched.size and every at, division in result {
     is_division(parts, searched[at].ends)
-      and @describes(division, parts, searched[at].ends, space_punctuation)
+      and describes(prices, division, parts, searched[at].ends, space_punctuation)
   }
 
   all_letters = letters_of(text)
-  best = search.cheapest(@prices, all_letters, limit)
+  best = search.cheapest(@prices(split_price), all_letters, limit)
   prove is_division(parts, parts.map(letter => letter.gap.may_end))
   prove every ends: List<Bool> {
-    if is_division(parts, ends) { @prices.walk(parts, ends).cost == @prices.total(parts, ends) }
+    if is_division(parts, ends) { prices.walk(parts, ends).cost == prices.total(parts, ends) }
   } by {
-    pricing.walk_is_total(@prices, parts, ends)
+    pricing.walk_is_total(prices, parts, ends)
   }
 
   var written = List<Division>()
   for at, found in best {
     invariant written.size == at
     invariant every i, division in written {
-      @describes(division, parts, best[i].ends, space_punctuation)
+      describes(prices, division, parts, best[i].ends, space_punctuation)
         and are_rising(text, division.inserted_at)
         and division.text == spaced(text, division.inserted_at, 0)
     }
@@ -188,16 +197,27 @@ pub fn Restorer.divisions(
   written
 }
 
+fn Restorer.prices(self, split_price: u16) -> Prices {
+  Prices { lexicon: @lexicon, weights: @weights, split_price }
+}
+
 // Turning off the spacing of punctuation only takes away the spaces of that rule. Each rank has the
 // same words at the same cost, even in a tie.
-pub proof fn spacing_changes_no_division(restorer: Restorer, text: Str, limit: Size) {
-  claim if restorer.divisions(text, limit, true) returns on {
-    if restorer.divisions(text, limit, false) returns off {
+pub proof fn spacing_changes_no_division(
+  restorer: Restorer,
+  text: Str,
+  limit: Size,
+  split_price: u16,
+) {
+  spec prices = restorer.prices(split_price)
+
+  claim if restorer.divisions(text, limit, true, split_price) returns on {
+    if restorer.divisions(text, limit, false, split_price) returns off {
       on.size == off.size and every at in 0..on.size {
         any ends: List<Bool> {
           is_division(letters_of(text), ends)
-            and restorer.describes(on[at], letters_of(text), ends, true)
-            and restorer.describes(off[at], letters_of(text), ends, false)
+            and describes(prices, on[at], letters_of(text), ends, true)
+            and describes(prices, off[at], letters_of(text), ends, false)
         }
       }
     }
@@ -205,19 +225,19 @@ pub proof fn spacing_changes_no_division(restorer: Restorer, text: Str, limit: S
 }
 
 // Whether the division has the spaces, the cost and the words that these choices give.
-spec fn Restorer.describes(
-  self,
+spec fn describes(
+  prices: Prices,
   division: Division,
   parts: [Letter],
   ends: [Bool],
   space_punctuation: Bool,
 ) -> Bool {
   are_spaces_of(division.inserted_at, parts, ends, space_punctuation)
-    and division.cost == @prices.total(parts, ends)
+    and division.cost == prices.total(parts, ends)
     and division.word_count == ends.count_of(true)
 }
 
 // Whether the division is cheaper than these choices, or as cheap with no more words.
-spec fn Restorer.is_as_good(self, division: Division, parts: [Letter], ends: [Bool]) -> Bool {
-  not outranks(@prices.total(parts, ends), ends.count_of(true), division.cost, division.word_count)
+spec fn is_as_good(prices: Prices, division: Division, parts: [Letter], ends: [Bool]) -> Bool {
+  not outranks(prices.total(parts, ends), ends.count_of(true), division.cost, division.word_count)
 }

@@ -278,3 +278,21 @@ test "the default weights are those in README.md" {
   expect Weights {}
     == Weights { unknown_word: 100, unknown_letter: 350, weak_hint: 800, strong_hint: 4000 }
 }
+
+test "the price for splitting is part of the cost, and a tie still goes to fewer words" {
+  restorer = Restorer.new(few_words)
+  split = Division { text: "the new file, team", cost: 3777, word_count: 4, inserted_at: [7, 12] }
+  whole = Division { text: "the newfile, team", cost: 3778, word_count: 3, inserted_at: [12] }
+  expect restorer.divisions("the newfile,team", 2, split_price: 2549) == [split, whole]
+  expect restorer.divisions("the newfile,team", 2, split_price: 2550)
+    == [whole, Division { ..split, cost: 3778 }]
+  expect restorer.restore("the newfile,team", split_price: 2549) == split.text
+  expect restorer.restore("the newfile,team", split_price: 2550) == whole.text
+}
+
+test "the highest price for splitting adds to the highest weights" {
+  most: u16 = 65_535
+  weights = Weights { unknown_word: most, unknown_letter: most, weak_hint: most, strong_hint: most }
+  found = Restorer.new([], weights: weights).divisions(each("12", "a'b"), split_price: most)
+  expect found.map(division => division.cost) == [3 * 65_535, 6 * 65_535]
+}

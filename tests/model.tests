@@ -13,6 +13,9 @@ data Counts {
 
 fn Counts.restorer(self) -> Restorer { Restorer.new(@words, @pairs, @weights) }
 
+// What the caller chooses on one call, apart from the spacing of punctuation.
+data Choices { split_price: u16 = 0 }
+
 // The counts, with each entry taken apart into the keys of its words.
 data Model {
   words: List<(Text, Int)> = [],
@@ -88,7 +91,13 @@ fn Model.word_cost(self, previous: Str, text: Reading, word: Word) -> Int {
   costs.sorted()[0]
 }
 
-fn Model.division(self, text: Reading, words: [Word], space_punctuation: Bool) -> Division {
+fn Model.division(
+  self,
+  text: Reading,
+  words: [Word],
+  space_punctuation: Bool,
+  split_price: u16 = 0,
+) -> Division {
   var cost = 0, previous = ""
   for word in words {
     cost += @word_cost(previous, text, word)
@@ -97,6 +106,7 @@ fn Model.division(self, text: Reading, words: [Word], space_punctuation: Bool) -
     }
 
     if text.is_in_number(word.last) { cost += @weights.strong_hint }
+    if text.may_go_on(word.last) { cost += split_price }
     previous = if text.may_pair(word.last) { text.key(word) } else { "" }
   }
 
@@ -111,20 +121,22 @@ fn Model.division(self, text: Reading, words: [Word], space_punctuation: Bool) -
 
 fn rank(division: Division) -> (Int, Int) { (division.cost, division.word_count) }
 
-fn expect_agreement(counts: Counts, text: Str, limit: Size = 200) {
+fn expect_agreement(counts: Counts, text: Str, limit: Size = 200, choices: Choices = Choices {}) {
+  Choices { split_price } = choices
   (model, characters) = (Model.new(counts), Reading.new(text))
   restorer = counts.restorer()
   for space_punctuation in [true, false] {
-    all = characters.divisions().map(words => model.division(characters, words, space_punctuation))
+    all = characters.divisions()
+      .map(words => model.division(characters, words, space_punctuation, split_price))
     best_ranks = all.map(rank).sorted()
-    found = restorer.divisions(text, limit, space_punctuation)
+    found = restorer.divisions(text, limit, space_punctuation, split_price)
     for division in found {
       expect all.filter(other => other.text == division.text) == [division]
     }
 
     expect found.map(rank) == best_ranks.first_items(limit)
     expect Set.of(found.map(division => division.text)).size == found.size
-    expect restorer.restore(text, space_punctuation) == found[0].text
+    expect restorer.restore(text, space_punctuation, split_price) == found[0].text
   }
 }
 
@@ -189,6 +201,22 @@ test "the divisions are the best of all that there are" (seed: u64) {
     for size in 0..=8 {
       text = random_text(edit rng, alphabet, size)
       expect_agreement(counts, text, [1, 2, 5, 200][rng.below(4)])
+    }
+  }
+}
+
+fn random_choices(edit rng: random.Rng) -> Choices {
+  Choices { split_price: random_weight(edit rng) }
+}
+
+test "the divisions are the best of all that the caller's choices leave" (seed: u64) {
+  var rng = random.new(seed)
+  for alphabet in Alphabet.all {
+    counts = random_counts(edit rng, alphabet)
+    for size in 0..=6 {
+      text = random_text(edit rng, alphabet, size)
+      choices = random_choices(edit rng)
+      expect_agreement(counts, text, [1, 2, 5, 200][rng.below(4)], choices)
     }
   }
 }
