@@ -28,10 +28,6 @@ pub table Gap | may_end: Bool | may_go_on: Bool {
   stop        | true          | false
 }
 
-pub fn Gap.allows(self, ends_word: Bool) -> Bool {
-  if ends_word { @may_end } else { @may_go_on }
-}
-
 pub fn Gap.is_apostrophe(self) -> Bool { self is :apostrophe | :plural }
 
 pub data Letter {
@@ -40,6 +36,15 @@ pub data Letter {
   gap: Gap,
   // The byte of the text before which a space goes, if a word ends here and needs one.
   space_at: Size?,
+  // Whether that space would break a kept part. The gap stays as it is, since prices go by it.
+  is_kept: Bool = false,
+}
+
+// Inside a kept part, a word ends only where it must.
+pub fn Letter.may_end(self) -> Bool { @gap.may_end and not (@is_kept and @gap.may_go_on) }
+
+pub fn Letter.allows(self, ends_word: Bool) -> Bool {
+  if ends_word { @may_end() } else { @gap.may_go_on }
 }
 
 type Kind = small | capital | caseless | digit | mark | space | symbol
@@ -57,7 +62,7 @@ pub spec fn hints_in(word: [Letter]) -> Int {
 
 // Whether these are fair choices for the first letters. Each says if a word ends at its letter.
 pub spec fn is_allowed(letters: [Letter], ends: [Bool]) -> Bool {
-  ends.size <= letters.size and every at, ends_word in ends { letters[at].gap.allows(ends_word) }
+  ends.size <= letters.size and every at, ends_word in ends { letters[at].allows(ends_word) }
 }
 
 pub spec fn is_division(letters: [Letter], ends: [Bool]) -> Bool {

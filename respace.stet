@@ -7,6 +7,7 @@ pub module
 
 must only panic explicitly
 
+import ./kept
 import ./letters { Letter, is_between_characters, is_division, letters_of }
 import ./lexicon { Lexicon }
 import ./limits { too_large }
@@ -54,8 +55,9 @@ pub fn Restorer.restore(
   text: Str,
   space_punctuation: Bool = true,
   split_price: u16 = 0,
+  keep: [(Int, Int)] = [],
 ) -> Text {
-  spec parts = letters_of(text)
+  spec marked = marked_letters(text, keep)
   spec prices = @prices(split_price)
 
   claim terminates
@@ -67,28 +69,31 @@ pub fn Restorer.restore(
     result == spaced(text, best.inserted_at, 0)
       and (every offset in best.inserted_at { is_between_characters(text, offset) })
       and (any ends: List<Bool> {
-        is_division(parts, ends) and describes(prices, best, parts, ends, space_punctuation)
+        is_division(marked, ends) and describes(prices, best, marked, ends, space_punctuation)
       })
       and every ends: List<Bool> {
-        if is_division(parts, ends) { is_as_good(prices, best, parts, ends) }
+        if is_division(marked, ends) { is_as_good(prices, best, marked, ends) }
       }
   }
 
-  @divisions(text, 1, space_punctuation, split_price)[0].text
+  @divisions(text, 1, space_punctuation, split_price, keep)[0].text
 }
 
 // Returns the cheapest division, and then the next best alternatives: `limit` in all, or fewer if
 // there are no more. They're in order of cost, and a tie goes to fewer words.
 // - With `space_punctuation` off, punctuation gets no spaces. The words, costs and order stay.
 // - A division pays `split_price` each time that a word ends where it could have gone on.
+// - No space goes inside a part of `keep`. Each is a start and an end in bytes, and none is
+//   refused.
 pub fn Restorer.divisions(
   self,
   text: Str,
   limit: Size = 5,
   space_punctuation: Bool = true,
   split_price: u16 = 0,
+  keep: [(Int, Int)] = [],
 ) -> List<Division> {
-  spec parts = letters_of(text)
+  spec marked = marked_letters(text, keep)
   spec prices = @prices(split_price)
 
   claim terminates
@@ -112,7 +117,7 @@ pub fn Restorer.divisions(
   // There's always a first division, and no other costs less.
   claim result.is_empty() == (limit == 0)
   claim every ends: List<Bool> {
-    if limit > 0 and is_division(parts, ends) { result[0].cost <= prices.total(parts, ends) }
+    if limit > 0 and is_division(marked, ends) { result[0].cost <= prices.total(marked, ends) }
   }
 
   // They all read differently, and come in order of cost, with ties going to fewer words.
@@ -126,41 +131,41 @@ pub fn Restorer.divisions(
   // Each is a real division, with its own number of words, and costs the sum of their prices.
   claim every division in result {
     any ends: List<Bool> {
-      is_division(parts, ends) and describes(prices, division, parts, ends, space_punctuation)
+      is_division(marked, ends) and describes(prices, division, marked, ends, space_punctuation)
     }
   }
 
   // A division is only left out if there are `limit` that are at least as good.
   claim result.size <= limit
   claim every ends: List<Bool> {
-    if is_division(parts, ends) {
-      (any division in result { describes(prices, division, parts, ends, space_punctuation) })
+    if is_division(marked, ends) {
+      (any division in result { describes(prices, division, marked, ends, space_punctuation) })
         or result.size == limit
-          and every division in result { is_as_good(prices, division, parts, ends) }
+          and every division in result { is_as_good(prices, division, marked, ends) }
     }
   }
 
   // They're the search's divisions in the search's order, and it isn't told about the spacing.
-  spec searched = search.cheapest(prices, parts, limit)
+  spec searched = search.cheapest(prices, marked, limit)
   claim result.size == searched.size and every at, division in result {
-    is_division(parts, searched[at].ends)
-      and describes(prices, division, parts, searched[at].ends, space_punctuation)
+    is_division(marked, searched[at].ends)
+      and describes(prices, division, marked, searched[at].ends, space_punctuation)
   }
 
-  all_letters = letters_of(text)
+  all_letters = marked_letters(text, keep)
   best = search.cheapest(@prices(split_price), all_letters, limit)
-  prove is_division(parts, parts.map(letter => letter.gap.may_end))
+  prove is_division(marked, marked.map(letter => letter.may_end()))
   prove every ends: List<Bool> {
-    if is_division(parts, ends) { prices.walk(parts, ends).cost == prices.total(parts, ends) }
+    if is_division(marked, ends) { prices.walk(marked, ends).cost == prices.total(marked, ends) }
   } by {
-    pricing.walk_is_total(prices, parts, ends)
+    pricing.walk_is_total(prices, marked, ends)
   }
 
   var written = List<Division>()
   for at, found in best {
     invariant written.size == at
     invariant every i, division in written {
-      describes(prices, division, parts, best[i].ends, space_punctuation)
+      describes(prices, division, marked, best[i].ends, space_punctuation)
         and are_rising(text, division.inserted_at)
         and division.text == spaced(text, division.inserted_at, 0)
     }
@@ -185,7 +190,7 @@ pub fn Restorer.divisions(
   } by {
     spacing.choices_show(
       text,
-      parts,
+      marked,
       best[i].ends,
       written[i].inserted_at,
       best[j].ends,
@@ -195,6 +200,12 @@ pub fn Restorer.divisions(
   }
 
   written
+}
+
+fn marked_letters(text: Str, keep: [(Int, Int)]) -> List<Letter> {
+  var marked = letters_of(text)
+  kept.mark(edit marked, keep)
+  marked
 }
 
 fn Restorer.prices(self, split_price: u16) -> Prices {
@@ -208,16 +219,18 @@ pub proof fn spacing_changes_no_division(
   text: Str,
   limit: Size,
   split_price: u16,
+  keep: [(Int, Int)],
 ) {
+  spec marked = marked_letters(text, keep)
   spec prices = restorer.prices(split_price)
 
-  claim if restorer.divisions(text, limit, true, split_price) returns on {
-    if restorer.divisions(text, limit, false, split_price) returns off {
+  claim if restorer.divisions(text, limit, true, split_price, keep) returns on {
+    if restorer.divisions(text, limit, false, split_price, keep) returns off {
       on.size == off.size and every at in 0..on.size {
         any ends: List<Bool> {
-          is_division(letters_of(text), ends)
-            and describes(prices, on[at], letters_of(text), ends, true)
-            and describes(prices, off[at], letters_of(text), ends, false)
+          is_division(marked, ends)
+            and describes(prices, on[at], marked, ends, true)
+            and describes(prices, off[at], marked, ends, false)
         }
       }
     }
@@ -228,16 +241,16 @@ pub proof fn spacing_changes_no_division(
 spec fn describes(
   prices: Prices,
   division: Division,
-  parts: [Letter],
+  marked: [Letter],
   ends: [Bool],
   space_punctuation: Bool,
 ) -> Bool {
-  are_spaces_of(division.inserted_at, parts, ends, space_punctuation)
-    and division.cost == prices.total(parts, ends)
+  are_spaces_of(division.inserted_at, marked, ends, space_punctuation)
+    and division.cost == prices.total(marked, ends)
     and division.word_count == ends.count_of(true)
 }
 
 // Whether the division is cheaper than these choices, or as cheap with no more words.
-spec fn is_as_good(prices: Prices, division: Division, parts: [Letter], ends: [Bool]) -> Bool {
-  not outranks(prices.total(parts, ends), ends.count_of(true), division.cost, division.word_count)
+spec fn is_as_good(prices: Prices, division: Division, marked: [Letter], ends: [Bool]) -> Bool {
+  not outranks(prices.total(marked, ends), ends.count_of(true), division.cost, division.word_count)
 }

@@ -296,3 +296,53 @@ test "the highest price for splitting adds to the highest weights" {
   found = Restorer.new([], weights: weights).divisions(each("12", "a'b"), split_price: most)
   expect found.map(division => division.cost) == [3 * 65_535, 6 * 65_535]
 }
+
+fn keeping(text: Str, keep: [(Int, Int)]) -> List<Text> {
+  found = Restorer.new(few_words).divisions(text, keep: keep)
+  found.map(division => "{division.cost} {division.text}")
+}
+
+test "a kept part gets no space, and a word may end at its edges or go on" {
+  restorer = Restorer.new(few_words)
+  expect restorer.divisions("thenewfileteam", keep: [(3, 10)])[0]
+    == Division { text: "the newfile team", cost: 3778, word_count: 3, inserted_at: [3, 10] }
+  expect keeping("thenewfileteam", [(3, 10)]).first_items(3)
+    == ["3778 the newfile team", "4714 the newfileteam", "4728 thenewfile team"]
+  expect restorer.restore("thenewfileteam", keep: [(3, 10)]) == "the newfile team"
+}
+
+test "kept parts may come in any order, touch, overlap, repeat or lie inside each other" {
+  expect keeping("newfile", [(3, 7), (0, 3)]) == ["664 new file", "3214 newfile"]
+  expect keeping("newfile", [(0, 4), (3, 7)]) == ["3214 newfile"]
+  expect keeping("newfile", [(1, 2), (0, 7), (1, 2)]) == ["3214 newfile"]
+}
+
+test "a kept part may reach past the text, or keep nothing" {
+  (least, most) = (Int.min_value(), Int.max_value())
+  expect keeping("newfile", [each((0, 99), (-5, 7), (least, most))]) == ["3214 newfile"]
+  for part in [(5, 1), (3, 3), (7, 99), (most, least), (least, 1)] {
+    expect keeping("newfile", [part]) == ranked("newfile", 5)
+  }
+}
+
+test "a kept part gets no space after an apostrophe or punctuation, which still ends a word" {
+  restorer = Restorer.new(few_words)
+  expect restorer.divisions("girls’team,newfile", keep: [(0, 16)])[0]
+    == Division { text: "girls’team,new file", cost: 2570, word_count: 3, inserted_at: [16] }
+  expect restorer.divisions("girls’team,newfile", keep: [(0, 13)])[0]
+    == Division { text: "girls’team, new file", cost: 2570, word_count: 3, inserted_at: [13, 16] }
+}
+
+test "a word may end at an apostrophe if its space would be at the edge of a kept part" {
+  expect keeping("girls'team", [(0, 6)])[0] == "970 girls' team"
+  expect keeping("girls'team", [(5, 10)]).all(shown => shown.ends_with("'team"))
+}
+
+test "any kept part of any text comes back unbroken" (text: Text, start: u8, size: u8) {
+  from = start % (text.size + 1)
+  to = min(from + size, text.size)
+  for division in Restorer.new(english).divisions(text, keep: [(from, to)]) {
+    moved_by = division.inserted_at.count(offset => offset <= from)
+    expect division.text.bytes[from + moved_by..to + moved_by] == text.bytes[from..to]
+  }
+}

@@ -71,7 +71,7 @@ pub fn cheapest(prices: Prices, letters: [Letter], limit: Size) -> List<Found> {
   }
 
   // Ending a word wherever one may end is a division, so some path has come back to the start.
-  spec shortest = letters.map(letter => letter.gap.may_end)
+  spec shortest = letters.map(letter => letter.may_end())
   prove is_division(letters, shortest) and prices.walk(letters, shortest).place == start
   paths = frontier.get(start) else never
   found =
@@ -118,7 +118,7 @@ fn advanced(
       follow(edit next, prices, letters, at, place, paths, false, limit)
     }
 
-    if letters[at].gap.may_end {
+    if letters[at].may_end() {
       follow(edit next, prices, letters, at, place, paths, true, limit)
     }
   }
@@ -137,9 +137,7 @@ fn follow(
   ends_word: Bool,
   limit: Size,
 ) {
-  proved require at < letters.size <= max_letters
-    and limit > 0
-    and letters[at].gap.allows(ends_word)
+  proved require at < letters.size <= max_letters and limit > 0 and letters[at].allows(ends_word)
   proved require are_sound(prices, letters, at, place, paths, limit)
   proved require is_sound(prices, letters, at + 1, next, limit)
   proved require every _, kept in next {

@@ -21,7 +21,7 @@ pub spec fn are_rising(text: [u8], offsets: [Size]) -> Bool {
 }
 
 // The offsets are just those of the spaces that these choices call for. Unless punctuation is
-// spaced, a word only gets one where it could have gone on.
+// spaced, a word only gets one where it could have gone on. None goes in a kept part.
 pub spec fn are_spaces_of(
   offsets: [Size],
   letters: [Letter],
@@ -32,6 +32,7 @@ pub spec fn are_spaces_of(
     offsets.has(offset) == any at in 0..ends.size {
       ends[at]
         and letters[at].space_at == offset
+        and not letters[at].is_kept
         and (space_punctuation or letters[at].gap.may_go_on)
     }
   }
@@ -47,7 +48,7 @@ pub fn space_offsets(letters: [Letter], ends: [Bool], space_punctuation: Bool) -
 
   var offsets = List<Size>()
   for at, letter in letters {
-    if not letter.gap.may_go_on and not space_punctuation { continue }
+    if letter.is_kept or not letter.gap.may_go_on and not space_punctuation { continue }
     if ends[at] and letter.space_at is some(offset) { offsets.push(offset) }
   }
 

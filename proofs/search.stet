@@ -138,7 +138,7 @@ proof fn one_more_choice(prices: Prices, letters: [Letter], ends: [Bool], ends_w
   claim after.place == step.place and after.cost == before.cost + step.cost
   claim origin(prices, letters, ends + [ends_word]) == before.place
   claim (ends + [ends_word]).count_of(true) == ends.count_of(true) + Int(ends_word)
-  claim if is_allowed(letters, ends) and letters[ends.size].gap.allows(ends_word) {
+  claim if is_allowed(letters, ends) and letters[ends.size].allows(ends_word) {
     is_allowed(letters, ends + [ends_word])
   }
 }

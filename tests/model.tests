@@ -14,7 +14,7 @@ data Counts {
 fn Counts.restorer(self) -> Restorer { Restorer.new(@words, @pairs, @weights) }
 
 // What the caller chooses on one call, apart from the spacing of punctuation.
-data Choices { split_price: u16 = 0 }
+data Choices { split_price: u16 = 0, keep: List<(Int, Int)> = [] }
 
 // The counts, with each entry taken apart into the keys of its words.
 data Model {
@@ -91,13 +91,21 @@ fn Model.word_cost(self, previous: Str, text: Reading, word: Word) -> Int {
   costs.sorted()[0]
 }
 
-fn Model.division(
-  self,
-  text: Reading,
-  words: [Word],
-  space_punctuation: Bool,
-  split_price: u16 = 0,
-) -> Division {
+// Returns the offsets in the text at which these words call for a space.
+fn offsets_of(text: Reading, words: [Word], space_punctuation: Bool) -> List<Size> {
+  var offsets = List<Size>()
+  for at, byte in text.marked(words, space_punctuation).bytes {
+    if byte == '|' { offsets.push(at - offsets.size) }
+  }
+
+  offsets
+}
+
+fn breaks_one(kept: [(Int, Int)], offset: Int) -> Bool {
+  kept.any(((start, end)) => start < offset and offset < end)
+}
+
+fn Model.cost(self, text: Reading, words: [Word], split_price: u16) -> Int {
   var cost = 0, previous = ""
   for word in words {
     cost += @word_cost(previous, text, word)
@@ -110,33 +118,43 @@ fn Model.division(
     previous = if text.may_pair(word.last) { text.key(word) } else { "" }
   }
 
-  marked = text.marked(words, space_punctuation)
-  var inserted_at = List<Size>()
-  for at, byte in marked.bytes {
-    if byte == '|' { inserted_at.push(at - inserted_at.size) }
+  cost
+}
+
+// Every division that the choices leave, in no order.
+fn Model.divisions(self, text: Text, space_punctuation: Bool, choices: Choices) -> List<Division> {
+  characters = Reading.new(text)
+  kept = choices.keep
+  var all = List<Division>()
+  for words in characters.divisions() {
+    if offsets_of(characters, words, false).any(offset => breaks_one(kept, offset)) { continue }
+    inserted_at = offsets_of(characters, words, space_punctuation)
+      .filter(offset => not breaks_one(kept, offset))
+    var spaced = copy text
+    for offset in reverse inserted_at { spaced.insert(offset, " ") }
+    cost = @cost(characters, words, choices.split_price)
+    all.push(Division { text: spaced, cost, word_count: words.size, inserted_at })
   }
 
-  Division { text: marked.replace("|", " "), cost, word_count: words.size, inserted_at }
+  all
 }
 
 fn rank(division: Division) -> (Int, Int) { (division.cost, division.word_count) }
 
 fn expect_agreement(counts: Counts, text: Str, limit: Size = 200, choices: Choices = Choices {}) {
-  Choices { split_price } = choices
-  (model, characters) = (Model.new(counts), Reading.new(text))
-  restorer = counts.restorer()
+  Choices { split_price, keep } = choices
+  (model, restorer) = (Model.new(counts), counts.restorer())
   for space_punctuation in [true, false] {
-    all = characters.divisions()
-      .map(words => model.division(characters, words, space_punctuation, split_price))
+    all = model.divisions(text, space_punctuation, choices)
     best_ranks = all.map(rank).sorted()
-    found = restorer.divisions(text, limit, space_punctuation, split_price)
+    found = restorer.divisions(text, limit, space_punctuation, split_price, keep)
     for division in found {
       expect all.filter(other => other.text == division.text) == [division]
     }
 
     expect found.map(rank) == best_ranks.first_items(limit)
     expect Set.of(found.map(division => division.text)).size == found.size
-    expect restorer.restore(text, space_punctuation, split_price) == found[0].text
+    expect restorer.restore(text, space_punctuation, split_price, keep) == found[0].text
   }
 }
 
@@ -205,8 +223,18 @@ test "the divisions are the best of all that there are" (seed: u64) {
   }
 }
 
-fn random_choices(edit rng: random.Rng) -> Choices {
-  Choices { split_price: random_weight(edit rng) }
+// A part may reach past either end of the text, or end before it starts.
+fn random_part(edit rng: random.Rng, text: Str) -> (Int, Int) {
+  start = rng.below(text.size + 3) - 2
+  (start, start + rng.below(10) - 2)
+}
+
+fn random_choices(edit rng: random.Rng, text: Str) -> Choices {
+  part_count = rng.below(4)
+  Choices {
+    split_price: random_weight(edit rng),
+    keep: List.filled_by(part_count, _ => random_part(edit rng, text)),
+  }
 }
 
 test "the divisions are the best of all that the caller's choices leave" (seed: u64) {
@@ -215,7 +243,7 @@ test "the divisions are the best of all that the caller's choices leave" (seed: 
     counts = random_counts(edit rng, alphabet)
     for size in 0..=6 {
       text = random_text(edit rng, alphabet, size)
-      choices = random_choices(edit rng)
+      choices = random_choices(edit rng, text)
       expect_agreement(counts, text, [1, 2, 5, 200][rng.below(4)], choices)
     }
   }
@@ -240,7 +268,7 @@ test "punctuation gets its spaces or not, in the same divisions in the same orde
 
     // The rule's spaces are those that the text gets even if no run of letters is divided.
     characters = Reading.new(text)
-    by_rule = Model.new(counts).division(characters, characters.whole_words(), true).inserted_at
+    by_rule = offsets_of(characters, characters.whole_words(), true)
     restorer = counts.restorer()
     (on, off) = (restorer.divisions(text, 12), restorer.divisions(text, 12, false))
     expect off.map(rank) == on.map(rank)
@@ -256,6 +284,16 @@ test "whatever comes before an apostrophe, ending a word there has its price" {
   for first in pieces {
     for second in pieces {
       expect_agreement(counts, "{start}{first}{second}{apostrophe}a")
+    }
+  }
+}
+
+test "one part keeps just the spaces inside it, wherever it starts and ends" {
+  counts = Counts { words: [("as", 2), ("b", 1), ("sb", 1)], pairs: [("as", "b", 1)] }
+  text = each("as’b", "a\u{ad}Bc1", "a,”(b c", "aße\u{301}12")
+  for start in -1..=text.size {
+    for end in 0..=text.size + 1 {
+      expect_agreement(counts, text, choices: Choices { keep: [(start, end)] })
     }
   }
 }
