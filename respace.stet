@@ -7,6 +7,7 @@ pub module
 
 must only panic explicitly
 
+import ./addresses { addresses_in }
 import ./kept
 import ./letters { Letter, is_between_characters, is_division, letters_of }
 import ./lexicon { Lexicon }
@@ -56,8 +57,9 @@ pub fn Restorer.restore(
   space_punctuation: Bool = true,
   split_price: u16 = 0,
   keep: [(Int, Int)] = [],
+  keep_addresses: Bool = false,
 ) -> Text {
-  spec marked = marked_letters(text, keep)
+  spec marked = marked_letters(text, keep, keep_addresses)
   spec prices = @prices(split_price)
 
   claim terminates
@@ -76,7 +78,7 @@ pub fn Restorer.restore(
       }
   }
 
-  @divisions(text, 1, space_punctuation, split_price, keep)[0].text
+  @divisions(text, 1, space_punctuation, split_price, keep, keep_addresses)[0].text
 }
 
 // Returns the cheapest division, and then the next best alternatives: `limit` in all, or fewer if
@@ -85,6 +87,7 @@ pub fn Restorer.restore(
 // - A division pays `split_price` each time that a word ends where it could have gone on.
 // - No space goes inside a part of `keep`. Each is a start and an end in bytes, and none is
 //   refused.
+// - With `keep_addresses` on, each web or mail address is kept as such a part.
 pub fn Restorer.divisions(
   self,
   text: Str,
@@ -92,8 +95,9 @@ pub fn Restorer.divisions(
   space_punctuation: Bool = true,
   split_price: u16 = 0,
   keep: [(Int, Int)] = [],
+  keep_addresses: Bool = false,
 ) -> List<Division> {
-  spec marked = marked_letters(text, keep)
+  spec marked = marked_letters(text, keep, keep_addresses)
   spec prices = @prices(split_price)
 
   claim terminates
@@ -152,7 +156,7 @@ pub fn Restorer.divisions(
       and describes(prices, division, marked, searched[at].ends, space_punctuation)
   }
 
-  all_letters = marked_letters(text, keep)
+  all_letters = marked_letters(text, keep, keep_addresses)
   best = search.cheapest(@prices(split_price), all_letters, limit)
   prove is_division(marked, marked.map(letter => letter.may_end()))
   prove every ends: List<Bool> {
@@ -202,9 +206,10 @@ pub fn Restorer.divisions(
   written
 }
 
-fn marked_letters(text: Str, keep: [(Int, Int)]) -> List<Letter> {
-  var marked = letters_of(text)
-  kept.mark(edit marked, keep)
+fn marked_letters(text: Str, keep: [(Int, Int)], keep_addresses: Bool) -> List<Letter> {
+  var parts = copy keep, marked = letters_of(text)
+  if keep_addresses { parts += addresses_in(text) }
+  kept.mark(edit marked, parts)
   marked
 }
 
@@ -220,12 +225,13 @@ pub proof fn spacing_changes_no_division(
   limit: Size,
   split_price: u16,
   keep: [(Int, Int)],
+  keep_addresses: Bool,
 ) {
-  spec marked = marked_letters(text, keep)
+  spec marked = marked_letters(text, keep, keep_addresses)
   spec prices = restorer.prices(split_price)
 
-  claim if restorer.divisions(text, limit, true, split_price, keep) returns on {
-    if restorer.divisions(text, limit, false, split_price, keep) returns off {
+  claim if restorer.divisions(text, limit, true, split_price, keep, keep_addresses) returns on {
+    if restorer.divisions(text, limit, false, split_price, keep, keep_addresses) returns off {
       on.size == off.size and every at in 0..on.size {
         any ends: List<Bool> {
           is_division(marked, ends)

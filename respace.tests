@@ -346,3 +346,49 @@ test "any kept part of any text comes back unbroken" (text: Text, start: u8, siz
     expect division.text.bytes[from + moved_by..to + moved_by] == text.bytes[from..to]
   }
 }
+
+test "a web address is kept on request, even straight after a letter" {
+  restorer = Restorer.new(few_words)
+  text = "theHTTPS://newmail.com/file?id=3 newteam"
+  expect restorer.divisions(text, keep_addresses: true)[0] == Division {
+    text: "the HTTPS://newmail.com/file?id=3 new team",
+    cost: 9966,
+    word_count: 9,
+    inserted_at: [3, 36],
+  }
+
+  expect restorer.restore(text) == "the HTTPS://new mail.com/file? id=3 new team"
+}
+
+test "a mail address is kept on request, if its domain has a full stop inside it" {
+  restorer = Restorer.new(few_words)
+  text = "thefile,newgirl@newmail.com,theteam"
+  expect restorer.divisions(text, keep_addresses: true)[0] == Division {
+    text: "the file, newgirl@newmail.com, the team",
+    cost: 7956,
+    word_count: 7,
+    inserted_at: [3, 8, 28, 31],
+  }
+
+  expect restorer.restore(text) == "the file, new girl@new mail.com, the team"
+  best = restorer.divisions("the@newteam.", keep_addresses: true)[0]
+  expect best.text == "the@new team." and best.cost == 796
+}
+
+test "words that are stuck to an address are kept with it" {
+  text = each("mailthegirl@newmail.comthefile", "www.newmail.com,thefile")
+  expect Restorer.new(few_words).restore(text, keep_addresses: true) == text
+}
+
+test "kept parts, addresses and a price combine, with punctuation spaced or not" {
+  restorer = Restorer.new(few_words)
+  text = "newfile,theteam:www.newmail.com?id"
+  (space_punctuation, spaced_text, inserted_at): (Bool, Text, List<Size>) = each(
+    (true, "newfile, the team: www.newmail.com?id", [8, 11, 16]),
+    (false, "newfile,the team:www.newmail.com?id", [11]),
+  )
+  expect restorer.divisions(text, 5, space_punctuation, 1000, [(0, 7)], keep_addresses: true)[0]
+    == Division { text: spaced_text, cost: 11702, word_count: 7, inserted_at }
+  expect restorer.restore(text, space_punctuation, 1000, [(0, 7)], keep_addresses: true)
+    == spaced_text
+}

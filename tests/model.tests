@@ -3,6 +3,7 @@
 
 import random
 import respace { Division, Restorer, Weights }
+import ./finding
 import ./reading { Reading, Word }
 
 data Counts {
@@ -14,7 +15,7 @@ data Counts {
 fn Counts.restorer(self) -> Restorer { Restorer.new(@words, @pairs, @weights) }
 
 // What the caller chooses on one call, apart from the spacing of punctuation.
-data Choices { split_price: u16 = 0, keep: List<(Int, Int)> = [] }
+data Choices { split_price: u16 = 0, keep: List<(Int, Int)> = [], keep_addresses: Bool = false }
 
 // The counts, with each entry taken apart into the keys of its words.
 data Model {
@@ -124,7 +125,8 @@ fn Model.cost(self, text: Reading, words: [Word], split_price: u16) -> Int {
 // Every division that the choices leave, in no order.
 fn Model.divisions(self, text: Text, space_punctuation: Bool, choices: Choices) -> List<Division> {
   characters = Reading.new(text)
-  kept = choices.keep
+  var kept = copy choices.keep
+  if choices.keep_addresses { kept += finding.addresses(text) }
   var all = List<Division>()
   for words in characters.divisions() {
     if offsets_of(characters, words, false).any(offset => breaks_one(kept, offset)) { continue }
@@ -142,19 +144,20 @@ fn Model.divisions(self, text: Text, space_punctuation: Bool, choices: Choices) 
 fn rank(division: Division) -> (Int, Int) { (division.cost, division.word_count) }
 
 fn expect_agreement(counts: Counts, text: Str, limit: Size = 200, choices: Choices = Choices {}) {
-  Choices { split_price, keep } = choices
+  Choices { split_price, keep, keep_addresses } = choices
   (model, restorer) = (Model.new(counts), counts.restorer())
   for space_punctuation in [true, false] {
     all = model.divisions(text, space_punctuation, choices)
     best_ranks = all.map(rank).sorted()
-    found = restorer.divisions(text, limit, space_punctuation, split_price, keep)
+    found = restorer.divisions(text, limit, space_punctuation, split_price, keep, keep_addresses)
     for division in found {
       expect all.filter(other => other.text == division.text) == [division]
     }
 
     expect found.map(rank) == best_ranks.first_items(limit)
     expect Set.of(found.map(division => division.text)).size == found.size
-    expect restorer.restore(text, space_punctuation, split_price, keep) == found[0].text
+    expect restorer.restore(text, space_punctuation, split_price, keep, keep_addresses)
+      == found[0].text
   }
 }
 
@@ -168,6 +171,7 @@ table Alphabet | pieces: Str {
   scripts      | "ς|Σ|Σ|ǅ|စား|〇|東|ー|한|\u{1112}\u{1161}\u{11ab}|क्षि|٣|3|🇫🇷|👩\u{200d}🚀"
   possessives  | "s|s|s|s|S|a|a|1|ß|s\u{301}|'|'|'|’|\u{ad}| "
   addresses    | "a|a|a|b|b|A|aB|s'|1|www.|.|.|:|?|/|=|(|)"
+  mail         | "a|a|bA|1|@|@|a@|@b.a|.|.|.A|-|_|+|%|,|'|é| "
   phrases      | "a|a|a|b|b|A|aB|1| | |\r\n|\u{a0}|-|,|.|(|”"
 }
 
@@ -234,6 +238,7 @@ fn random_choices(edit rng: random.Rng, text: Str) -> Choices {
   Choices {
     split_price: random_weight(edit rng),
     keep: List.filled_by(part_count, _ => random_part(edit rng, text)),
+    keep_addresses: rng.below(2) == 0,
   }
 }
 
@@ -286,6 +291,20 @@ test "whatever comes before an apostrophe, ending a word there has its price" {
       expect_agreement(counts, "{start}{first}{second}{apostrophe}a")
     }
   }
+}
+
+test "the addresses that are found are kept as if they had been listed" (seed: u64) {
+  var rng = random.new(seed)
+  pieces = "ab|B|1|é|@|@|.|.|.A|-|_|%|+|,|'|:|/|w|wW.|www.|http|hTTp://|Https://| |\n|\u{a0}".split(
+    '|'
+  ).list()
+  text = List.filled_by(16, _ => pieces[rng.below(pieces.size)]).join("")
+
+  // With these weights, the best division has every space that it may have.
+  weights = Weights { unknown_word: 0, unknown_letter: 1000, weak_hint: 0, strong_hint: 0 }
+  restorer = Restorer.new("abB1éAwhtps".chars.map(char => ("{char}", 1)), weights: weights)
+  expect restorer.divisions(text, keep_addresses: true)
+    == restorer.divisions(text, keep: finding.addresses(text))
 }
 
 test "one part keeps just the spaces inside it, wherever it starts and ends" {
