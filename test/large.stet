@@ -1,7 +1,7 @@
 // Splits texts of a megabyte with a large vocabulary. A search that took more than linear time
 // would never finish, and one that recursed over the words would run out of stack.
 
-import respace { Restorer }
+import respace { Restorer, Weights }
 
 const vocabulary_size = 100_000
 
@@ -10,11 +10,47 @@ fn word(number: Int) -> Text {
   Text.from_chars(List.filled_by(5, place => Char(u8(97 + number * 97 / 25.pow(place) % 25))))
 }
 
-fn check(name: Str, restorer: Restorer, spaced: Str, space_punctuation: Bool = true) {
+fn check(
+  name: Str,
+  restorer: Restorer,
+  spaced: Str,
+  space_punctuation: Bool = true,
+  keep: [(Int, Int)] = [],
+  keep_addresses: Bool = false,
+) {
   started = Clock.monotonic()
-  found = restorer.divisions(spaced.replace(" ", ""), 5, space_punctuation)
+  text = spaced.replace(" ", "")
+  found = restorer.divisions(text, 5, space_punctuation, 0, keep, keep_addresses)
   if found.size != 5 or found[0].text != spaced { panic("{name}: wrong divisions") }
   Console.print("{name}: {spaced.size} bytes in {Clock.monotonic() - started}")
+}
+
+// The parts come last first, so that they have to be sorted.
+fn check_kept_parts(restorer: Restorer) {
+  words = List.filled_by(200_000, n => word(n * 7 % vocabulary_size))
+
+  // Each of these is the first three of four words.
+  short = List.filled_by(50_000, n => (n * 20, n * 20 + 15)).reversed()
+  var spaced = ""
+  for four in words.chunks(4) { spaced.add("{four[..3].join("")} {four[3]} ") }
+  check("50,000 short parts", restorer, spaced.trim(), keep: short)
+
+  // Together these are all but the last two words.
+  long = List.filled_by(50_000, n => (n, 949_991 + n)).reversed()
+  joined = words[..199_998].join("")
+  check("50,000 long parts", restorer, "{joined} {words[199_998]} {words[199_999]}", keep: long)
+}
+
+// Each would take quadratic time if the search for an address went back over the same bytes.
+fn check_addresses() {
+  restorer = Restorer.new([("the", 1), ("team", 1)])
+  for piece in ["www.", "http://", "z@", "z@z.z", "@", "."] {
+    repeated = piece.repeat(1_000_000 / piece.size)
+    check("a row of {piece}", restorer, "the team/{repeated}", keep_addresses: true)
+  }
+
+  long = "the team/{"z".repeat(500_000)}@{"team.".repeat(100_000)}"
+  check("one long mail address", restorer, long, keep_addresses: true)
 }
 
 fn main() {
@@ -36,4 +72,8 @@ fn main() {
     "girls' team:".repeat(90_000),
     space_punctuation: false,
   )
+
+  // At the default weights, a kept part would be an unknown word that takes in its neighbors.
+  check_kept_parts(Restorer.new(words, pairs, Weights { unknown_letter: 2000 }))
+  check_addresses()
 }
