@@ -1,21 +1,57 @@
 // Marks the letters whose spaces would break a part of the text that the caller wants kept.
 
-import ./letters { Letter }
+import ./letters { Letter, spaces_rise }
 
 // A start and an end in bytes. They may be any two numbers.
 pub type Part = (Int, Int)
 
+// Whether a space before this byte would break one of the parts.
+pub spec fn is_inside(parts: [Part], offset: Int) -> Bool {
+  any part in parts { part.0 < offset < part.1 }
+}
+
+// Whether this is the same letter, and says truly if its space would break one of the parts.
+pub spec fn is_marked(marked: Letter, letter: Letter, parts: [Part]) -> Bool {
+  marked.key == letter.key
+    and marked.gap == letter.gap
+    and marked.space_at == letter.space_at
+    and if letter.space_at is some(offset) { marked.is_kept == is_inside(parts, offset) }
+}
+
 // Goes through the letters and the parts together, so long parts that overlap take no more time.
 pub fn mark(edit letters: List<Letter>, parts: [Part]) {
+  proved require spaces_rise(letters)
+  claim letters.size == old letters.size
+  claim every at, letter in old letters { is_marked(letters[at], letter, parts) }
+
   by_start = parts.sorted()
   var begun: Size = 0, furthest_end = 0
-  for edit letter in letters {
-    offset = letter.space_at else continue
+  for at in 0..letters.size {
+    invariant letters.size == old letters.size and begun <= by_start.size
+    invariant every i in 0..at { is_marked(letters[i], (old letters)[i], parts) }
+    invariant every i in at..letters.size { letters[i] == (old letters)[i] }
+    invariant is_furthest_end(furthest_end, by_start, begun)
+    invariant every i in at..letters.size {
+      if letters[i].space_at is some(later) { begun == 0 or by_start[begun - 1].0 < later }
+    }
+
+    offset = letters[at].space_at else continue
     while begun < by_start.size and by_start[begun].0 < offset {
+      decreases by_start.size - begun
+      invariant begun <= by_start.size and is_furthest_end(furthest_end, by_start, begun)
+      invariant begun == 0 or by_start[begun - 1].0 < offset
+
       furthest_end = max(furthest_end, by_start[begun].1)
       begun += 1
     }
 
-    letter.is_kept = offset < furthest_end
+    letters[at].is_kept = offset < furthest_end
   }
+}
+
+// Whether this is the highest end of the first `count` parts, or 0 if that's higher.
+spec fn is_furthest_end(end: Int, parts: [Part], count: Int) -> Bool {
+  0 <= count <= parts.size
+    and (every i in 0..count { parts[i].1 <= end })
+    and (end == 0 or any i in 0..count { parts[i].1 == end })
 }

@@ -95,13 +95,17 @@ pub spec fn has_room_for_spaces(text: Str, letters: [Letter]) -> Bool {
         letter.space_at is some(offset) and text.get(offset) != ' '
       }
     })
-    and every j in 0..letters.size {
-      every i in 0..j {
-        if letters[i].space_at is some(earlier) and letters[j].space_at is some(later) {
-          earlier < later
-        }
+    and spaces_rise(letters)
+}
+
+pub spec fn spaces_rise(letters: [Letter]) -> Bool {
+  every j in 0..letters.size {
+    every i in 0..j {
+      if letters[i].space_at is some(earlier) and letters[j].space_at is some(later) {
+        earlier < later
       }
     }
+  }
 }
 
 // The glyphs are whole characters in the text's order, and none starts with a space.
