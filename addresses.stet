@@ -1,11 +1,31 @@
 // Finds the web and mail addresses in a text, so that they can be kept.
 
-import ./kept { Part }
+part address_rules
+
+import ./kept { Part, is_inside }
 
 // Returns parts that cover just the addresses. They may overlap.
 pub fn addresses_in(text: [u8]) -> List<Part> {
+  claim every offset: Int { is_inside(result, offset) == is_inside_address(text, offset) }
+
   var found = List<Part>(), web_end: Size = 0
   for at, byte in text {
+    invariant every part in found { is_address(text, part.0, part.1) }
+    invariant at >= web_end or runs_to_whitespace(text, at, web_end) and covers(found, at, web_end)
+    invariant every start in 0..at {
+      every end in 0..=text.size {
+        if is_web_address(text, start, end) { covers(found, start, end) }
+      }
+    }
+
+    invariant every sign in 0..at {
+      every start in 0..sign {
+        every end in 0..=text.size {
+          if is_mail_address(text, start, sign, end) { covers(found, start, end) }
+        }
+      }
+    }
+
     // A web address that begins inside another ends with it. Looking for that end again would make
     // "www.www.www." take quadratic time.
     if at >= web_end and begins_web_address(text[at..]) {
@@ -19,6 +39,10 @@ pub fn addresses_in(text: [u8]) -> List<Part> {
   found
 }
 
+spec fn covers(parts: [Part], start: Int, end: Int) -> Bool {
+  any part in parts { part.0 <= start and end <= part.1 }
+}
+
 fn begins_web_address(rest: [u8]) -> Bool {
   rest.starts_with_no_case_ascii("http://")
     or rest.starts_with_no_case_ascii("https://")
@@ -27,7 +51,12 @@ fn begins_web_address(rest: [u8]) -> Bool {
 
 // Returns the text's size if there's none.
 fn next_whitespace(text: [u8], from: Size) -> Size {
+  proved require from <= text.size
+  claim runs_to_whitespace(text, from, result)
+
   for at in from..text.size {
+    invariant every earlier in from..at { not is_whitespace_at(text, earlier) }
+
     if text.decode_char(at) is some((char, _)) and char.is_space() { return at }
   }
 
@@ -36,11 +65,28 @@ fn next_whitespace(text: [u8], from: Size) -> Size {
 
 // Neither a name nor a domain reaches past another @, so each byte is in at most one of each.
 fn mail_address_around(text: [u8], sign: Size) -> Part? {
-  proved require sign < text.size
+  proved require sign < text.size and text[sign] == '@'
+  claim if result is some((from, to)) { is_mail_address(text, from, sign, to) }
+  claim every from in 0..sign {
+    every to in 0..=text.size {
+      if is_mail_address(text, from, sign, to) { result == some((from, to)) }
+    }
+  }
 
   var start = sign, end = sign + 1, has_dot = false
-  while start > 0 and fits_name(text[start - 1]) { start -= 1 }
+  while start > 0 and fits_name(text[start - 1]) {
+    decreases start
+    invariant start <= sign and every at in start..sign { is_name_byte(text[at]) }
+
+    start -= 1
+  }
+
   while end < text.size and fits_domain(text[end]) {
+    decreases text.size - end
+    invariant sign < end <= text.size and every at in sign + 1..end { is_domain_byte(text[at]) }
+    invariant has_dot
+      == any at in sign + 2..end { text[at - 1] == '.' and is_alphanumeric(text[at]) }
+
     if text[end - 1] == '.' and is_letter_or_digit(text[end]) { has_dot = true }
     end += 1
   }
