@@ -12,9 +12,7 @@ pub spec fn is_inside(parts: [Part], offset: Int) -> Bool {
 
 // Whether this is the same letter, and says truly if its space would break one of the parts.
 pub spec fn is_marked(marked: Letter, letter: Letter, parts: [Part]) -> Bool {
-  marked.key == letter.key
-    and marked.gap == letter.gap
-    and marked.space_at == letter.space_at
+  marked.is_like(letter)
     and if letter.space_at is some(offset) { marked.is_kept == is_inside(parts, offset) }
 }
 

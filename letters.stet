@@ -47,6 +47,11 @@ pub fn Letter.allows(self, ends_word: Bool) -> Bool {
   if ends_word { @may_end() } else { @gap.may_go_on }
 }
 
+// Whether the letters are the same, apart from being kept.
+pub spec fn Letter.is_like(self, other: Letter) -> Bool {
+  @key == other.key and @gap == other.gap and @space_at == other.space_at
+}
+
 type Kind = small | capital | caseless | digit | mark | space | symbol
 
 // One visible character of a word, with any marks that follow it. It's text[start..end].
@@ -122,6 +127,7 @@ pub fn letters_of(text: Str) -> List<Letter> {
   claim result.is_empty() or result[result.size - 1].gap is :stop
   claim has_room_for_spaces(text, result)
   claim result.size <= max_letters
+  claim every letter in result { not letter.is_kept }
 
   glyphs = glyphs_of(text)
   var letters = List<Letter>()

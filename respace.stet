@@ -7,8 +7,8 @@ pub module
 
 must only panic explicitly
 
-import ./addresses { addresses_in }
-import ./kept
+import ./addresses { addresses_in, is_inside_address }
+import ./kept { is_inside }
 import ./letters { Letter, is_between_characters, is_division, letters_of }
 import ./lexicon { Lexicon }
 import ./limits { too_large }
@@ -70,6 +70,7 @@ pub fn Restorer.restore(
   claim any best: Division {
     result == spaced(text, best.inserted_at, 0)
       and (every offset in best.inserted_at { is_between_characters(text, offset) })
+      and (every offset in best.inserted_at { not is_kept(text, keep, keep_addresses, offset) })
       and (any ends: List<Bool> {
         is_division(marked, ends) and describes(prices, best, marked, ends, space_punctuation)
       })
@@ -116,6 +117,11 @@ pub fn Restorer.divisions(
   // No space goes inside a visible character, as between a letter and its accent.
   claim every division in result {
     every offset in division.inserted_at { is_between_characters(text, offset) }
+  }
+
+  // No space breaks a part that was listed, or an address that was to be kept.
+  claim every division in result {
+    every offset in division.inserted_at { not is_kept(text, keep, keep_addresses, offset) }
   }
 
   // There's always a first division, and no other costs less.
@@ -207,6 +213,14 @@ pub fn Restorer.divisions(
 }
 
 fn marked_letters(text: Str, keep: [(Int, Int)], keep_addresses: Bool) -> List<Letter> {
+  claim result.size == letters_of(text).size
+  claim every at, letter in letters_of(text) {
+    result[at].is_like(letter)
+      and if letter.space_at is some(offset) {
+        result[at].is_kept == is_kept(text, keep, keep_addresses, offset)
+      }
+  }
+
   var parts = copy keep, marked = letters_of(text)
   if keep_addresses { parts += addresses_in(text) }
   kept.mark(edit marked, parts)
@@ -241,6 +255,41 @@ pub proof fn spacing_changes_no_division(
       }
     }
   }
+}
+
+// The claims on both calls are about marked letters. This says what that means for the text as it's
+// read with nothing kept: just the divisions that would break a part are lost, and no cost changes.
+pub proof fn keeping_only_takes_divisions_away(
+  restorer: Restorer,
+  text: Str,
+  split_price: u16,
+  keep: [(Int, Int)],
+  keep_addresses: Bool,
+  ends: [Bool],
+) {
+  require marked_letters(text, keep, keep_addresses) returns _
+
+  spec unmarked = letters_of(text)
+  spec marked = marked_letters(text, keep, keep_addresses)
+  spec prices = restorer.prices(split_price)
+  spec breaks_a_part = any at, letter in unmarked {
+    ends.get(at) == true
+      and letter.gap.may_go_on
+      and letter.space_at is some(offset)
+      and is_kept(text, keep, keep_addresses, offset)
+  }
+
+  claim is_division(marked, ends) == (is_division(unmarked, ends) and not breaks_a_part)
+  claim if is_division(marked, ends) { prices.total(marked, ends) == prices.total(unmarked, ends) }
+
+  if is_division(marked, ends) {
+    pricing.marks_change_no_total(prices, marked, unmarked, ends)
+  }
+}
+
+// Whether a space before this byte would break a kept part.
+spec fn is_kept(text: Str, keep: [(Int, Int)], keep_addresses: Bool, offset: Int) -> Bool {
+  is_inside(keep, offset) or keep_addresses and is_inside_address(text, offset)
 }
 
 // Whether the division has the spaces, the cost and the words that these choices give.

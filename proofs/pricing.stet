@@ -10,6 +10,33 @@ pub proof fn walk_is_total(prices: Prices, letters: [Letter], ends: [Bool]) {
   walk_keeps_up(prices, letters, ends)
 }
 
+pub proof fn marks_change_no_total(
+  prices: Prices,
+  marked: [Letter],
+  letters: [Letter],
+  ends: [Bool],
+) {
+  require is_division(marked, ends), is_division(letters, ends), letters.size <= max_letters
+  require letters.size == 0 or letters[letters.size - 1].gap is :stop
+  require every at, letter in letters { marked[at].is_like(letter) }
+  claim prices.total(marked, ends) == prices.total(letters, ends)
+
+  marks_change_no_walk(prices, marked, letters, ends)
+  walk_is_total(prices, marked, ends)
+  walk_is_total(prices, letters, ends)
+}
+
+proof fn marks_change_no_walk(prices: Prices, marked: [Letter], letters: [Letter], ends: [Bool]) {
+  require ends.size <= marked.size == letters.size
+  require every at, letter in letters { marked[at].is_like(letter) }
+  decreases ends.size
+  claim prices.walk(marked, ends) == prices.walk(letters, ends)
+
+  if ends.size > 0 {
+    marks_change_no_walk(prices, marked, letters, ends[..ends.size - 1])
+  }
+}
+
 // A word's price, leaving out any count of the whole word.
 spec fn Prices.uncounted(self, previous: [Letter], word: [Letter]) -> Int {
   unknown = @lexicon.rarest_cost + @weights.unknown_word + @price_of_unknown(word)
