@@ -55,8 +55,6 @@ fn next_whitespace(text: [u8], from: Size) -> Size {
   claim runs_to_whitespace(text, from, result)
 
   for at in from..text.size {
-    invariant every earlier in from..at { not is_whitespace_at(text, earlier) }
-
     if text.decode_char(at) is some((char, _)) and char.is_space() { return at }
   }
 
@@ -83,9 +81,6 @@ fn mail_address_around(text: [u8], sign: Size) -> Part? {
 
   while end < text.size and fits_domain(text[end]) {
     decreases text.size - end
-    invariant sign < end <= text.size and every at in sign + 1..end { is_domain_byte(text[at]) }
-    invariant has_dot
-      == any at in sign + 2..end { text[at - 1] == '.' and is_alphanumeric(text[at]) }
 
     if text[end - 1] == '.' and is_letter_or_digit(text[end]) { has_dot = true }
     end += 1

@@ -25,9 +25,6 @@ pub fn mark(edit letters: List<Letter>, parts: [Part]) {
   by_start = parts.sorted()
   var begun: Size = 0, furthest_end = 0
   for at in 0..letters.size {
-    invariant letters.size == old letters.size and begun <= by_start.size
-    invariant every i in 0..at { is_marked(letters[i], (old letters)[i], parts) }
-    invariant every i in at..letters.size { letters[i] == (old letters)[i] }
     invariant is_furthest_end(furthest_end, by_start, begun)
     invariant every i in at..letters.size {
       if letters[i].space_at is some(later) { begun == 0 or by_start[begun - 1].0 < later }

@@ -22,6 +22,8 @@ pub proof fn marks_change_no_total(
   claim prices.total(marked, ends) == prices.total(letters, ends)
 
   marks_change_no_walk(prices, marked, letters, ends)
+
+  // The two walks are the same, and each comes to its own total.
   walk_is_total(prices, marked, ends)
   walk_is_total(prices, letters, ends)
 }
