@@ -29,11 +29,11 @@ demo/main.stet splits its arguments, or some samples. Build it with `stet build 
 | Call | What it does |
 |-|-|
 | `Restorer.new(words, pairs, weights)` | Turns the counts into costs. Only `words` is needed. It fails with `NegativeCount` if a count is below zero. |
-| `restorer.restore(text, space_punctuation)` | Returns the text of the cheapest division. |
-| `restorer.divisions(text, limit, space_punctuation)` | Returns the best `limit` divisions (5 by default), or all of them if there are fewer. Each has its `text`, `cost` and `word_count`, and `inserted_at`, the byte offsets in your text where spaces went. |
+| `restorer.restore(text, space_punctuation, split_price, keep, keep_addresses)` | Returns the text of the cheapest division. |
+| `restorer.divisions(text, limit, space_punctuation, split_price, keep, keep_addresses)` | Returns the best `limit` divisions (5 by default), or all of them if there are fewer. Each has its `text`, `cost` and `word_count`, and `inserted_at`, the byte offsets in your text where spaces went. |
 
 ## Costs
-A cost is a whole number of hundredths of a bit, so a division that costs 100 more is half as likely. A division costs the sum of its words, and each word takes the cheapest price that applies to it.
+A cost is a whole number of hundredths of a bit, so a division that costs 100 more is half as likely. A division costs the sum of its words, plus any price for splitting that you give. Each word takes the cheapest price that applies to it.
 
 | A word that is | Costs |
 |-|-|
@@ -60,24 +60,51 @@ restorer.restore("mail.NewFile.Com:8080")                            // mail. Ne
 restorer.restore("mail.NewFile.Com:8080", space_punctuation: false)  // mail.New File.Com:8080
 ```
 
+## Documents that are mostly right
+An extracted document often lacks only a few spaces, and the defaults then add many wrong ones. Either call takes three choices for that, which combine freely with each other and with `space_punctuation`. For such a document, try a `split_price` of 1500. With the restorer from the first example:
+
+```stet
+text = "isHere: thecat is Theo,cat@nowhere.org"
+restorer.restore(text)
+// is Here: the cat is The o, cat@now here.org
+restorer.restore(text, split_price: 1500, keep: [(0, 6)], keep_addresses: true)
+// isHere: the cat is Theo, cat@nowhere.org
+```
+
+**`split_price`** is from 0, the default, to 65,535. A division pays it each time that a word ends where it could have gone on, including at a hint, between digits or at an apostrophe, on top of the other costs. Existing spaces, punctuation and the end of the text pay nothing. It's part of the cost that's shown and ranked.
+
+**`keep`** lists parts of the text, each as a start and an end in bytes. No space goes at an offset above a part's start and below its end, not even after an apostrophe or punctuation.
+- A space may go at either edge, or where two parts only touch, but a word needn't end there.
+- Inside a part, a word ends only where it must, at punctuation or an existing space. The divisions that remain cost what they otherwise would.
+- No part is refused. They may come in any order, repeat, overlap, reach past the text, or begin or end inside a character. One whose end isn't above its start keeps nothing.
+
+**`keep_addresses`** is off by default. It makes each address a kept part.
+- A web address begins at any `http://`, `https://` or `www.`, in either ASCII case, even straight after a letter. It runs to the next whitespace, or the end of the text.
+- A mail address is an `@` with a name and a domain. The name is the longest run of ASCII letters, digits and `._%+-` just before it, and can't be empty. The domain is the longest run of ASCII letters, digits and `.-` just after it, and must have a full stop directly followed by a letter or digit.
+
 ## Limits
+- The text can't say where an address ends if words are stuck to it, so `keep_addresses` keeps those too. `mailthegirl@newmail.comthefile` and `www.newmail.com,thefile` get no spaces.
 - An uncounted acronym splits before small letters, so `NASAsaid` becomes `NAS A said`. Count your acronyms.
 - Full-width letters, Arabic presentation forms and Turkish `İ` don't match their plain forms. So `ｃａｔ` isn't `cat`, `ﻻ` (U+FEFB) isn't `لا`, and `İzmir` isn't `izmir`.
 - Any `www.` is taken for an address, so even `Awww.That` gets no space after its full stop.
 
 ## Speed
-There's no limit on the length of a word or a text. Time grows in proportion to the text, and also with `limit`. With 333,000 words and 286,000 pairs, `Restorer.new` took 2.5 s, so make one and keep it. A megabyte with no spaces then took 9 s to restore and 18 s for five divisions, in 150 MB.
+There's no limit on the length of a word or a text. Time grows in proportion to the text, and also with `limit`. With 333,000 words and 286,000 pairs, `Restorer.new` took 2.5 s, so make one and keep it. A megabyte with no spaces then took 9 s to restore and 18 s for five divisions, in 150 MB. A megabyte with 50,000 kept parts takes about as long as with none, or less if they cover much of it, and finding addresses takes time in proportion to the text.
 
 Repetitive text is slower if your counts have repetitive words. The work at a letter grows with the number of counted words that could be under way there, and at worst with its square, if they start pairs. With "a", "aa" and so on up to 40 letters, each starting a pair, five divisions of 10,000 a's took 15 s. So leave such words out if strangers supply the text.
 
 ## What's proved
-These hold for any counts, weights and text, with the spacing of punctuation on or off. The claims are in respace.stet.
+These hold for any counts, weights and text, with any price for splitting and any kept parts, and with addresses and the spacing of punctuation on or off. The claims are in respace.stet.
 
 **Your text**
 - Each division is your text with spaces added at `inserted_at`. Nothing else changes, so your own spaces stay.
 - No space goes inside a visible character, such as between a letter and its accent. A visible character is a grapheme, as Stet's `unicode` library finds them.
 
-**The ranking**
+**Kept parts**
+- In both calls, no space goes inside a part that you listed, or inside an address if you asked to keep them. That covers finding the addresses, which address_rules.stet defines as above. It takes Stet's word for what whitespace is.
+- Keeping takes away just the divisions in which a word's space would break a part, and just the spaces of punctuation that would. It changes no division's cost.
+
+**The ranking,** among the divisions that leave your kept parts unbroken
 - Unless `limit` is 0 there's a first division, and no other division costs less.
 - The divisions all read differently, and come in order of cost, with ties going to fewer words.
 - Each has its own cost and number of words, and none is left out in favor of a worse one.
@@ -88,7 +115,7 @@ These hold for any counts, weights and text, with the spacing of punctuation on 
 - In both calls, the spaces that remain are just those at which a word ends and could have gone on.
 
 **The costs**
-- A division costs the sum of its words, each priced as under Costs, with its pair, hints and apostrophes. price_list.stet has those rules as the claims use them.
+- A division costs the sum of its words, each priced as under Costs, with its pair, hints and apostrophes, plus the price for splitting each time that a word ends where it could have gone on. price_list.stet has those rules as the claims use them.
 - `Restorer.new` prices each word and pair from the right count and total, and prices no others. Repeated entries add up, and an entry counts for each of its words. It also finds the rarest word's cost, and the most hints in your spellings of each word.
 - `Restorer.new` fails if a count is negative, and only then.
 
@@ -104,8 +131,8 @@ These hold for any counts, weights and text, with the spacing of punctuation on 
 Those are the 3 calls of `panic` that `stet add` reports. The 2 guards that it reports are on counters, and the claims rule them out.
 
 ## What's only tested
-**Reading a text or an entry.** The proofs take the package's word for which characters are letters, what they fold to, where words may end, where the hints are, which apostrophes follow a single s, and which punctuation gets a space or parts a pair. So "no other division" means none that this reading allows. It's tested against a plain model that shares no code with the package, and tries every division of short texts, with punctuation spaced and not. Those have several scripts, accents, letters that fold to several, apostrophes, soft hyphens and punctuation, and their entries may have several words or none. Beyond ASCII, the model knows 25 letters and digits. A script also tries every Unicode character, for whether it can be part of a word, what it's looked up by, which hints it gives and whether it counts as an s. It checks that no space parts a letter from its mark, even where they're two graphemes, as in Burmese.
+**Reading a text or an entry.** The proofs take the package's word for which characters are letters, what they fold to, where words may end, where the hints are, which apostrophes follow a single s, and which punctuation gets a space or parts a pair. So "no other division" means none that this reading allows. It's tested against a plain model that shares no code with the package, and tries every division of short texts, with punctuation spaced and not, and with kept parts, addresses and prices for splitting. Those have several scripts, accents, letters that fold to several, apostrophes, soft hyphens and punctuation, and their entries may have several words or none. Beyond ASCII, the model knows 25 letters and digits. A script also tries every Unicode character, for whether it can be part of a word, what it's looked up by, which hints it gives and whether it counts as an s. It checks that no space parts a letter from its mark, even where they're two graphemes, as in Burmese.
 
 **The logarithm.** That a count and its total give 100 × log2(total ÷ count), rounded, is tested against exact arithmetic. It uses floating point, so a cost that's all but halfway between two whole numbers may round to either.
 
-**The rest.** Tests also check that asking for more divisions doesn't reorder ties, that `restore` breaks a tie as `divisions` does, and that texts of a megabyte finish. Nothing is proved about time or memory.
+**The rest.** Tests also check that asking for more divisions doesn't reorder ties, that `restore` breaks a tie as `divisions` does, and that texts of a megabyte finish, even with 50,000 kept parts or nothing but addresses. Nothing is proved about time or memory.

@@ -392,3 +392,14 @@ test "kept parts, addresses and a price combine, with punctuation spaced or not"
   expect restorer.restore(text, space_punctuation, 1000, [(0, 7)], keep_addresses: true)
     == spaced_text
 }
+
+test "README.md's example of all three choices is true" {
+  restorer = Restorer.new(
+    [("the", 900), ("is", 400), ("no", 90), ("now", 60), ("here", 50), ("where", 40), ("cat", 9)],
+    pairs: [("now", "here", 20)],
+  )
+  text = "isHere: thecat is Theo,cat@nowhere.org"
+  expect restorer.restore(text) == "is Here: the cat is The o, cat@now here.org"
+  expect restorer.restore(text, split_price: 1500, keep: [(0, 6)], keep_addresses: true)
+    == "isHere: the cat is Theo, cat@nowhere.org"
+}
