@@ -1,8 +1,7 @@
 # Notes
 
 ## Open questions about the spec
-- **Which whitespace ends a web address?** Any of Unicode's, as between a pair of words. So a no-break space ends one, while a zero-width space or a soft hyphen doesn't.
-- **May a word end at an apostrophe or a soft hyphen that's at the edge of a kept part?** It goes by where the space would be, which is after the mark. So in "girls'team", keeping "girls'" allows "girls' team", and keeping "'team" lets no word end at the apostrophe.
+None.
 
 ## Rules that must always hold
 1. Whether or not punctuation is spaced, taking out the inserted spaces gives back my text exactly, and the spaces that I had are still there.
@@ -37,4 +36,6 @@
 - Other marks, such as hyphens, slashes, `#` and straight quotes, get no space. An apostrophe between two letters may get one after it, as in "dogs' bone". So an opening quote gets its space on the wrong side, as in "said' hello".
 - A kept part may start below 0, just as it may end past the text.
 - A space of the rule for punctuation that falls inside a kept part is left out, and isn't moved to the part's edge.
+- At the edge of a kept part, an apostrophe or a soft hyphen goes by where its space would be, which is after the mark. So in "girls'team", keeping "girls'" allows "girls' team", and keeping "'team" lets no word end at the apostrophe.
+- Any of Unicode's whitespace ends a web address. So a no-break space does, while a zero-width space or a soft hyphen doesn't.
 - Addresses are found in the text as it's written, whatever parts are listed. Web and mail addresses are found apart, and may overlap.
