@@ -1,7 +1,7 @@
 # Notes
 
 ## Open questions about the spec
-None.
+- **Is a straight double quote still one if it shares a visible character, as when an accent follows it?** Yes: every `"` takes its turn in the pairing. An accent after a closing quote is a symbol, as it is after `)`, so no space goes there.
 
 ## Rules that must always hold
 1. Whether or not punctuation is spaced, taking out the inserted spaces gives back my text exactly, and the spaces that I had are still there.
@@ -13,6 +13,8 @@ None.
 7. No space goes inside one visible character.
 8. Turning off the spacing of punctuation only takes away the spaces of that rule. It never changes the words, the costs or the order, even in a tie.
 9. Every kept part, whether I listed it or it's an address that was found, comes back unbroken in every division.
+10. Spacing the straight double quotes changes no division's words, cost or rank.
+11. The rule for straight double quotes changes nothing in a text that has none.
 
 ## Other rules
 - A division is a choice of where words end, inside each run of letters and digits. No word reaches across a space or punctuation, apart from an apostrophe or a soft hyphen.
@@ -33,7 +35,10 @@ None.
 - A pair applies across existing whitespace, but not across punctuation. Its words needn't be in the word counts.
 - The fixed rule for punctuation, which costs nothing, applies unless the caller turns it off. If only closing marks (`,;:!?.…)]}”`) and then opening marks (`([{“¿¡`) stand between two words, a space goes after the closing ones. So `f(x)` and `page?id` get one too.
 - That space is left out between two digits and after `www.`, in any case. A lone full stop only gets it before a capital, and not after one.
-- Other marks, such as hyphens, slashes, `#` and straight quotes, get no space. An apostrophe between two letters may get one after it, as in "dogs' bone". So an opening quote gets its space on the wrong side, as in "said' hello".
+- Straight double quotes (`"`) pair up in order on each line, and only a line feed ends a line. Those in a kept part or an address take their turns too.
+- A line has no quotations if it has an odd number of them, if one that would open has whitespace straight after it, or if one that would close has whitespace straight before it. That's any of Unicode's whitespace.
+- An opening quote, with all that stands between it and the quotation's first word, is one opening mark. A closing quote, with all that stands between the last word and it, is one closing mark. A quotation with no word takes its turn, but its quotes are neither.
+- Other marks, such as hyphens, slashes, `#`, straight single quotes and the remaining double ones, get no space. An apostrophe between two letters may get one after it, as in "dogs' bone". So an opening single quote gets its space on the wrong side, as in "said' hello".
 - A kept part may start below 0, just as it may end past the text.
 - A space of the rule for punctuation that falls inside a kept part is left out, and isn't moved to the part's edge.
 - At the edge of a kept part, an apostrophe or a soft hyphen goes by where its space would be, which is after the mark. So in "girls'team", keeping "girls'" allows "girls' team", and keeping "'team" lets no word end at the apostrophe.
