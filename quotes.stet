@@ -1,0 +1,40 @@
+// Guesses which straight double quotes open a quotation, and which close one.
+
+import unicode
+
+// The bytes of the text at which its two quotes stand. There may be no word between them.
+pub data Quotation { open: Size, close: Size }
+
+// Returns them in the text's order.
+pub fn quotations_in(text: Str) -> List<Quotation> {
+  var found = List<Quotation>(), start: Size = 0
+  while start < text.size {
+    decreases text.size - start
+
+    end = start + text.bytes[start..].find_or_end('\n')
+    found += quotations_on_line(text, start, end)
+    start = end + 1
+  }
+
+  found
+}
+
+// If a quote is left over or faces the wrong way, any of the pairs could be wrong, so there are
+// none.
+fn quotations_on_line(text: Str, start: Size, end: Size) -> List<Quotation> {
+  proved require end <= text.size
+
+  var found = List<Quotation>(), opened: Size? = none
+  for at in start..end {
+    if text[at] != '"' { continue }
+    if opened.take() is some(open) {
+      quoted = text.slice(open + 1, at) else never
+      if unicode.trim(quoted).size < quoted.size { return [] }
+      found.push(Quotation { open, close: at })
+    } else {
+      opened = at
+    }
+  }
+
+  if opened is none { found } else { [] }
+}
