@@ -2,6 +2,7 @@
 
 import unicode
 import ./limits { max_letters, too_large }
+import ./quotes { Quotation, quotations_in }
 
 // Text that was extracted from a page often has these unseen inside its words.
 const soft_hyphen = "\u{ad}"
@@ -130,14 +131,21 @@ pub fn letters_of(text: Str) -> List<Letter> {
   claim every letter in result { not letter.is_kept }
 
   glyphs = glyphs_of(text)
-  var letters = List<Letter>()
+  quotations = quotations_in(text)
+  var letters = List<Letter>(), passed: Size = 0
   for at, glyph in glyphs {
     invariant has_room_for_spaces(text, letters)
     invariant every letter in letters {
       if letter.space_at is some(offset) { at == glyphs.size or offset <= glyphs[at].start }
     }
 
-    (gap, space_at) = gap_after(text, glyphs, at)
+    while passed < quotations.size and quotations[passed].close < glyph.end {
+      decreases quotations.size - passed
+
+      passed += 1
+    }
+
+    (gap, space_at) = gap_after(text, glyphs, at, quotations[passed..])
     shape = text.slice(glyph.start, glyph.end) else never
     var keys = unicode.name_key(shape).char_list()
     last = keys.pop() else folds_to_nothing()
@@ -205,8 +213,9 @@ fn kind_of(shape: Str) -> Kind {
   }
 }
 
-// Returns the gap after glyphs[at], and where it takes a space.
-fn gap_after(text: Str, glyphs: [Glyph], at: Size) -> (Gap, Size?) {
+// Returns the gap after glyphs[at], and where it takes a space. `ahead` is the quotations that
+// close after that glyph.
+fn gap_after(text: Str, glyphs: [Glyph], at: Size, ahead: [Quotation]) -> (Gap, Size?) {
   proved require at < glyphs.size and are_in(text, glyphs)
   claim if result.1 is some(offset) {
     glyphs[at].end <= offset <= glyphs[at + 1].start and is_between_characters(text, offset)
@@ -226,7 +235,7 @@ fn gap_after(text: Str, glyphs: [Glyph], at: Size) -> (Gap, Size?) {
     if unicode.trim(between).is_empty() { return (:space, none) }
     is_after_www = text.first_bytes(next.start).last_bytes(4).equals_no_case_ascii("www.")
     if is_after_www { return (:stop, none) }
-    return (:stop, space_in_punctuation(text, glyphs[at], next))
+    return (:stop, space_in_punctuation(text, glyphs[at], next, ahead))
   }
 
   is_small_next = glyphs.get(at + 2) is some(third)
@@ -263,7 +272,7 @@ table gap_between(left: Kind, right: Kind, is_small_next: Bool) -> Gap {
 
 // Returns where a space goes in the marks between two words, as in "late, so" or "it. (Then". This
 // is a fixed rule, and has no cost.
-fn space_in_punctuation(text: Str, left: Glyph, right: Glyph) -> Size? {
+fn space_in_punctuation(text: Str, left: Glyph, right: Glyph, ahead: [Quotation]) -> Size? {
   proved require is_between_characters(text, left.end), is_between_characters(text, right.start)
   proved require left.end <= right.start
   claim if result is some(offset) {
@@ -275,8 +284,46 @@ fn space_in_punctuation(text: Str, left: Glyph, right: Glyph) -> Size? {
   is_lone_dot = text_between(text, left, right) == "."
   if is_lone_dot and (left.kind is :capital or right.kind is not :capital) { return none }
 
-  closed = skip_marks(text, left.end, closing_marks)
-  if skip_marks(text, closed, opening_marks) == right.start { closed } else { none }
+  // A quote makes one mark with all that stands between it and the nearest word of its quotation.
+  var start = left.end
+  if closing_quote(left, right, ahead) is some(close) {
+    start = try skip_to(text, start, close + 1)
+  }
+
+  end = opening_quote(left, right, ahead) else right.start
+
+  closed = skip_marks(text, start, closing_marks)
+  if skip_marks(text, closed, opening_marks) == end { closed } else { none }
+}
+
+// Returns where a quotation closes, if `left` is its last glyph.
+fn closing_quote(left: Glyph, right: Glyph, ahead: [Quotation]) -> Size? {
+  first = try ahead.first()
+  if first.open < left.start and left.end <= first.close < right.start { first.close } else { none }
+}
+
+// Returns where a quotation opens, if `right` is its first glyph. The search only passes those that
+// close between the two glyphs, so none is passed twice.
+fn opening_quote(left: Glyph, right: Glyph, ahead: [Quotation]) -> Size? {
+  first = try ahead.first_where(quotation => quotation.close > right.start)
+  if left.end <= first.open < right.start { first.open } else { none }
+}
+
+// Returns `offset`, unless it's inside a visible character, as between a quote and an accent.
+fn skip_to(text: Str, start: Size, offset: Size) -> Size? {
+  proved require offset <= text.size and is_between_characters(text, start)
+  claim if result is some(end) { end == offset and is_between_characters(text, end) }
+
+  var end = start
+  while end < offset {
+    decreases offset - end
+
+    character = character_at(text, end)
+    if character.size == 0 { never }
+    end += character.size
+  }
+
+  if end == offset { end } else { none }
 }
 
 // Returns where a run of these marks ends.

@@ -403,3 +403,74 @@ test "README.md's example of all three choices is true" {
   expect restorer.restore(text, split_price: 1500, keep: [(0, 6)], keep_addresses: true)
     == "isHere: the cat is Theo, cat@nowhere.org"
 }
+
+const quoted_words: List<(Text, Int)> = [
+  ("the", 500),
+  ("new", 200),
+  ("said", 100),
+  ("he", 90),
+  ("and", 80),
+  ("file", 50),
+  ("no", 40),
+  ("left", 30),
+  ("help", 20),
+  ("yes", 10),
+]
+
+// The text, the cost and the offsets of the first division.
+fn quoting(text: Str) -> (Text, Int, List<Size>) {
+  best = Restorer.new(quoted_words).divisions(text)[0]
+  (best.text, best.cost, best.inserted_at)
+}
+
+test "straight double quotes get their spaces in the best text and the alternatives" {
+  restorer = Restorer.new(quoted_words)
+  found = restorer.divisions(`Hesaid"no"andleft.`)
+  expect found[0] == Division {
+    text: `He said "no" and left.`,
+    cost: 2097,
+    word_count: 5,
+    inserted_at: [2, 6, 10, 13],
+  }
+
+  expect found[1].text == `He said "n o" and left.` and found[1].cost == 3878
+  expect restorer.restore(`Hesaid"no"andleft.`) == found[0].text
+}
+
+test "quotes get no spaces if punctuation gets none, and pay no price for splitting" {
+  restorer = Restorer.new(quoted_words)
+  expect restorer.divisions(`Hesaid"no"andleft.`, space_punctuation: false)[0]
+    == Division { text: `He said"no"and left.`, cost: 2097, word_count: 5, inserted_at: [2, 13] }
+  priced = restorer.divisions(`Hesaid"no"andleft.`, split_price: 500)[0]
+  expect priced.text == `He said "no" and left.` and priced.cost == 3097
+}
+
+test "quotes are closing and opening marks among the others" {
+  expect quoting(`hesaid:"yes","no"(and"help")`)
+    == (`he said: "yes", "no" (and "help")`, 2837, [2, 7, 13, 17, 21])
+  expect quoting(`"yes""no"`) == (`"yes" "no"`, 1162, [5])
+}
+
+test "a quote makes one mark with all that stands between it and its quotation's words" {
+  expect quoting(`the":help"file`) == (`the ":help" file`, 1146, [3, 10])
+  expect quoting(`hesaid"#newfile*"andleft`)
+    == (`he said "#new file*" and left`, 2314, [2, 6, 11, 17, 20])
+  expect quoting(`hesaid"no."Heleft`) == (`he said "no." He left`, 2080, [2, 6, 11, 13])
+  expect quoting(`said"- no ("and`).0 == `said "- no (" and`
+}
+
+test "an odd number of quotes leaves just that line's quotes unspaced" {
+  expect quoting("the5\"fileand\"no\"\nhesaid\"yes\"and")
+    == ("the 5\"file and\"no\"\nhe said \"yes\" and", 4333, [3, 9, 19, 23, 28])
+}
+
+test "a quotation with no word takes its turn, and gets no spaces" {
+  expect quoting(`the"-"and"new"file`) == (`the"-"and "new" file`, 1195, [9, 14])
+  expect quoting(`"yes""""no"`).0 == `"yes""""no"`
+}
+
+test "quotes get no space if they face the wrong way, or are by other marks, digits or a space" {
+  (text, cost) = each((`no" and "yes`, 1543), (`"yes"/"no"`, 1162), (`"1","2"`, 2262))
+  expect quoting(text) == (text, cost, [])
+  expect quoting(`he said "no" andleft`) == (`he said "no" and left`, 2097, [16])
+}

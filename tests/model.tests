@@ -4,6 +4,7 @@
 import random
 import respace { Division, Restorer, Weights }
 import ./finding
+import ./quoting
 import ./reading { Reading, Word }
 
 data Counts {
@@ -124,14 +125,14 @@ fn Model.cost(self, text: Reading, words: [Word], split_price: u16) -> Int {
 
 // Every division that the choices leave, in no order.
 fn Model.divisions(self, text: Text, space_punctuation: Bool, choices: Choices) -> List<Division> {
-  characters = Reading.new(text)
+  (characters, bracketed) = (Reading.new(text), Reading.new(quoting.as_brackets(text)))
   var kept = copy choices.keep
   if choices.keep_addresses { kept += finding.addresses(text) }
   var all = List<Division>()
   for words in characters.divisions() {
     if offsets_of(characters, words, false).any(offset => breaks_one(kept, offset)) { continue }
-    inserted_at = offsets_of(characters, words, space_punctuation)
-      .filter(offset => not breaks_one(kept, offset))
+    inserted_at =
+      offsets_of(bracketed, words, space_punctuation).filter(offset => not breaks_one(kept, offset))
     var spaced = copy text
     for offset in reverse inserted_at { spaced.insert(offset, " ") }
     cost = @cost(characters, words, choices.split_price)
@@ -173,6 +174,7 @@ table Alphabet | pieces: Str {
   addresses    | "a|a|a|b|b|A|aB|s'|1|www.|.|.|:|?|/|=|(|)"
   mail         | "a|a|bA|1|@|@|a@|@b.a|.|.|.A|-|_|+|%|,|'|é| "
   phrases      | "a|a|a|b|b|A|aB|1| | |\r\n|\u{a0}|-|,|.|(|”"
+  quotations   | "a|a|b|A|1|\"|\"a|b\"|\"a\"|\"1\"|\"-a'b.\"|\"\"|,|(|-| |\n"
 }
 
 fn random_text(edit rng: random.Rng, alphabet: Alphabet, size: Int) -> Text {
@@ -267,12 +269,12 @@ test "asking for more divisions doesn't change the first ones, even in a tie" (s
 
 test "punctuation gets its spaces or not, in the same divisions in the same order" (seed: u64) {
   var rng = random.new(seed)
-  for alphabet in [Alphabet.addresses, :phrases] {
+  for alphabet in [Alphabet.addresses, :phrases, :quotations] {
     counts = random_counts(edit rng, alphabet)
     text = random_text(edit rng, alphabet, 20)
 
     // The rule's spaces are those that the text gets even if no run of letters is divided.
-    characters = Reading.new(text)
+    characters = Reading.new(quoting.as_brackets(text))
     by_rule = offsets_of(characters, characters.whole_words(), true)
     restorer = counts.restorer()
     (on, off) = (restorer.divisions(text, 12), restorer.divisions(text, 12, false))
