@@ -233,7 +233,7 @@ test "a pair counts for nothing if either entry has no word, even as a spelling"
 }
 
 // Characters that join their neighbors into one visible character, and some for them to join.
-const joining = "aA1,.(' \r\n\u{ad}\u{301}\u{200d}\u{fe0f}\u{20e3}\u{600}\u{d4e}\u{e33}\u{ff9e}"
+const joining = "aA1,.('\" \r\n\u{ad}\u{301}\u{200d}\u{fe0f}\u{20e3}\u{600}\u{d4e}\u{e33}\u{ff9e}"
   + "\u{915}\u{94d}\u{93f}\u{1112}\u{1161}\u{11ab}\u{1f1eb}\u{2139}\u{1f469}"
 
 test "no space goes inside a visible character" {
@@ -473,4 +473,37 @@ test "quotes get no space if they face the wrong way, or are by other marks, dig
   (text, cost) = each((`no" and "yes`, 1543), (`"yes"/"no"`, 1162), (`"1","2"`, 2262))
   expect quoting(text) == (text, cost, [])
   expect quoting(`he said "no" andleft`) == (`he said "no" and left`, 2097, [16])
+}
+
+test "a quote that shares a visible character takes its turn, and no space goes inside that" {
+  expect quoting("said\"\u{301}no\"and").0 == "said \"\u{301}no\" and"
+  expect quoting("said\"no\"\u{301}and").0 == "said \"no\"\u{301}and"
+  expect quoting("said\u{600}\"no\u{600}\"and").0 == "said\u{600}\"no\u{600}\" and"
+  expect quoting("\u{d4e}\"no\"and").0.ends_with("\" and")
+}
+
+test "a kept part or an address gets no space at a quote, which still takes its turn" {
+  restorer = Restorer.new(quoted_words)
+  expect restorer.restore(`hesaid"no"and`, keep: [(2, 9)]) == `he said"no" and`
+  expect restorer.restore(`hesaid"no"and`, keep: [(6, 10)]) == `he said "no" and`
+  expect restorer.restore(`the"www.no"and the"no"file`, keep_addresses: true)
+    == `the "www.no"and the "no" file`
+}
+
+test "the pairing can be fooled by inch marks, or a quotation over two lines" {
+  expect quoting(`the5"fileand3"file`).0 == `the 5 "file and 3" file`
+  expect quoting("said\"no\nand\"he").0 == "said\"no\nand\"he"
+}
+
+// An = is a symbol that gets no space, as every quote was before quotes were paired.
+test "quotes change no word, cost or rank, and only add spaces" (pieces: [Text; 5]) {
+  restorer = Restorer.new(english)
+  text = pieces.map(piece => piece.first_bytes(12)).join("\"")
+  (found, plain) = (restorer.divisions(text), restorer.divisions(text.replace("\"", "=")))
+  expect found.size == plain.size
+  added = found[0].inserted_at.filter(offset => not plain[0].inserted_at.has(offset))
+  for at, division in found {
+    expect (division.cost, division.word_count) == (plain[at].cost, plain[at].word_count)
+    expect division.inserted_at == (plain[at].inserted_at + added).sorted()
+  }
 }

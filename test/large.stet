@@ -53,6 +53,17 @@ fn check_addresses() {
   check("one long mail address", restorer, long, keep_addresses: true)
 }
 
+// Each would take quadratic time if a gap went back over its line, or over all the quotations.
+fn check_quotes() {
+  restorer = Restorer.new([("the", 1), ("team", 1)])
+  check("one line of quotations", restorer, `the "team" `.repeat(110_000).trim())
+  check("a quotation on each line", restorer, "the \"team\"\n".repeat(100_000))
+  check("an odd quote at the end", restorer, `the"team"`.repeat(110_000) + `"`)
+  check("a row of quotes", restorer, "the team{`"`.repeat(1_000_000)}the \"team\"")
+  long = "-".repeat(500_000)
+  check("long quote marks", restorer, "the \"{long}team{long}\" the")
+}
+
 fn main() {
   words = List.filled_by(vocabulary_size, number => (word(number), 1 + number % 50))
   pairs = List.filled_by(vocabulary_size, number => (word(number), word(number / 2), 1))
@@ -76,4 +87,5 @@ fn main() {
   // At the default weights, a kept part would be an unknown word that takes in its neighbors.
   check_kept_parts(Restorer.new(words, pairs, Weights { unknown_letter: 2000 }))
   check_addresses()
+  check_quotes()
 }

@@ -328,3 +328,32 @@ test "any one or two marks get the space that the rule gives them" {
     for second in marks.chars { expect_agreement(Counts {}, "{left}{first}{second}{right}") }
   }
 }
+
+// With no counts and no hints, the best division has just the spaces of punctuation.
+fn expect_same_punctuation(restorer: Restorer, text: Text) {
+  characters = Reading.new(quoting.as_brackets(text))
+  expect restorer.divisions(text, 1)[0].inserted_at
+    == offsets_of(characters, characters.whole_words(), true)
+}
+
+test "any marks on each side of a quotation's quotes get the spaces that the rule gives them" {
+  restorer = Restorer.new([])
+  (outside, inside) = (each("a", "1", "www"), each("b", "2", ""))
+  for first in marks.chars {
+    for second in marks.chars {
+      expect_same_punctuation(restorer, "{outside}{first}\"{second}{inside}\"{outside}")
+      expect_same_punctuation(restorer, "{outside}\"{inside}{first}\"{second}{outside}")
+      expect_same_punctuation(restorer, "\"{inside}\"{first}{second}\"{outside}\"")
+    }
+  }
+}
+
+test "lines with many quotations get the spaces that the rule gives them" (seed: u64) {
+  var rng = random.new(seed)
+  restorer = Restorer.new([])
+  pieces = "||a|a|é|a b|-a.|(a,b)|- a ?|-|,|(|,(|\u{a0}|\r|\n".split('|').list()
+  for size in 0..20 {
+    text = List.filled_by(size, _ => pieces[rng.below(pieces.size)]).join("\"")
+    expect_same_punctuation(restorer, text)
+  }
+}
