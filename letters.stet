@@ -244,6 +244,21 @@ fn gap_after(text: Str, glyphs: [Glyph], at: Size, ahead: [Quotation]) -> (Gap, 
   (gap_between(glyphs[at].kind, next.kind, is_small_next), next.start)
 }
 
+// Pairing the quotes changes no gap, and the search and the prices go by the gaps. Nor does it
+// change the space between two glyphs, unless a quote stands there.
+pub proof fn pairing_only_spaces_quotes(text: Str, at: Size, passed: Size) {
+  require glyphs_of(text) returns _, quotations_in(text) returns _
+  require at < glyphs_of(text).size and passed <= quotations_in(text).size
+
+  spec glyphs = glyphs_of(text)
+  spec paired = gap_after(text, glyphs, at, quotations_in(text)[passed..])
+  spec unpaired = gap_after(text, glyphs, at, [])
+
+  claim paired.0 == unpaired.0
+  claim paired.1 == unpaired.1
+    or paired.0 is :stop and any i in glyphs[at].end..glyphs[at + 1].start { text[i] == '"' }
+}
+
 fn text_between(text: Str, left: Glyph, right: Glyph) -> Str {
   proved require left.end <= right.start, text.is_boundary(left.end), text.is_boundary(right.start)
 

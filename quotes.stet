@@ -5,8 +5,18 @@ import unicode
 // The bytes of the text at which its two quotes stand. There may be no word between them.
 pub data Quotation { open: Size, close: Size }
 
+// Whether these are two quotes of one line, with no other between them.
+pub spec fn Quotation.is_in(self, text: [u8]) -> Bool {
+  @open < @close < text.size
+    and text[@open] == '"'
+    and text[@close] == '"'
+    and every at in @open + 1..@close { text[at] != '"' and text[at] != '\n' }
+}
+
 // Returns them in the text's order.
 pub fn quotations_in(text: Str) -> List<Quotation> {
+  claim every quotation in result { quotation.is_in(text) }
+
   var found = List<Quotation>(), start: Size = 0
   while start < text.size {
     decreases text.size - start
@@ -22,10 +32,16 @@ pub fn quotations_in(text: Str) -> List<Quotation> {
 // If a quote is left over or faces the wrong way, any of the pairs could be wrong, so there are
 // none.
 fn quotations_on_line(text: Str, start: Size, end: Size) -> List<Quotation> {
-  proved require end <= text.size
+  proved require end <= text.size and every at in start..end { text[at] != '\n' }
+  claim every quotation in result { quotation.is_in(text) }
 
   var found = List<Quotation>(), opened: Size? = none
   for at in start..end {
+    invariant every quotation in found { quotation.is_in(text) }
+    invariant if opened is some(open) {
+      start <= open < at and text[open] == '"' and every i in open + 1..at { text[i] != '"' }
+    }
+
     if text[at] != '"' { continue }
     if opened.take() is some(open) {
       quoted = text.slice(open + 1, at) else never
