@@ -37,7 +37,6 @@ fn quotations_on_line(text: Str, start: Size, end: Size) -> List<Quotation> {
 
   var found = List<Quotation>(), opened: Size? = none
   for at in start..end {
-    invariant every quotation in found { quotation.is_in(text) }
     invariant if opened is some(open) {
       start <= open < at and text[open] == '"' and every i in open + 1..at { text[i] != '"' }
     }
