@@ -53,7 +53,13 @@ To change those four, pass something like `weights: Weights { unknown_letter: 30
 ## Punctuation
 Punctuation ends a word and parts a pair. By default it gets the space that prose would give it, as in `late, so` but `example.com`. NOTES.md has the details.
 
-That rule breaks addresses, so either call can turn it off. The divisions have the same words, costs and order both ways, and `inserted_at` lists only the spaces that went in. An apostrophe between letters isn't part of the rule, so a word that ends at one still gets its space.
+Straight double quotes (`"`) are part of that rule, so `Hesaid"no"andleft.` becomes `He said "no" and left.`
+- On each line they pair up in order: the first opens a quotation, the second closes it, and so on. Only a line feed ends a line.
+- None of a line's quotes gets a space if there's an odd number of them, if one that would open has whitespace straight after it, or if one that would close has whitespace straight before it.
+- A quote is spaced as a bracket is, together with all that stands between it and the nearest word of its quotation, as in `said "#new file*" and`. So `"yes"/"no"` and `"1","2"` get no space.
+- A quotation with no word in it takes its turn in the pairing, but its quotes get no space.
+
+The spacing of punctuation breaks addresses, so either call can turn it off, for quotes too. The divisions have the same words, costs and order both ways, and `inserted_at` lists only the spaces that went in. An apostrophe between letters isn't part of the rule, so a word that ends at one still gets its space.
 
 ```stet
 restorer.restore("mail.NewFile.Com:8080")                            // mail. New File. Com: 8080
@@ -84,6 +90,7 @@ restorer.restore(text, split_price: 1500, keep: [(0, 6)], keep_addresses: true)
 
 ## Limits
 - The text can't say where an address ends if words are stuck to it, so `keep_addresses` keeps those too. `mailthegirl@newmail.comthefile` and `www.newmail.com,thefile` get no spaces.
+- The text can't always say which straight double quote opens, so the pairing is a guess. Two inch marks on a line are taken for a quotation, as in `the 5 "file and 3" file`. A single one leaves all of its line's quotes unspaced, and so does each end of a quotation that runs over two lines.
 - An uncounted acronym splits before small letters, so `NASAsaid` becomes `NAS A said`. Count your acronyms.
 - Full-width letters, Arabic presentation forms and Turkish `İ` don't match their plain forms. So `ｃａｔ` isn't `cat`, `ﻻ` (U+FEFB) isn't `لا`, and `İzmir` isn't `izmir`.
 - Any `www.` is taken for an address, so even `Awww.That` gets no space after its full stop.
@@ -114,6 +121,10 @@ These hold for any counts, weights and text, with any price for splitting and an
 - `divisions` gives the same words at the same costs in the same order, ties included.
 - In both calls, the spaces that remain are just those at which a word ends and could have gone on.
 
+**Straight double quotes**
+- Their spaces are spaces of punctuation, so all of the above holds for them. The words, costs and order are those that you get when quotes have no spaces.
+- Pairing the quotes never changes whether a word may end between two letters, or which price applies there. Nor does it change the space there, unless a `"` stands between them, so it changes none in a text without quotes. That claim is in letters.stet, and is about one such place at a time. Which quotes get a space is only tested.
+
 **The costs**
 - A division costs the sum of its words, each priced as under Costs, with its pair, hints and apostrophes, plus the price for splitting each time that a word ends where it could have gone on. price_list.stet has those rules as the claims use them.
 - `Restorer.new` prices each word and pair from the right count and total, and prices no others. Repeated entries add up, and an entry counts for each of its words. It also finds the rarest word's cost, and the most hints in your spellings of each word.
@@ -131,8 +142,8 @@ These hold for any counts, weights and text, with any price for splitting and an
 Those are the 3 calls of `panic` that `stet add` reports. The 2 guards that it reports are on counters, and the claims rule them out.
 
 ## What's only tested
-**Reading a text or an entry.** The proofs take the package's word for which characters are letters, what they fold to, where words may end, where the hints are, which apostrophes follow a single s, and which punctuation gets a space or parts a pair. So "no other division" means none that this reading allows. It's tested against a plain model that shares no code with the package, and tries every division of short texts, with punctuation spaced and not, and with kept parts, addresses and prices for splitting. Those have several scripts, accents, letters that fold to several, apostrophes, soft hyphens and punctuation, and their entries may have several words or none. Beyond ASCII, the model knows 25 letters and digits. A script also tries every Unicode character, for whether it can be part of a word, what it's looked up by, which hints it gives and whether it counts as an s. It checks that no space parts a letter from its mark, even where they're two graphemes, as in Burmese.
+**Reading a text or an entry.** The proofs take the package's word for which characters are letters, what they fold to, where words may end, where the hints are, which apostrophes follow a single s, which quotes open and close, and which punctuation gets a space or parts a pair. So "no other division" means none that this reading allows. It's tested against a plain model that shares no code with the package, and tries every division of short texts, with punctuation spaced and not, and with kept parts, addresses and prices for splitting. Those have several scripts, accents, letters that fold to several, apostrophes, soft hyphens, quotations and other punctuation, and their entries may have several words or none. Beyond ASCII, the model knows 25 letters and digits. A script also tries every Unicode character, for whether it can be part of a word, what it's looked up by, which hints it gives and whether it counts as an s. It checks that no space parts a letter from its mark, even where they're two graphemes, as in Burmese.
 
 **The logarithm.** That a count and its total give 100 × log2(total ÷ count), rounded, is tested against exact arithmetic. It uses floating point, so a cost that's all but halfway between two whole numbers may round to either.
 
-**The rest.** Tests also check that asking for more divisions doesn't reorder ties, that `restore` breaks a tie as `divisions` does, and that texts of a megabyte finish, even with 50,000 kept parts or nothing but addresses. Nothing is proved about time or memory.
+**The rest.** Tests also check that asking for more divisions doesn't reorder ties, that `restore` breaks a tie as `divisions` does, and that texts of a megabyte finish, even with 50,000 kept parts or nothing but addresses or quotes. Nothing is proved about time or memory.

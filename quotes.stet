@@ -2,7 +2,7 @@
 
 import unicode
 
-// The bytes of the text at which its two quotes stand. There may be no word between them.
+// The bytes of the text at which its two quotes stand. It needn't have a word in it.
 pub data Quotation { open: Size, close: Size }
 
 // Whether these are two quotes of one line, with no other between them.
