@@ -101,7 +101,9 @@ There's no limit on the length of a word or a text. Time grows in proportion to 
 Repetitive text is slower if your counts have repetitive words. The work at a letter grows with the number of counted words that could be under way there, and at worst with its square, if they start pairs. With "a", "aa" and so on up to 40 letters, each starting a pair, five divisions of 10,000 a's took 15 s. So leave such words out if strangers supply the text.
 
 ## What's proved
-These hold for any counts, weights and text, with any price for splitting and any kept parts, and with addresses and the spacing of punctuation on or off. The claims are in respace.stet.
+These hold for any counts, weights and text, with any price for splitting and any kept parts, and with addresses and the spacing of punctuation on or off. The claims are in respace.stet, unless another file is named.
+
+How a text is read is only tested: which characters are letters, where a word may end, and which punctuation gets a space. So below, a division is any way of ending words that this reading allows.
 
 **Your text**
 - Each division is your text with spaces added at `inserted_at`. Nothing else changes, so your own spaces stay.
@@ -114,24 +116,25 @@ These hold for any counts, weights and text, with any price for splitting and an
 **The ranking,** among the divisions that leave your kept parts unbroken
 - Unless `limit` is 0 there's a first division, and no other division costs less.
 - The divisions all read differently, and come in order of cost, with ties going to fewer words.
-- Each has its own cost and number of words, and none is left out in favor of a worse one.
-- `restore` keeps your text in the same ways. No division is cheaper than the one that it gives, or as cheap in fewer words.
+- The cost and the number of words beside each are right, and no division is left out in favor of a worse one.
+- `restore` also adds only spaces, and none inside a visible character. No division is cheaper than the one that it gives, or as cheap in fewer words.
 
 **Turning off the spacing of punctuation**
 - `divisions` gives the same words at the same costs in the same order, ties included.
 - In both calls, the spaces that remain are just those at which a word ends and could have gone on.
 
 **Straight double quotes**
-- Their spaces are spaces of punctuation, so all of the above holds for them. The words, costs and order are those that you get when quotes have no spaces.
-- Pairing the quotes never changes whether a word may end between two letters, or which price applies there. Nor does it change the space there, unless a `"` stands between them, so it changes none in a text without quotes. That claim is in letters.stet, and is about one such place at a time. Which quotes get a space is only tested.
+- All of the above holds for texts with quotes too.
+- Pairing the quotes changes no division's words, cost or rank, and changes nothing in a text without quotes. For a whole text, that's only tested.
+- It's proved, in letters.stet, for the step that reads what stands between two letters. Pairing never changes whether a word may end there, or at what price. It changes the space there only if a `"` stands between the two.
 
 **The costs**
-- A division costs the sum of its words, each priced as under Costs, with its pair, hints and apostrophes, plus the price for splitting each time that a word ends where it could have gone on. price_list.stet has those rules as the claims use them.
-- `Restorer.new` prices each word and pair from the right count and total, and prices no others. Repeated entries add up, and an entry counts for each of its words. It also finds the rarest word's cost, and the most hints in your spellings of each word.
+- A division costs the sum of its words, each priced as under Costs, with its pair, hints and apostrophes, plus the price for splitting each time that a word ends where it could have gone on. price_list.stet has those rules as the claims use them. It's only tested that a call passes your weights and your price for splitting on to them.
+- `Restorer.new` prices each word and pair from the right count and total, and prices no others. Repeated entries add up, and an entry counts for each of its words. It also finds the rarest word's cost, and the most hints in your spellings of each word. The logarithm that turns a count into a cost is only tested.
 - `Restorer.new` fails if a count is negative, and only then.
 
 **An answer**
-- All three calls come to an end. If memory lasts, none of them panics, overflows or reads out of range, except in these three ways:
+- All three calls come to an end. If memory lasts, none of them panics, overflows or reads out of range, except at three calls of `panic`. The table says when the code makes those calls, and that part isn't proved.
 
 | A call would panic if | Why it shouldn't |
 |-|-|
@@ -139,10 +142,10 @@ These hold for any counts, weights and text, with any price for splitting and an
 | A letter turns into nothing when its case is folded | Only tested, on every Unicode character. |
 | The logarithm of a share is below 0 or above 127, in `Restorer.new` | Only tested, on generated counts and at both extremes. |
 
-Those are the 3 calls of `panic` that `stet add` reports. The 2 guards that it reports are on counters, and the claims rule them out.
+`stet add` reports those 3 calls. It also reports 2 guards, which are on counters, and the claims rule them out.
 
 ## What's only tested
-**Reading a text or an entry.** The proofs take the package's word for which characters are letters, what they fold to, where words may end, where the hints are, which apostrophes follow a single s, which quotes open and close, and which punctuation gets a space or parts a pair. So "no other division" means none that this reading allows. It's tested against a plain model that shares no code with the package, and tries every division of short texts, with punctuation spaced and not, and with kept parts, addresses and prices for splitting. Those have several scripts, accents, letters that fold to several, apostrophes, soft hyphens, quotations and other punctuation, and their entries may have several words or none. Beyond ASCII, the model knows 25 letters and digits. A script also tries every Unicode character, for whether it can be part of a word, what it's looked up by, which hints it gives and whether it counts as an s. It checks that no space parts a letter from its mark, even where they're two graphemes, as in Burmese.
+**Reading a text or an entry.** The proofs take the package's word for which characters are letters, what they fold to, where words may end, where the hints are, which apostrophes follow a single s, which quotes open and close, and which punctuation gets a space or parts a pair. That reading is tested against a plain model that shares no code with the package, and tries every division of short texts, with punctuation spaced and not, and with kept parts, addresses and prices for splitting. Those have several scripts, accents, letters that fold to several, apostrophes, soft hyphens, quotations and other punctuation, and their entries may have several words or none. Beyond ASCII, the model knows 25 letters and digits. A script also tries every Unicode character, for whether it can be part of a word, what it's looked up by, which hints it gives and whether it counts as an s. It checks that no space parts a letter from its mark, even where they're two graphemes, as in Burmese.
 
 **The logarithm.** That a count and its total give 100 × log2(total ÷ count), rounded, is tested against exact arithmetic. It uses floating point, so a cost that's all but halfway between two whole numbers may round to either.
 
