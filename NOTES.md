@@ -1,7 +1,7 @@
 # Notes
 
 ## Open questions about the spec
-- **Is a straight double quote still one if it shares a visible character, as when an accent follows it?** Yes: every `"` takes its turn in the pairing. An accent after a closing quote is a symbol, as it is after `)`, so no space goes there.
+None.
 
 ## Rules that must always hold
 1. Whether or not punctuation is spaced, taking out the inserted spaces gives back my text exactly, and the spaces that I had are still there.
@@ -36,6 +36,7 @@
 - The fixed rule for punctuation, which costs nothing, applies unless the caller turns it off. If only closing marks (`,;:!?.…)]}”`) and then opening marks (`([{“¿¡`) stand between two words, a space goes after the closing ones. So `f(x)` and `page?id` get one too.
 - That space is left out between two digits and after `www.`, in any case. A lone full stop only gets it before a capital, and not after one.
 - Straight double quotes (`"`) pair up in order on each line, and only a line feed ends a line. Those in a kept part or an address take their turns too.
+- A `"` takes its turn even if it shares a visible character, as when an accent follows it. An accent after a closing quote is a symbol, as it is after `)`, so no space goes there.
 - A line has no quotations if it has an odd number of them, if one that would open has whitespace straight after it, or if one that would close has whitespace straight before it. That's any of Unicode's whitespace.
 - An opening quote, with all that stands between it and the quotation's first word, is one opening mark. A closing quote, with all that stands between the last word and it, is one closing mark. A quotation with no word takes its turn, but its quotes are neither.
 - Other marks, such as hyphens, slashes, `#`, straight single quotes and the remaining double ones, get no space. An apostrophe between two letters may get one after it, as in "dogs' bone". So an opening single quote gets its space on the wrong side, as in "said' hello".
