@@ -34,7 +34,7 @@ None.
 - An entry is read as a text is. "well-known" counts for both its words, and one with no letters or digits counts for nothing. In a pair, the last word of the first entry goes with the first word of the second, and if either has no word, the whole pair counts for nothing.
 - A pair applies across existing whitespace, but not across punctuation. Its words needn't be in the word counts.
 - The fixed rule for punctuation, which costs nothing, applies unless the caller turns it off. If only closing marks (`,;:!?.…)]}”`) and then opening marks (`([{“¿¡`) stand between two words, a space goes after the closing ones. So `f(x)` and `page?id` get one too.
-- That space is left out between two digits and after `www.`, in any case. A lone full stop only gets it before a capital, and not after one.
+- That space is left out between two digits, and where a word starts straight after `www.`, in any case. A lone full stop only gets it before a capital, and not after one.
 - Straight double quotes (`"`) pair up in order on each line, and only a line feed ends a line. Those in a kept part or an address take their turns too.
 - A `"` takes its turn even if it shares a visible character, as when an accent follows it. An accent after a closing quote is a symbol, as it is after `)`, so no space goes there.
 - A line has no quotations if it has an odd number of them, if one that would open has whitespace straight after it, or if one that would close has whitespace straight before it. That's any of Unicode's whitespace.

@@ -93,7 +93,7 @@ restorer.restore(text, split_price: 1500, keep: [(0, 6)], keep_addresses: true)
 - The text can't always say which straight double quote opens, so the pairing is a guess. Two inch marks on a line are taken for a quotation, as in `the 5 "file and 3" file`. A single one leaves all of its line's quotes unspaced, and so does each end of a quotation that runs over two lines.
 - An uncounted acronym splits before small letters, so `NASAsaid` becomes `NAS A said`. Count your acronyms.
 - Full-width letters, Arabic presentation forms and Turkish `İ` don't match their plain forms. So `ｃａｔ` isn't `cat`, `ﻻ` (U+FEFB) isn't `لا`, and `İzmir` isn't `izmir`.
-- Any `www.` is taken for an address, so even `Awww.That` gets no space after its full stop.
+- A word that starts straight after any `www.` is taken for part of an address, so even `Awww.That` gets no space after its full stop. If another mark comes first, the usual rule applies, as in `Awww. "No"`.
 
 ## Speed
 There's no limit on the length of a word or a text. Time grows in proportion to the text, and also with `limit`. With 333,000 words and 286,000 pairs, `Restorer.new` took 2.5 s, so make one and keep it. A megabyte with no spaces then took 9 s to restore and 18 s for five divisions, in 150 MB. A megabyte with 50,000 kept parts takes about as long as with none, or less if they cover much of it, and finding addresses takes time in proportion to the text.

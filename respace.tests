@@ -507,3 +507,8 @@ test "quotes change no word, cost or rank, and only add spaces" (pieces: [Text; 
     expect division.inserted_at == (plain[at].inserted_at + added).sorted()
   }
 }
+
+test "the space after www. is only left out where a word starts straight after it" {
+  expect quoting(`Awww."No"`) == (`Awww. "No"`, 2662, [5])
+  expect quoting("Awww.No") == ("Awww.No", 2662, [])
+}
