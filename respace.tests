@@ -418,7 +418,7 @@ const quoted_words: List<(Text, Int)> = [
 ]
 
 // The text, the cost and the offsets of the first division.
-fn quoting(text: Str) -> (Text, Int, List<Size>) {
+fn first_division(text: Str) -> (Text, Int, List<Size>) {
   best = Restorer.new(quoted_words).divisions(text)[0]
   (best.text, best.cost, best.inserted_at)
 }
@@ -446,40 +446,40 @@ test "quotes get no spaces if punctuation gets none, and pay no price for splitt
 }
 
 test "quotes are closing and opening marks among the others" {
-  expect quoting(`hesaid:"yes","no"(and"help")`)
+  expect first_division(`hesaid:"yes","no"(and"help")`)
     == (`he said: "yes", "no" (and "help")`, 2837, [2, 7, 13, 17, 21])
-  expect quoting(`"yes""no"`) == (`"yes" "no"`, 1162, [5])
+  expect first_division(`"yes""no"`) == (`"yes" "no"`, 1162, [5])
 }
 
 test "a quote makes one mark with all that stands between it and its quotation's words" {
-  expect quoting(`the":help"file`) == (`the ":help" file`, 1146, [3, 10])
-  expect quoting(`hesaid"#newfile*"andleft`)
+  expect first_division(`the":help"file`) == (`the ":help" file`, 1146, [3, 10])
+  expect first_division(`hesaid"#newfile*"andleft`)
     == (`he said "#new file*" and left`, 2314, [2, 6, 11, 17, 20])
-  expect quoting(`hesaid"no."Heleft`) == (`he said "no." He left`, 2080, [2, 6, 11, 13])
-  expect quoting(`said"- no ("and`).0 == `said "- no (" and`
+  expect first_division(`hesaid"no."Heleft`) == (`he said "no." He left`, 2080, [2, 6, 11, 13])
+  expect first_division(`said"- no ("and`).0 == `said "- no (" and`
 }
 
 test "an odd number of quotes leaves just that line's quotes unspaced" {
-  expect quoting("the5\"fileand\"no\"\nhesaid\"yes\"and")
+  expect first_division("the5\"fileand\"no\"\nhesaid\"yes\"and")
     == ("the 5\"file and\"no\"\nhe said \"yes\" and", 4333, [3, 9, 19, 23, 28])
 }
 
 test "a quotation with no word takes its turn, and gets no spaces" {
-  expect quoting(`the"-"and"new"file`) == (`the"-"and "new" file`, 1195, [9, 14])
-  expect quoting(`"yes""""no"`).0 == `"yes""""no"`
+  expect first_division(`the"-"and"new"file`) == (`the"-"and "new" file`, 1195, [9, 14])
+  expect first_division(`"yes""""no"`).0 == `"yes""""no"`
 }
 
 test "quotes get no space if they face the wrong way, or are by other marks, digits or a space" {
   (text, cost) = each((`no" and "yes`, 1543), (`"yes"/"no"`, 1162), (`"1","2"`, 2262))
-  expect quoting(text) == (text, cost, [])
-  expect quoting(`he said "no" andleft`) == (`he said "no" and left`, 2097, [16])
+  expect first_division(text) == (text, cost, [])
+  expect first_division(`he said "no" andleft`) == (`he said "no" and left`, 2097, [16])
 }
 
 test "a quote that shares a visible character takes its turn, and no space goes inside that" {
-  expect quoting("said\"\u{301}no\"and").0 == "said \"\u{301}no\" and"
-  expect quoting("said\"no\"\u{301}and").0 == "said \"no\"\u{301}and"
-  expect quoting("said\u{600}\"no\u{600}\"and").0 == "said\u{600}\"no\u{600}\" and"
-  expect quoting("\u{d4e}\"no\"and").0.ends_with("\" and")
+  expect first_division("said\"\u{301}no\"and").0 == "said \"\u{301}no\" and"
+  expect first_division("said\"no\"\u{301}and").0 == "said \"no\"\u{301}and"
+  expect first_division("said\u{600}\"no\u{600}\"and").0 == "said\u{600}\"no\u{600}\" and"
+  expect first_division("\u{d4e}\"no\"and").0.ends_with("\" and")
 }
 
 test "a kept part or an address gets no space at a quote, which still takes its turn" {
@@ -491,8 +491,8 @@ test "a kept part or an address gets no space at a quote, which still takes its 
 }
 
 test "the pairing can be fooled by inch marks, or a quotation over two lines" {
-  expect quoting(`the5"fileand3"file`).0 == `the 5 "file and 3" file`
-  expect quoting("said\"no\nand\"he").0 == "said\"no\nand\"he"
+  expect first_division(`the5"fileand3"file`).0 == `the 5 "file and 3" file`
+  expect first_division("said\"no\nand\"he").0 == "said\"no\nand\"he"
 }
 
 // An = is a symbol that gets no space, as every quote was before quotes were paired.
@@ -509,6 +509,6 @@ test "quotes change no word, cost or rank, and only add spaces" (pieces: [Text; 
 }
 
 test "the space after www. is only left out where a word starts straight after it" {
-  expect quoting(`Awww."No"`) == (`Awww. "No"`, 2662, [5])
-  expect quoting("Awww.No") == ("Awww.No", 2662, [])
+  expect first_division(`Awww."No"`) == (`Awww. "No"`, 2662, [5])
+  expect first_division("Awww.No") == ("Awww.No", 2662, [])
 }
