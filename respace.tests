@@ -512,3 +512,23 @@ test "the space after www. is only left out where a word starts straight after i
   expect first_division(`Awww."No"`) == (`Awww. "No"`, 2662, [5])
   expect first_division("Awww.No") == ("Awww.No", 2662, [])
 }
+
+test "German quotes get their spaces outside the quotation" {
+  expect first_division("hesaid„no“andleft") == ("he said „no“ and left", 2097, [2, 6, 14, 17])
+  expect Restorer.new(quoted_words).divisions("hesaid„no“andleft", space_punctuation: false)[0]
+    == Division { text: "he said„no“and left", cost: 2097, word_count: 5, inserted_at: [2, 17] }
+}
+
+test "a “ opens again once its line has closed the „, or on the next line" {
+  expect first_division("„no“,and“yes”") == ("„no“, and “yes”", 1543, [9, 12])
+  expect first_division("hesaid„no”and“yes”left")
+    == ("he said „no” and “yes” left", 2778, [2, 6, 14, 17, 26])
+  expect first_division("„no\nsaid“yes”") == ("„no\nsaid “yes”", 1511, [10])
+}
+
+test "Arabic and Hindi punctuation gets its space, except between digits, and guillemets get none" {
+  expect first_division("yes،no؟yes।no") == ("yes، no؟ yes। no", 2324, [5, 9, 15])
+  expect first_division("yes؛no॥yes").0 == "yes؛ no॥ yes"
+  expect first_division("1،2") == ("1،2", 2262, [])
+  expect first_division("hesaid«no»and") == ("he said«no»and", 1575, [2])
+}
