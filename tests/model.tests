@@ -175,6 +175,7 @@ table Alphabet | pieces: Str {
   mail         | "a|a|bA|1|@|@|a@|@b.a|.|.|.A|-|_|+|%|,|'|é| "
   phrases      | "a|a|a|b|b|A|aB|1| | |\r\n|\u{a0}|-|,|.|(|”"
   quotations   | "a|a|b|A|1|\"|\"a|b\"|\"a\"|\"1\"|\"-a'b.\"|\"\"|,|(|-| |\n"
+  foreign      | "a|a|b|A|1|„|„a|“|b“|”|\"|،|؟|।|«|(| |\n"
 }
 
 fn random_text(edit rng: random.Rng, alphabet: Alphabet, size: Int) -> Text {
@@ -269,7 +270,7 @@ test "asking for more divisions doesn't change the first ones, even in a tie" (s
 
 test "punctuation gets its spaces or not, in the same divisions in the same order" (seed: u64) {
   var rng = random.new(seed)
-  for alphabet in [Alphabet.addresses, :phrases, :quotations] {
+  for alphabet in [Alphabet.addresses, :phrases, :quotations, :foreign] {
     counts = random_counts(edit rng, alphabet)
     text = random_text(edit rng, alphabet, 20)
 
@@ -319,7 +320,7 @@ test "one part keeps just the spaces inside it, wherever it starts and ends" {
   }
 }
 
-const marks = `,;:!?.…)]}”([{“¿¡-/#"'’ ` + "\u{ad}"
+const marks = `,;:!?.…)]}”([{“„¿¡«»-/#"'’ ` + "\u{ad}\u{60c}\u{61b}\u{61f}\u{964}\u{965}"
 
 test "any one or two marks get the space that the rule gives them" {
   (left, right) = (each("a", "A", "1", "ww", "www", "Www"), each("b", "B", "2"))
@@ -354,6 +355,16 @@ test "lines with many quotations get the spaces that the rule gives them" (seed:
   pieces = "||a|a|é|a b|-a.|(a,b)|- a ?|-|,|(|,(|\u{a0}|\r|\n".split('|').list()
   for size in 0..20 {
     text = List.filled_by(size, _ => pieces[rng.below(pieces.size)]).join("\"")
+    expect_same_punctuation(restorer, text)
+  }
+}
+
+test "a “ opens or closes by the quotes before it on its line, wherever they stand" (seed: u64) {
+  var rng = random.new(seed)
+  restorer = Restorer.new([])
+  pieces = "a|a|a|é|„|„|“|“|“|”|\"|,|(|-|।| |\r|\u{2028}|\n".split('|').list()
+  for size in 0..30 {
+    text = List.filled_by(size, _ => pieces[rng.below(pieces.size)]).join("")
     expect_same_punctuation(restorer, text)
   }
 }

@@ -1,13 +1,23 @@
-// How the model reads straight double quotes, going by README.md. It writes brackets over them, and
-// leaves the rest to the rule for other punctuation.
+// How the model reads the quotes that may either open or close, going by README.md. It writes marks
+// over them that only face one way, and leaves the rest to the rule for other punctuation.
 
 import ./finding { whitespace }
 import ./reading { Reading }
 
 // Returns the text with a ( for each byte of a quotation's opening mark, and a ) for each byte of
-// its closing mark, so that no offset moves.
+// its closing mark, so that no offset moves. A “ that closes becomes a ”.
 pub fn as_brackets(text: Text) -> Text {
-  text.split('\n').map(line => line_as_brackets(line)).join("\n")
+  text.split('\n').map(line => line_as_brackets(with_plain_closing_quotes(line))).join("\n")
+}
+
+fn with_plain_closing_quotes(line: Str) -> Text {
+  var written = "", is_german = false
+  for char in line.chars {
+    written.push_char(if char == '“' and is_german { '”' } else { char })
+    if char is '„' | '“' | '”' { is_german = char == '„' }
+  }
+
+  written
 }
 
 fn line_as_brackets(line: Str) -> Text {

@@ -165,10 +165,14 @@ pub fn Reading.marked(self, words: [Word], space_punctuation: Bool) -> Text {
   text
 }
 
+// The text has a ” by now for each “ that closes. See quoting.tests.
+const closing_marks = `,;:!?.…)]}”` + "\u{60c}\u{61b}\u{61f}\u{964}\u{965}"
+const opening_marks = `([{“„¿¡`
+
 fn marked_punctuation(written: Str, left: Character, right: Character) -> Text {
   marks = left.after
-  closing = Text.from_chars(marks.char_list().filter(mark => `,;:!?.…)]}”`.chars.has(mark)))
-  opening = Text.from_chars(marks.char_list().filter(mark => `([{“¿¡`.chars.has(mark)))
+  closing = Text.from_chars(marks.char_list().filter(mark => closing_marks.chars.has(mark)))
+  opening = Text.from_chars(marks.char_list().filter(mark => opening_marks.chars.has(mark)))
   if closing + opening != marks { return marks }
   if left.kind is :digit and right.kind is :digit { return marks }
   if marks == "." {
