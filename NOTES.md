@@ -33,13 +33,14 @@ None.
 - Entries for the same word or pair add up. A count of 0 is the same as no entry.
 - An entry is read as a text is. "well-known" counts for both its words, and one with no letters or digits counts for nothing. In a pair, the last word of the first entry goes with the first word of the second, and if either has no word, the whole pair counts for nothing.
 - A pair applies across existing whitespace, but not across punctuation. Its words needn't be in the word counts.
-- The fixed rule for punctuation, which costs nothing, applies unless the caller turns it off. If only closing marks (`,;:!?.…)]}”`) and then opening marks (`([{“¿¡`) stand between two words, a space goes after the closing ones. So `f(x)` and `page?id` get one too.
+- The fixed rule for punctuation, which costs nothing, applies unless the caller turns it off. If only closing marks (`,;:!?.…)]}”`, and U+060C, U+061B, U+061F, U+0964 and U+0965) and then opening marks (`([{“„¿¡`) stand between two words, a space goes after the closing ones. So `f(x)` and `page?id` get one too.
 - That space is left out between two digits, and where a word starts straight after `www.`, in any case. A lone full stop only gets it before a capital, and not after one.
+- A `“` is a closing mark instead if the nearest `„`, `“` or `”` before it on its line is `„`. Those in a kept part or an address count too, and so do those that share a visible character.
 - Straight double quotes (`"`) pair up in order on each line, and only a line feed ends a line. Those in a kept part or an address take their turns too.
 - A `"` takes its turn even if it shares a visible character, as when an accent follows it. An accent after a closing quote is a symbol, as it is after `)`, so no space goes there.
 - A line has no quotations if it has an odd number of them, if one that would open has whitespace straight after it, or if one that would close has whitespace straight before it. That's any of Unicode's whitespace.
 - An opening quote, with all that stands between it and the quotation's first word, is one opening mark. A closing quote, with all that stands between the last word and it, is one closing mark. A quotation with no word takes its turn, but its quotes are neither.
-- Other marks, such as hyphens, slashes, `#`, straight single quotes and the remaining double ones, get no space. An apostrophe between two letters may get one after it, as in "dogs' bone". So an opening single quote gets its space on the wrong side, as in "said' hello".
+- Other marks, such as hyphens, slashes, `#`, guillemets, straight single quotes and the remaining double ones, get no space. An apostrophe between two letters may get one after it, as in "dogs' bone". So an opening single quote gets its space on the wrong side, as in "said' hello".
 - A kept part may start below 0, just as it may end past the text.
 - A space of the rule for punctuation that falls inside a kept part is left out, and isn't moved to the part's edge.
 - At the edge of a kept part, an apostrophe or a soft hyphen goes by where its space would be, which is after the mark. So in "girls'team", keeping "girls'" allows "girls' team", and keeping "'team" lets no word end at the apostrophe.

@@ -51,7 +51,9 @@ Case is ignored when words are looked up, but it gives hints. A word probably st
 To change those four, pass something like `weights: Weights { unknown_letter: 300 }`. The defaults suit an alphabet. For Chinese or Japanese, raise `unknown_letter` to about 1200, or unknown text will cost less than your counted words and stay unsplit.
 
 ## Punctuation
-Punctuation ends a word and parts a pair. By default it gets the space that prose would give it, as in `late, so` but `example.com`. NOTES.md has the details.
+Punctuation ends a word and parts a pair. By default it gets the space that prose would give it, as in `late, so` but `example.com`. The Arabic comma, semicolon and question mark (U+060C, U+061B and U+061F) and the Hindi `।` and `॥` are spaced as a comma is. NOTES.md has the details.
+
+German quotes are spaced as brackets are, so `hesaid„no“andleft` becomes `he said „no“ and left`. A `„` always opens. A `“` closes if the nearest `„`, `“` or `”` before it on its line is `„`, and otherwise it opens. Only a line feed ends a line.
 
 Straight double quotes (`"`) are part of that rule, so `Hesaid"no"andleft.` becomes `He said "no" and left.`
 - On each line they pair up in order: the first opens a quotation, the second closes it, and so on. Only a line feed ends a line.
@@ -91,6 +93,8 @@ restorer.restore(text, split_price: 1500, keep: [(0, 6)], keep_addresses: true)
 ## Limits
 - The text can't say where an address ends if words are stuck to it, so `keep_addresses` keeps those too. `mailthegirl@newmail.comthefile` and `www.newmail.com,thefile` get no spaces.
 - The text can't always say which straight double quote opens, so the pairing is a guess. Two inch marks on a line are taken for a quotation, as in `the 5 "file and 3" file`. A single one leaves all of its line's quotes unspaced, and so does each end of a quotation that runs over two lines.
+- A German quotation that runs over two lines gets its last space on the wrong side, since its `“` is taken to open.
+- Guillemets point either way, as in `«no»` and `»no«`, so they get no space.
 - An uncounted acronym splits before small letters, so `NASAsaid` becomes `NAS A said`. Count your acronyms.
 - Full-width letters, Arabic presentation forms and Turkish `İ` don't match their plain forms. So `ｃａｔ` isn't `cat`, `ﻻ` (U+FEFB) isn't `لا`, and `İzmir` isn't `izmir`.
 - A word that starts straight after any `www.` is taken for part of an address, so even `Awww.That` gets no space after its full stop. If another mark comes first, the usual rule applies, as in `Awww. "No"`.

@@ -2,14 +2,18 @@
 
 import unicode
 import ./limits { max_letters, too_large }
-import ./quotes { Quotation, quotations_in }
+import ./quotes { Quotation, is_in_german_quotation, quotations_in }
 
 // Text that was extracted from a page often has these unseen inside its words.
 const soft_hyphen = "\u{ad}"
 
 // Punctuation that clings to the word before it, and to the word after it.
-const closing_marks = `,;:!?.…)]}”`
-const opening_marks = `([{“¿¡`
+const closing_marks = `,;:!?.…)]}”` + arabic_marks + hindi_marks
+const opening_marks = `([{“„¿¡`
+
+// The comma, the semicolon and the question mark.
+const arabic_marks = "\u{60c}\u{61b}\u{61f}"
+const hindi_marks = "।॥"
 
 // What follows a letter, and whether a word may end there or go on past it.
 pub table Gap | may_end: Bool | may_go_on: Bool {
@@ -352,7 +356,10 @@ fn skip_marks(text: Str, start: Size, marks: Str) -> Size {
 
     character = character_at(text, end)
     if character.size == 0 { never }
-    if not marks.contains(character) { break }
+
+    // This quote opens in English, but closes in German.
+    closes = character == "“" and is_in_german_quotation(text.first_bytes(end))
+    if not marks.contains(if closes { "”" } else { character }) { break }
     end += character.size
   }
 

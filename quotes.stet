@@ -1,8 +1,8 @@
-// Guesses which straight double quotes open a quotation, and which close one.
+// Guesses which double quotes open a quotation, and which close one.
 
 import unicode
 
-// The bytes of the text at which its two quotes stand. It needn't have a word in it.
+// The bytes of the text at which its two straight quotes stand. It needn't have a word in it.
 pub data Quotation { open: Size, close: Size }
 
 // Whether these are two quotes of one line, with no other between them.
@@ -52,4 +52,17 @@ fn quotations_on_line(text: Str, start: Size, end: Size) -> List<Quotation> {
   }
 
   if opened is none { found } else { [] }
+}
+
+// Whether this text ends inside a quotation that „ opened on its last line. It looks back no
+// further than the last “, so asking at each of those takes linear time in all.
+pub fn is_in_german_quotation(before: Str) -> Bool {
+  var rest = before
+  while rest.next_back() is some(char) {
+    decreases rest.size
+
+    if char is '„' | '“' | '”' | '\n' { return char == '„' }
+  }
+
+  false
 }

@@ -532,3 +532,10 @@ test "Arabic and Hindi punctuation gets its space, except between digits, and gu
   expect first_division("1،2") == ("1،2", 2262, [])
   expect first_division("hesaid«no»and") == ("he said«no»and", 1575, [2])
 }
+
+test "a „ counts even if it's kept or has an accent, and so does the quote that closes it" {
+  restorer = Restorer.new(quoted_words)
+  expect restorer.restore("said„no“and", keep: [(0, 9)]) == "said„no“ and"
+  expect restorer.restore("said„\u{301}no“and") == "said„\u{301}no“ and"
+  expect restorer.restore("„no“\u{301}and“yes”") == "„no“\u{301}and “yes”"
+}

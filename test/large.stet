@@ -60,6 +60,8 @@ fn check_quotes() {
   check("a quotation on each line", restorer, "the \"team\"\n".repeat(100_000))
   check("an odd quote at the end", restorer, `the"team"`.repeat(110_000) + `"`)
   check("a row of quotes", restorer, "the team{`"`.repeat(1_000_000)}the \"team\"")
+  check("German quotations", restorer, "the „team“ ".repeat(75_000).trim())
+  check("a row of opening quotes", restorer, "the team {"“".repeat(330_000)}the team")
   long = "-".repeat(500_000)
   check("long quote marks", restorer, "the \"{long}team{long}\" the")
 }

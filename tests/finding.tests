@@ -5,7 +5,7 @@ const name_bytes = letters_and_digits + "._%+-"
 const domain_bytes = letters_and_digits + ".-"
 
 // The only whitespace that the model's texts have.
-pub const whitespace = [" ", "\t", "\r", "\n", "\u{a0}"]
+pub const whitespace = [" ", "\t", "\r", "\n", "\u{a0}", "\u{2028}"]
 
 fn is_web_address(stretch: [u8], after: [u8]) -> Bool {
   ["http://", "https://", "www."].any(prefix => stretch.lower_ascii().starts_with(prefix))
