@@ -539,3 +539,32 @@ test "a „ counts even if it's kept or has an accent, and so does the quote tha
   expect restorer.restore("said„\u{301}no“and") == "said„\u{301}no“ and"
   expect restorer.restore("„no“\u{301}and“yes”") == "„no“\u{301}and “yes”"
 }
+
+// The text, the cost and the offsets of each division, with addresses kept.
+fn with_addresses_kept(text: Str) -> List<(Text, Int, List<Size>)> {
+  found = Restorer.new(quoted_words).divisions(text, keep_addresses: true)
+  found.map(division => (division.text, division.cost, division.inserted_at))
+}
+
+test "a mail address is kept whole if it has an accent, another script or an apostrophe" {
+  (text, cost) = each(
+    ("newfile@müller.de", 7593),
+    ("newfile@mu\u{308}ller.de", 7593),
+    ("newfileü@new.de", 5311),
+    ("newfile@почта.рф", 7243),
+    ("newfile'no@new.com", 6011),
+  )
+  expect with_addresses_kept(text) == [(text, cost, [])]
+}
+
+test "ftp:// begins a web address" {
+  expect with_addresses_kept("hesaidFTP://newfile.com")[0]
+    == ("he said FTP://newfile.com", 7606, [2, 6])
+}
+
+test "a bare domain is no address, and letters with no case end one" {
+  expect with_addresses_kept("newfile@müller")[0] == ("new file@müller", 3579, [3])
+  expect with_addresses_kept("newfile.com/thehelp")[0] == ("new file.com/the help", 3226, [3, 15])
+  expect with_addresses_kept("文件newfile@new.de文件thefile")[0]
+    == ("文件newfile@new.de文件 the file", 6926, [26, 29])
+}
