@@ -2,6 +2,7 @@
 
 part address_rules
 
+import unicode
 import ./kept { Part, is_inside }
 
 // Returns parts that cover just the addresses. They may overlap.
@@ -74,7 +75,7 @@ fn mail_address_around(text: [u8], sign: Size) -> Part? {
   var start = sign, end = sign + 1, has_dot = false
   while start > 0 and fits_name(text[start - 1]) {
     decreases start
-    invariant start <= sign and every at in start..sign { is_name_byte(text[at]) }
+    invariant start <= sign and every at in start..sign { is_name_byte(text, at) }
 
     start -= 1
   }

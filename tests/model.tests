@@ -172,7 +172,7 @@ table Alphabet | pieces: Str {
   scripts      | "ς|Σ|Σ|ǅ|စား|〇|東|ー|한|\u{1112}\u{1161}\u{11ab}|क्षि|٣|3|🇫🇷|👩\u{200d}🚀"
   possessives  | "s|s|s|s|S|a|a|1|ß|s\u{301}|'|'|'|’|\u{ad}| "
   addresses    | "a|a|a|b|b|A|aB|s'|1|www.|.|.|:|?|/|=|(|)"
-  mail         | "a|a|bA|1|@|@|a@|@b.a|.|.|.A|-|_|+|%|,|'|é| "
+  mail         | "a|a|bA|1|@|@|a@|@b.a|.|.|.A|-|_|+|%|,|'|é|e\u{301}|.Σ|東| "
   phrases      | "a|a|a|b|b|A|aB|1| | |\r\n|\u{a0}|-|,|.|(|”"
   quotations   | "a|a|b|A|1|\"|\"a|b\"|\"a\"|\"1\"|\"-a'b.\"|\"\"|,|(|-| |\n"
   foreign      | "a|a|b|A|1|„|„a|“|b“|”|\"|،|؟|।|«|(| |\n"
@@ -298,9 +298,10 @@ test "whatever comes before an apostrophe, ending a word there has its price" {
 
 test "the addresses that are found are kept as if they had been listed" (seed: u64) {
   var rng = random.new(seed)
-  pieces = "ab|B|1|é|@|@|.|.|.A|-|_|%|+|,|'|:|/|w|wW.|www.|http|hTTp://|Https://| |\n|\u{a0}".split(
-    '|'
-  ).list()
+  pieces =
+    "ab|B|1|é|@|@|.|.|.A|-|_|%|+|,|'|:|/|w|wW.|www.|http|hTTp://|Https://|fTp://| |\n|\u{a0}".split(
+      '|'
+    ).list()
   text = List.filled_by(16, _ => pieces[rng.below(pieces.size)]).join("")
 
   // With these weights, the best division has every space that it may have.
@@ -308,6 +309,22 @@ test "the addresses that are found are kept as if they had been listed" (seed: u
   restorer = Restorer.new("abB1éAwhtps".chars.map(char => ("{char}", 1)), weights: weights)
   expect restorer.divisions(text, keep_addresses: true)
     == restorer.divisions(text, keep: finding.addresses(text))
+}
+
+test "any one or two characters are part of a mail address or end it, wherever they stand" {
+  // These are capitals and small letters of two to four bytes, letters with no case, accents in the
+  // range and out of it, digits and marks.
+  others = "aB1éΣǅяაẞ𐐨東אʰª\u{300}\u{36f}\u{2ff}\u{483}\u{20d7}٣'’_.-@\u{ad}🙂"
+  (before, after) =
+    each(("ab", "ab@ab.ab"), ("ab,", "@ab.ab"), ("ab@ab", "ab.ab"), ("ab@ab.", "ab"))
+  restorer = Restorer.new([])
+  for first in others.chars {
+    for second in others.chars {
+      text = "{before}{first}{second}{after}"
+      expect restorer.divisions(text, 20, keep_addresses: true)
+        == restorer.divisions(text, 20, keep: finding.addresses(text))
+    }
+  }
 }
 
 test "one part keeps just the spaces inside it, wherever it starts and ends" {
