@@ -45,4 +45,5 @@ None.
 - A space of the rule for punctuation that falls inside a kept part is left out, and isn't moved to the part's edge.
 - At the edge of a kept part, an apostrophe or a soft hyphen goes by where its space would be, which is after the mark. So in "girls'team", keeping "girls'" allows "girls' team", and keeping "'team" lets no word end at the apostrophe.
 - Any of Unicode's whitespace ends a web address. So a no-break space does, while a zero-width space or a soft hyphen doesn't.
+- The capital and small letters of a mail address are those of Unicode's categories Lu, Lt and Ll. So `ǅ` is one, while `ª` and `ʰ` end the address, as `’` and `٣` do.
 - Addresses are found in the text as it's written, whatever parts are listed. Web and mail addresses are found apart, and may overlap.

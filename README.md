@@ -87,8 +87,10 @@ restorer.restore(text, split_price: 1500, keep: [(0, 6)], keep_addresses: true)
 - No part is refused. They may come in any order, repeat, overlap, reach past the text, or begin or end inside a character. One whose end isn't above its start keeps nothing.
 
 **`keep_addresses`** is off by default. It makes each address a kept part.
-- A web address begins at any `http://`, `https://` or `www.`, in either ASCII case, even straight after a letter. It runs to the next whitespace, or the end of the text.
-- A mail address is an `@` with a name and a domain. The name is the longest run of ASCII letters, digits and `._%+-` just before it, and can't be empty. The domain is the longest run of ASCII letters, digits and `.-` just after it, and must have a full stop directly followed by a letter or digit.
+- A web address begins at any `http://`, `https://`, `ftp://` or `www.`, in either ASCII case, even straight after a letter. It runs to the next whitespace, or the end of the text.
+- A mail address is an `@` with a name and a domain. The name is the longest run of letters, digits, accents and `._%+-'` just before it, and can't be empty. The domain is the longest run of letters, digits, accents and `.-` just after it, and must have a full stop directly followed by a letter or digit.
+- There, a letter is a capital or a small letter of any script, a digit is 0 to 9, and an accent is U+0300 to U+036F. So a letter with no case, as in Chinese, ends a mail address.
+- A bare domain, such as `newfile.com`, isn't an address.
 
 ## Limits
 - The text can't say where an address ends if words are stuck to it, so `keep_addresses` keeps those too. `mailthegirl@newmail.comthefile` and `www.newmail.com,thefile` get no spaces.
@@ -114,7 +116,7 @@ How a text is read is only tested: which characters are letters, where a word ma
 - No space goes inside a visible character, such as between a letter and its accent. A visible character is a grapheme, as Stet's `unicode` library finds them.
 
 **Kept parts**
-- In both calls, no space goes inside a part that you listed, or inside an address if you asked to keep them. That covers finding the addresses, which address_rules.stet defines as above. It takes Stet's word for what whitespace is.
+- In both calls, no space goes inside a part that you listed, or inside an address if you asked to keep them. That covers finding the addresses, which address_rules.stet defines as above. It takes Stet's word for what whitespace is, and for which characters are capital and small letters.
 - Keeping takes away just the divisions in which a word's space would break a part, and just the spaces of punctuation that would. It changes no division's cost.
 
 **The ranking,** among the divisions that leave your kept parts unbroken

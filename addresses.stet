@@ -6,11 +6,11 @@ import unicode
 import ./kept { Part, is_inside }
 
 // Returns parts that cover just the addresses. They may overlap.
-pub fn addresses_in(text: [u8]) -> List<Part> {
+pub fn addresses_in(text: Str) -> List<Part> {
   claim every offset: Int { is_inside(result, offset) == is_inside_address(text, offset) }
 
   var found = List<Part>(), web_end: Size = 0
-  for at, byte in text {
+  for at, byte in text.bytes {
     invariant every part in found { is_address(text, part.0, part.1) }
     invariant at >= web_end or runs_to_whitespace(text, at, web_end) and covers(found, at, web_end)
     invariant every start in 0..at {
@@ -29,7 +29,7 @@ pub fn addresses_in(text: [u8]) -> List<Part> {
 
     // A web address that begins inside another ends with it. Looking for that end again would make
     // "www.www.www." take quadratic time.
-    if at >= web_end and begins_web_address(text[at..]) {
+    if at >= web_end and begins_web_address(text.bytes[at..]) {
       web_end = next_whitespace(text, at)
       found.push((at, web_end))
     }
@@ -47,6 +47,7 @@ spec fn covers(parts: [Part], start: Int, end: Int) -> Bool {
 fn begins_web_address(rest: [u8]) -> Bool {
   rest.starts_with_no_case_ascii("http://")
     or rest.starts_with_no_case_ascii("https://")
+    or rest.starts_with_no_case_ascii("ftp://")
     or rest.starts_with_no_case_ascii("www.")
 }
 
@@ -63,7 +64,7 @@ fn next_whitespace(text: [u8], from: Size) -> Size {
 }
 
 // Neither a name nor a domain reaches past another @, so each byte is in at most one of each.
-fn mail_address_around(text: [u8], sign: Size) -> Part? {
+fn mail_address_around(text: Str, sign: Size) -> Part? {
   proved require sign < text.size and text[sign] == '@'
   claim if result is some((from, to)) { is_mail_address(text, from, sign, to) }
   claim every from in 0..sign {
@@ -73,25 +74,40 @@ fn mail_address_around(text: [u8], sign: Size) -> Part? {
   }
 
   var start = sign, end = sign + 1, has_dot = false
-  while start > 0 and fits_name(text[start - 1]) {
+  while start > 0 and fits_name(char_holding(text, start - 1)) {
     decreases start
     invariant start <= sign and every at in start..sign { is_name_byte(text, at) }
 
     start -= 1
   }
 
-  while end < text.size and fits_domain(text[end]) {
+  while end < text.size and fits_domain(char_holding(text, end)) {
     decreases text.size - end
 
-    if text[end - 1] == '.' and is_letter_or_digit(text[end]) { has_dot = true }
+    if text[end - 1] == '.' and is_letter_or_digit(char_holding(text, end)) { has_dot = true }
     end += 1
   }
 
   if start < sign and has_dot { (start, end) } else { none }
 }
 
-fn fits_name(byte: u8) -> Bool { fits_domain(byte) or byte is '_' | '%' | '+' }
+// Returns the character that this byte is part of.
+fn char_holding(text: Str, at: Size) -> Char {
+  proved require at < text.size
+  claim char_around(text, at) == result
 
-fn fits_domain(byte: u8) -> Bool { is_letter_or_digit(byte) or byte is '.' | '-' }
+  (char, _) = text.bytes.decode_char(text.first_bytes(at).size) else never
+  char
+}
 
-fn is_letter_or_digit(byte: u8) -> Bool { byte.is_letter() or byte.is_digit() }
+fn fits_name(char: Char) -> Bool { fits_domain(char) or char is '_' | '%' | '+' | '\'' }
+
+fn fits_domain(char: Char) -> Bool {
+  is_letter_or_digit(char) or char is '.' | '-' | '\u{300}'..='\u{36f}'
+}
+
+// Scripts with no case are left out, since many of them put no space around an address.
+fn is_letter_or_digit(char: Char) -> Bool {
+  char.is_digit()
+    or unicode.category(char) is :lowercase_letter | :uppercase_letter | :titlecase_letter
+}

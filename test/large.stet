@@ -44,7 +44,7 @@ fn check_kept_parts(restorer: Restorer) {
 // Each would take quadratic time if the search for an address went back over the same bytes.
 fn check_addresses() {
   restorer = Restorer.new([("the", 1), ("team", 1)])
-  for piece in ["www.", "http://", "z@", "z@z.z", "@", "."] {
+  for piece in ["www.", "http://", "ftp://", "z@", "z@z.z", "я'я@я.", "@", "."] {
     repeated = piece.repeat(1_000_000 / piece.size)
     check("a row of {piece}", restorer, "the team/{repeated}", keep_addresses: true)
   }
