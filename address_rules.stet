@@ -63,6 +63,8 @@ spec fn is_alphanumeric_byte(text: [u8], at: Int) -> Bool {
 
 // The character that this byte is part of.
 spec fn char_around(text: [u8], at: Int) -> Char? {
+  opaque
+
   if not 0 <= at < text.size { return none }
   for start in at - 3..=at {
     if text.decode_char(start) is some((char, size)) and at < start + size { return char }

@@ -83,6 +83,9 @@ fn mail_address_around(text: Str, sign: Size) -> Part? {
 
   while end < text.size and fits_domain(char_holding(text, end)) {
     decreases text.size - end
+    invariant sign < end <= text.size and every at in sign + 1..end { is_domain_byte(text, at) }
+    invariant has_dot
+      == any at in sign + 2..end { text[at - 1] == '.' and is_alphanumeric_byte(text, at) }
 
     if text[end - 1] == '.' and is_letter_or_digit(char_holding(text, end)) { has_dot = true }
     end += 1
@@ -96,7 +99,23 @@ fn char_holding(text: Str, at: Size) -> Char {
   proved require at < text.size
   claim char_around(text, at) == result
 
-  (char, _) = text.bytes.decode_char(text.first_bytes(at).size) else never
+  var start = at
+  while not text.is_boundary(start) {
+    decreases start
+    invariant start <= at and every later in start + 1..=at { not text.bytes.is_boundary(later) }
+
+    start -= 1
+  }
+
+  (char, size) = text.bytes.decode_char(start) else never
+  proof utf8_chars_cut(text, start)
+  proof utf8_rest(text.bytes[start..])
+  prove text.bytes.is_boundary(start + size)
+  prove at < start + size
+  prove every other in at - 3..start {
+    if text.bytes.decode_char(other) is some((_, width)) { other + width <= start }
+  }
+
   char
 }
 
