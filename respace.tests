@@ -568,3 +568,30 @@ test "a bare domain is no address, and letters with no case end one" {
   expect with_addresses_kept("文件newfile@new.de文件thefile")[0]
     == ("文件newfile@new.de文件 the file", 6926, [26, 29])
 }
+
+const contraction_words: List<(Text, Int)> = quoted_words + [("a", 25)]
+
+fn best_two(text: Str, words: [(Text, Int)] = contraction_words) -> List<Text> {
+  Restorer.new(words).divisions(text, 2).map(division => "{division.cost} {division.text}")
+}
+
+test "the word after a contraction is parted from it" {
+  restorer = Restorer.new(contraction_words)
+  expect restorer.divisions("he'sanewfile")[0]
+    == Division { text: "he's a new file", cost: 1973, word_count: 4, inserted_at: [4, 5, 8] }
+  expect restorer.divisions("HE’SANEWFILE")[0]
+    == Division { text: "HE’S A NEW FILE", cost: 1973, word_count: 4, inserted_at: [6, 7, 10] }
+  expect best_two("he'sanewfile")[1] == "2888 he'sa new file"
+  expect best_two("he'sa") == ["1269 he's a", "2184 he'sa"]
+}
+
+test "a word that goes on past a contraction still takes its own count" {
+  expect best_two("he'sa", contraction_words + [("he'sa", 5)])[0] == "785 he'sa"
+}
+
+test "a whole contraction, or any other ending, keeps the price for an apostrophe" {
+  expect best_two("he'llhelp")[0] == "1651 he'll help"
+  expect best_two("O'Sullivanleft")[0] == "4459 O'Sullivan left"
+  text = each("he'ear", "he'd've")
+  expect best_two(text)[0] == "1417 {text}"
+}
