@@ -34,8 +34,14 @@ spec fn Prices.price(self, previous: [Letter], word: [Letter]) -> Int {
   unknown = @lexicon.rarest_cost + @weights.unknown_word + @price_of_unknown(word)
   whole = min(unknown, @price_if_counted(previous, word) else unknown)
   stem = stem_size(word)
-  if stem == 0 { return whole }
+  if stem == 0 or overruns(word[stem..]) { return whole }
   min(whole, @price(previous, word[..stem]) + @price_of_unknown(word[stem..]))
+}
+
+// Whether the letters after an apostrophe begin as a contraction ends, and go on past that.
+spec fn overruns(ending: [Letter]) -> Bool {
+  ending.size > 1 and ending[0].key is 's' | 't' | 'd' | 'm'
+    or ending.size > 2 and (ending[0].key, ending[1].key) is ('r', 'e') | ('v', 'e') | ('l', 'l')
 }
 
 spec fn Prices.price_of_unknown(self, letters: [Letter]) -> Int {

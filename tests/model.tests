@@ -84,13 +84,21 @@ fn Model.word_cost(self, previous: Str, text: Reading, word: Word) -> Int {
   penalty = max(text.hints_in(word) - @own_hints(key), 0) * @weights.weak_hint
   if @counted_cost(key) is some(cost) { costs.push(cost + penalty) }
   if @pair_cost(previous, key) is some(cost) { costs.push(cost + penalty) }
-  for at in word.first..word.last {
+  for at in reverse word.first..word.last {
     if not text.is_apostrophe_after(at) { continue }
-    ending = @unknown_letters_cost(text, Word { ..word, first: at + 1 })
-    costs.push(@word_cost(previous, text, Word { ..word, last: at }) + ending)
+    (stem, ending) = (Word { ..word, last: at }, Word { ..word, first: at + 1 })
+    if not goes_past_contraction(text.key(ending)) {
+      costs.push(@word_cost(previous, text, stem) + @unknown_letters_cost(text, ending))
+    }
+
+    break
   }
 
   costs.sorted()[0]
+}
+
+fn goes_past_contraction(ending: Str) -> Bool {
+  ["s", "t", "d", "m", "re", "ve", "ll"].any(known => ending.starts_with(known) and ending != known)
 }
 
 // Returns the offsets in the text at which these words call for a space.
@@ -171,6 +179,7 @@ table Alphabet | pieces: Str {
   accents      | "e|é|e\u{301}|É|E\u{301}|q|q\u{323}\u{307}|Q\u{307}\u{323}|\u{ad}"
   scripts      | "ς|Σ|Σ|ǅ|စား|〇|東|ー|한|\u{1112}\u{1161}\u{11ab}|क्षि|٣|3|🇫🇷|👩\u{200d}🚀"
   possessives  | "s|s|s|s|S|a|a|1|ß|s\u{301}|'|'|'|’|\u{ad}| "
+  contractions | "a|a|a|A|s|t|e|l|'|'|'s|'D|’m|'r|'v|'l|'a|ß|\u{ad}| "
   addresses    | "a|a|a|b|b|A|aB|s'|1|www.|.|.|:|?|/|=|(|)"
   mail         | "a|a|bA|1|@|@|a@|@b.a|.|.|.A|-|_|+|%|,|'|é|e\u{301}|.Σ|東| "
   phrases      | "a|a|a|b|b|A|aB|1| | |\r\n|\u{a0}|-|,|.|(|”"
@@ -294,6 +303,30 @@ test "whatever comes before an apostrophe, ending a word there has its price" {
       expect_agreement(counts, "{start}{first}{second}{apostrophe}a")
     }
   }
+}
+
+test "whatever follows an apostrophe, the word has its price" {
+  pieces = "|s|T|d|m|r|v|l|L|e|a|1|ß|ſ|s\u{301}|'|\u{ad}".split('|').list()
+  counts = Counts { words: [("a", 8), ("as", 2), ("a'sa", 1)], pairs: [("a", "a'lla", 1)] }
+  (start, end) = (each("a", "aa"), each("", "a", "'a"))
+  for first in pieces {
+    for second in pieces { expect_agreement(counts, "{start}'{first}{second}{end}") }
+  }
+}
+
+// A word that began long ago may still lose what it saved at its first apostrophe.
+test "words with several apostrophes have their prices, whichever of them overruns" (seed: u64) {
+  var rng = random.new(seed)
+  pieces = "'a|'a|'b|'s|'sa|'ll|'reb|a|B".split('|').list()
+  words: List<Text> = ["a", "b", "aa", "ab", "a's", "a'sa", "b'sa'a", "sa"]
+  counts = Counts {
+    ..random_counts(edit rng, :contractions),
+    words: words.map(word => (word, random_count(edit rng))),
+  }
+
+  text = "a" + List.filled_by(4, _ => pieces[rng.below(pieces.size)]).join("")
+  choices = random_choices(edit rng, text)
+  expect_agreement(counts, text, [1, 2, 5, 200][rng.below(4)], choices)
 }
 
 test "the addresses that are found are kept as if they had been listed" (seed: u64) {
