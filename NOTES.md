@@ -1,7 +1,7 @@
 # Notes
 
 ## Open questions about the spec
-None.
+- **If a word goes on past a contraction and then has another apostrophe, as `he'sa'b` does, what does its first part cost?** What it would cost as a word. So `he'sa` is priced as counted, paired or unknown, and the `b` is added to that. A later apostrophe doesn't bring back the price that was lost.
 
 ## Rules that must always hold
 1. Whether or not punctuation is spaced, taking out the inserted spaces gives back my text exactly, and the spaces that I had are still there.
@@ -28,6 +28,7 @@ None.
 - The hint in `HTMLParser` is as strong as the others, so it also gives `UR Ls`, unless that word is counted.
 - A soft hyphen between letters hides no hint. There is no hint across an apostrophe.
 - The s before an apostrophe is judged by the text as it's written, wherever its words end. Two of them only count as two if nothing stands between them, not even a soft hyphen.
+- Whether a word goes on past a contraction is judged by its case-folded letters and digits. So `he'ß` and `he's1` do, while `he'śa` doesn't.
 - A word's own spelling is the one with the most hints, in any word or pair that counts.
 - An unknown word's length is that of its case-folded letters, so "ß" is two.
 - Entries for the same word or pair add up. A count of 0 is the same as no entry.

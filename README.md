@@ -40,7 +40,9 @@ A cost is a whole number of hundredths of a bit, so a division that costs 100 mo
 | Counted | 100 × log2(all counts ÷ its count), rounded |
 | The second of a counted pair | 100 × log2(the first word's count ÷ the pair's count), rounded. If the first word's pairs add up to more than its count, their sum is used instead. |
 | Unknown, as most numbers are | The cost of the rarest counted word, plus `unknown_word` (100), plus `unknown_letter` (350) for each letter or digit |
-| Written with an apostrophe | The part before the apostrophe, plus `unknown_letter` for each letter after it |
+| Written with an apostrophe | The part before its last apostrophe, priced as a word, plus `unknown_letter` for each letter after it |
+
+That last price doesn't apply if the letters after the last apostrophe, as they're looked up, begin with `s`, `t`, `d`, `m`, `re`, `ve` or `ll` and go on past that. The word then takes the cheapest of its other prices, so `he'sanewfile` becomes `he's a new file`. This is a guess that suits English.
 
 Case is ignored when words are looked up, but it gives hints. A word probably starts at a capital after a small letter or one with no case (`nowHere`, `東京Tower`), at the last capital of a run that goes on in small letters (`HTMLParser`), and where letters meet digits (`top10`).
 - A counted word pays `weak_hint` (800) for each hint that it runs across, beyond as many as your own spelling of it has. So list `iPhone` and `mp3` as they're written.
@@ -97,6 +99,7 @@ restorer.restore(text, split_price: 1500, keep: [(0, 6)], keep_addresses: true)
 - The text can't always say which straight double quote opens, so the pairing is a guess. Two inch marks on a line are taken for a quotation, as in `the 5 "file and 3" file`. A single one leaves all of its line's quotes unspaced, and so does each end of a quotation that runs over two lines.
 - A German quotation that runs over two lines gets its last space on the wrong side, since its `“` is taken to open.
 - Guillemets point either way, as in `«no»` and `»no«`, so they get no space.
+- A word such as `O'Toole` or `ma'moul` looks like a contraction with a word stuck to it, so it's priced as unknown, and may be split. Count such words.
 - An uncounted acronym splits before small letters, so `NASAsaid` becomes `NAS A said`. Count your acronyms.
 - Full-width letters, Arabic presentation forms and Turkish `İ` don't match their plain forms. So `ｃａｔ` isn't `cat`, `ﻻ` (U+FEFB) isn't `لا`, and `İzmir` isn't `izmir`.
 - A word that starts straight after any `www.` is taken for part of an address, so even `Awww.That` gets no space after its full stop. If another mark comes first, the usual rule applies, as in `Awww. "No"`.

@@ -1,5 +1,5 @@
 // README.md's costs, word by word, as the claims use them. None of this runs. It must call nothing
-// in pricing.stet, which is proved to agree with it.
+// in pricing.stet or contractions.stet, which are proved to agree with it.
 
 part of pricing
 

@@ -2,9 +2,15 @@
 //
 // All that later costs depend on is kept in a Place. So of the divisions that reach the same place,
 // only the cheapest few are worth following, and the search needs no limit on a word's length.
+//
+// A word that overruns a contraction loses what its apostrophes saved it, however long ago that
+// was. If a place held that amount, there could be thousands of places at each letter. So at an
+// apostrophe a word goes on in two ways, with the saving and without, and each may only continue
+// while its guess can still come true. Just one of them reaches the end of any word.
 
 part price_list, proofs/pricing
 
+import ./contractions { Ending }
 import ./letters { Gap, Letter, hints_in, is_division, key_of }
 import ./lexicon { Lexicon, max_cost }
 import ./limits { max_letters }
@@ -42,6 +48,28 @@ pub data Place {
   owed: Int = 0,
   // The number of hints among them.
   hints: Int = 0,
+  // What follows the last apostrophe among them.
+  ending: Ending = :absent,
+  // Whether the word has to overrun a contraction before it ends. If not, and it has an ending, it
+  // never may.
+  will_overrun: Bool = false,
+}
+
+// What a word does after a letter.
+pub table Move     | ends_word: Bool | will_overrun: Bool {
+  end_word         | true            | false
+  go_on            | false           | false
+  go_on_to_overrun | false           | true
+}
+
+// Whether this move, after the next letter, agrees with the place's guess. A new guess is made at
+// an apostrophe, if none is under way.
+pub fn Place.allows(self, gap: Gap, move: Move) -> Bool {
+  match @ending {
+    :absent => gap.is_apostrophe() or not move.will_overrun
+    :whole => @will_overrun and (gap.is_apostrophe() or not move.will_overrun)
+    :empty | :needs_e | :needs_l | :other => move.will_overrun == @will_overrun
+  }
 }
 
 // Where every division begins and ends.
@@ -58,28 +86,60 @@ pub spec fn Place.is_within(self, letter_count: Int) -> Bool {
 }
 
 // Reads one letter, and then either ends its word or goes on with it.
-pub fn Prices.step(self, place: Place, letter: Letter, ends_word: Bool) -> Step {
+pub fn Prices.step(self, place: Place, letter: Letter, move: Move) -> Step {
   proved require place.is_within(max_letters)
   claim never panics
   claim result.cost >= 0 and result.place.owed >= 0 and 0 <= result.place.hints <= place.hints + 1
   claim result.cost + result.place.owed <= place.owed + max_letter_cost
 
   reached = @after_letter(place, letter.key)
-  if ends_word { @end_word(reached, letter.gap) } else { @go_on(reached, letter.gap) }
+  if move.ends_word { return @end_word(reached, letter.gap) }
+  @go_on(Place { ..reached, will_overrun: move.will_overrun }, letter.gap)
 }
 
-// Where these choices for the first letters lead, and what they cost on the way.
 pub spec data Walk { place: Place, cost: Int }
 
+// Where a whole division leads, and what it costs on the way.
 pub spec fn Prices.walk(self, letters: [Letter], ends: [Bool]) -> Walk {
+  @walk_given(letters, ends, false)
+}
+
+// The same of choices for the first letters, given whether the unfinished word will overrun.
+pub spec fn Prices.walk_given(self, letters: [Letter], ends: [Bool], will_overrun: Bool) -> Walk {
+  decreases ends.size
   claim result.place.is_within(ends.size)
   claim result.cost >= 0 and result.cost + result.place.owed <= ends.size * max_letter_cost
 
   if not 0 < ends.size <= min(letters.size, max_letters) { return Walk { place: start, cost: 0 } }
   last = ends.size - 1
-  before = @walk(letters, ends[..last])
-  step = @step(before.place, letters[last], ends[last])
+  before = @walk_given(letters, ends[..last], guess_before(letters, ends, will_overrun))
+  step = @step(before.place, letters[last], last_move(letters, ends, will_overrun))
   Walk { place: step.place, cost: before.cost + step.cost }
+}
+
+// The ending of the word that these choices leave unfinished.
+pub spec fn ending_after(letters: [Letter], ends: [Bool]) -> Ending {
+  decreases ends.size
+
+  if not 0 < ends.size <= letters.size or ends[ends.size - 1] { return :absent }
+  letter = letters[ends.size - 1]
+  if letter.gap.is_apostrophe() { return :empty }
+  ending_after(letters, ends[..ends.size - 1]).after(letter.key)
+}
+
+pub spec fn last_move(letters: [Letter], ends: [Bool], will_overrun: Bool) -> Move {
+  if ends.last() == true { return :end_word }
+  if will_overrun and ending_after(letters, ends) is not :absent {
+    :go_on_to_overrun
+  } else {
+    :go_on
+  }
+}
+
+// Whether the word was going to overrun, one letter earlier.
+pub spec fn guess_before(letters: [Letter], ends: [Bool], will_overrun: Bool) -> Bool {
+  before = ending_after(letters, ends[..max(ends.size - 1, 0)])
+  before is :whole or before is not :absent and last_move(letters, ends, will_overrun).will_overrun
 }
 
 fn Prices.after_letter(self, place: Place, key: Char) -> Place {
@@ -90,6 +150,7 @@ fn Prices.after_letter(self, place: Place, key: Char) -> Place {
     ..place,
     node: if place.node is some(parent) { @lexicon.trie.child(parent, key) } else { none },
     owed: place.owed + opening + @weights.unknown_letter,
+    ending: place.ending.after(key),
   }
 }
 
@@ -121,12 +182,18 @@ fn Prices.go_on(self, reached: Place, gap: Gap) -> Step {
     place.hints += 1
   }
 
-  // The part before an apostrophe keeps its price, so "cat's" is cheap if "cat" was counted.
-  if gap.is_apostrophe() { place.owed = @word_cost(place) }
+  if gap.is_apostrophe() {
+    place.ending = :empty
+
+    // The part before an apostrophe keeps its price, so "cat's" is cheap if "cat" was counted.
+    if not place.will_overrun { place.owed = @word_cost(place) }
+  }
+
   if place.node is not none { return Step { place, cost: 0 } }
 
-  // An unknown word pays as it goes, so that all of them share one place, wherever they began.
-  Step { place: Place { node: none }, cost: place.owed }
+  // An unknown word pays as it goes, so that all of them share a few places, wherever they began.
+  shared = Place { node: none, ending: place.ending, will_overrun: place.will_overrun }
+  Step { place: shared, cost: place.owed }
 }
 
 // What's left to pay for a word that ends at this place.

@@ -22,15 +22,22 @@ fn price(marked: Str, split_price: u16 = 0) -> Int {
     }
   }
 
-  var place = start, cost = 0
+  var ways: List<Step> = [Step { place: start, cost: 0 }]
   for at, letter in letters_of(marked.replace("|", "")) {
-    step = prices.step(place, letter, ends[at])
-    place = step.place
-    cost += step.cost
+    var next = List<Step>()
+    for way in ways {
+      for move in Move.all {
+        if move.ends_word != ends[at] or not way.place.allows(letter.gap, move) { continue }
+        step = prices.step(way.place, letter, move)
+        next.push(Step { ..step, cost: way.cost + step.cost })
+      }
+    }
+
+    ways = next
   }
 
-  expect place == start
-  cost
+  expect ways.map(way => way.place) == [start]
+  ways[0].cost
 }
 
 test "a division costs the sum of its words" {
@@ -64,6 +71,15 @@ test "after an apostrophe, an unknown ending is charged by its letters alone" {
   expect price("the'll") == 100 + 2 * 7
   expect price("dog's") == 320 + 4 * 7
   expect price("the'|cat") == 100 + 5 + 200
+}
+
+test "a word that overruns a contraction is unknown, whatever its earlier apostrophes saved" {
+  for ending in ["s", "t", "d", "m", "re", "ve", "ll"] {
+    expect price("the'{ending}") == 100 + ending.size * 7
+    expect price("the'{ending}x") == 320 + (4 + ending.size) * 7
+    expect price("the'x'{ending}x") == 320 + (5 + ending.size) * 7
+    expect price("the'{ending}x'x") == 320 + (5 + ending.size) * 7
+  }
 }
 
 test "after a single s, a word ends at an apostrophe for nothing, or goes on as at any other" {

@@ -119,7 +119,8 @@ fn ranked(text: Str, limit: Size) -> List<Text> {
 
 test "a plural possessive keeps its s, and is parted from the next word" {
   expect ranked("thegirls'team", 3)
-    == ["1070 the girls' team", "1170 the girl s'team", "2006 the girls'team"]
+    == ["1070 the girls' team", "1170 the girl s'team", "2084 the girl s' team"]
+  expect keeping("thegirls'team", [(3, 13)])[0] == "4014 the girls'team"
   restorer = Restorer.new(few_words)
   expect restorer.divisions("thegirls'team")[0].inserted_at == [3, 9]
   expect restorer.divisions("THEGIRLS’TEAM")[0]
@@ -328,9 +329,9 @@ test "a kept part may reach past the text, or keep nothing" {
 test "a kept part gets no space after an apostrophe or punctuation, which still ends a word" {
   restorer = Restorer.new(few_words)
   expect restorer.divisions("girls’team,newfile", keep: [(0, 16)])[0]
-    == Division { text: "girls’team,new file", cost: 2570, word_count: 3, inserted_at: [16] }
+    == Division { text: "girls’team,new file", cost: 4578, word_count: 3, inserted_at: [16] }
   expect restorer.divisions("girls’team,newfile", keep: [(0, 13)])[0]
-    == Division { text: "girls’team, new file", cost: 2570, word_count: 3, inserted_at: [13, 16] }
+    == Division { text: "girls’team, new file", cost: 4578, word_count: 3, inserted_at: [13, 16] }
 }
 
 test "a word may end at an apostrophe if its space would be at the edge of a kept part" {

@@ -1,11 +1,11 @@
 // Finds the cheapest divisions of a list of letters. This is Viterbi's algorithm, keeping the best
-// few paths to each place. A path's choices decide its place, so no division is found twice.
+// few paths to each place. A division has just one way through the places, so none is found twice.
 
 part proofs/search
 
 import ./letters { Letter, is_allowed, is_division }
 import ./limits { max_letters }
-import ./pricing { Place, Prices, start }
+import ./pricing { Move, Place, Prices, start }
 
 // A division, which says for each letter whether a word ends there.
 pub data Found { ends: List<Bool>, cost: Int, word_count: Int }
@@ -85,7 +85,7 @@ pub fn cheapest(prices: Prices, letters: [Letter], limit: Size) -> List<Found> {
   found
 }
 
-// Takes every path past letters[at], in each way that its gap allows.
+// Takes every path past letters[at], in each way that it can go.
 fn advanced(
   prices: Prices,
   letters: [Letter],
@@ -114,16 +114,24 @@ fn advanced(
       }
     }
 
-    if letters[at].gap.may_go_on {
-      follow(edit next, prices, letters, at, place, paths, false, limit)
+    if can_make(place, letters[at], :go_on) {
+      follow(edit next, prices, letters, at, place, paths, :go_on, limit)
     }
 
-    if letters[at].may_end() {
-      follow(edit next, prices, letters, at, place, paths, true, limit)
+    if can_make(place, letters[at], :go_on_to_overrun) {
+      follow(edit next, prices, letters, at, place, paths, :go_on_to_overrun, limit)
+    }
+
+    if can_make(place, letters[at], :end_word) {
+      follow(edit next, prices, letters, at, place, paths, :end_word, limit)
     }
   }
 
   next
+}
+
+fn can_make(place: Place, letter: Letter, move: Move) -> Bool {
+  letter.allows(move.ends_word) and place.allows(letter.gap, move)
 }
 
 // Takes the paths at one place past letters[at] in one way, and keeps those that are good enough.
@@ -134,22 +142,21 @@ fn follow(
   at: Size,
   place: Place,
   paths: [Path],
-  ends_word: Bool,
+  move: Move,
   limit: Size,
 ) {
-  proved require at < letters.size <= max_letters and limit > 0 and letters[at].allows(ends_word)
+  proved require at < letters.size <= max_letters and limit > 0
+  proved require can_make(place, letters[at], move)
   proved require are_sound(prices, letters, at, place, paths, limit)
   proved require is_sound(prices, letters, at + 1, next, limit)
   proved require every _, kept in next {
-    every path in kept {
-      not comes_from(prices, letters, path.choices(), place, ends_word)
-    }
+    every path in kept { not comes_from(prices, letters, path.choices(), place, move) }
   }
 
   claim is_sound(prices, letters, at + 1, next, limit)
   claim every reached, kept in next {
     every path in kept {
-      comes_from(prices, letters, path.choices(), place, ends_word)
+      comes_from(prices, letters, path.choices(), place, move)
         or (old next).get(reached) is some(before) and before.has(path)
     }
   }
@@ -162,37 +169,37 @@ fn follow(
 
   claim every ends: List<Bool> {
     if ends.size == at + 1
-        and comes_from(prices, letters, ends, place, ends_word)
+        and comes_from(prices, letters, ends, place, move)
         and covers(paths, candidate(prices, letters, ends[..at]), limit) {
       accounts_for(prices, letters, next, ends, limit)
     }
   }
 
-  step = prices.step(place, letters[at], ends_word)
-  longer = paths.map(path => path.extended(ends_word, step.cost))
+  step = prices.step(place, letters[at], move)
+  longer = paths.map(path => path.extended(move.ends_word, step.cost))
   prove every i, path in longer {
-    path.choices() == paths[i].choices() + [ends_word]
+    path.choices() == paths[i].choices() + [move.ends_word]
       and path.cost == paths[i].cost + step.cost
-      and path.word_count == paths[i].word_count + Int(ends_word)
+      and path.word_count == paths[i].word_count + Int(move.ends_word)
   }
 
   prove every i, path in longer {
     is_real(prices, letters, at + 1, step.place, path)
-      and comes_from(prices, letters, path.choices(), place, ends_word)
+      and comes_from(prices, letters, path.choices(), place, move)
   } by {
-    one_more_choice(prices, letters, paths[i].choices(), ends_word)
+    one_more_choice(prices, letters, paths[i].choices(), move.ends_word)
   }
 
   prove are_different(longer)
   prove every ends: List<Bool> {
     if ends.size == at + 1
-        and comes_from(prices, letters, ends, place, ends_word)
+        and comes_from(prices, letters, ends, place, move)
         and covers(paths, candidate(prices, letters, ends[..at]), limit) {
       prices.walk(letters, ends).place == step.place
         and covers(longer, candidate(prices, letters, ends), limit)
     }
   } by {
-    one_more_choice(prices, letters, ends[..at], ends_word)
+    one_more_choice(prices, letters, ends[..at], move.ends_word)
   }
 
   edit best = next.get_or_insert(step.place, [])

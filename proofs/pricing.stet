@@ -135,7 +135,7 @@ proof fn takes_a_step(
   require prices.stands_for(place, paid, previous, word[..word.size - 1])
 
   spec letter = word[word.size - 1]
-  spec step = prices.step(place, letter, ends_word)
+  spec step = prices.step(place, letter, if ends_word { :end_word } else { :go_on })
   claim if not ends_word {
     prices.stands_for(step.place, paid + step.cost, previous, word)
   }

@@ -124,9 +124,9 @@ spec fn comes_from(
   letters: [Letter],
   ends: [Bool],
   place: Place,
-  ends_word: Bool,
+  move: Move,
 ) -> Bool {
-  ends.size > 0 and ends[ends.size - 1] == ends_word and origin(prices, letters, ends) == place
+  ends.size > 0 and ends[ends.size - 1] == move.ends_word and origin(prices, letters, ends) == place
 }
 
 proof fn one_more_choice(prices: Prices, letters: [Letter], ends: [Bool], ends_word: Bool) {
@@ -134,7 +134,8 @@ proof fn one_more_choice(prices: Prices, letters: [Letter], ends: [Bool], ends_w
 
   spec before = prices.walk(letters, ends)
   spec after = prices.walk(letters, ends + [ends_word])
-  spec step = prices.step(before.place, letters[ends.size], ends_word)
+  spec step =
+    prices.step(before.place, letters[ends.size], if ends_word { :end_word } else { :go_on })
   claim after.place == step.place and after.cost == before.cost + step.cost
   claim origin(prices, letters, ends + [ends_word]) == before.place
   claim (ends + [ends_word]).count_of(true) == ends.count_of(true) + Int(ends_word)

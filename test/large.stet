@@ -66,6 +66,15 @@ fn check_quotes() {
   check("long quote marks", restorer, "the \"{long}team{long}\" the")
 }
 
+// Each word saves its own amount at its apostrophe, and would lose it at the last one. A search
+// that told those amounts apart would have thousands of places at each letter.
+fn check_contractions() {
+  words = List.filled_by(5000, number => (word(number), 1 + number * number))
+  restorer = Restorer.new(words, weights: Weights { unknown_letter: 2000 })
+  spaced = List.filled_by(140_000, n => "{word(n * 7 % 5000)}'z").join(" ")
+  check("many apostrophes before a contraction", restorer, "{spaced}'s {word(1)}")
+}
+
 fn main() {
   words = List.filled_by(vocabulary_size, number => (word(number), 1 + number % 50))
   pairs = List.filled_by(vocabulary_size, number => (word(number), word(number / 2), 1))
@@ -90,4 +99,5 @@ fn main() {
   check_kept_parts(Restorer.new(words, pairs, Weights { unknown_letter: 2000 }))
   check_addresses()
   check_quotes()
+  check_contractions()
 }
