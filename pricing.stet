@@ -109,6 +109,8 @@ pub spec fn Prices.walk_given(self, letters: [Letter], ends: [Bool], will_overru
   decreases ends.size
   claim result.place.is_within(ends.size)
   claim result.cost >= 0 and result.cost + result.place.owed <= ends.size * max_letter_cost
+  claim if ends.size <= max_letters { result.place.ending == ending_after(letters, ends) }
+  claim result.place.will_overrun == (will_overrun and result.place.ending is not :absent)
 
   if not 0 < ends.size <= min(letters.size, max_letters) { return Walk { place: start, cost: 0 } }
   last = ends.size - 1

@@ -7,7 +7,7 @@ pub proof fn walk_is_total(prices: Prices, letters: [Letter], ends: [Bool]) {
   require letters.size == 0 or letters[letters.size - 1].gap is :stop
   claim prices.walk(letters, ends).cost == prices.total(letters, ends)
 
-  walk_keeps_up(prices, letters, ends)
+  walk_keeps_up(prices, letters, ends, false)
 }
 
 pub proof fn marks_change_no_total(
@@ -21,40 +21,118 @@ pub proof fn marks_change_no_total(
   require every at, letter in letters { marked[at].is_like(letter) }
   claim prices.total(marked, ends) == prices.total(letters, ends)
 
-  marks_change_no_walk(prices, marked, letters, ends)
+  marks_change_no_walk(prices, marked, letters, ends, false)
 
   // The two walks are the same, and each comes to its own total.
   walk_is_total(prices, marked, ends)
   walk_is_total(prices, letters, ends)
 }
 
-proof fn marks_change_no_walk(prices: Prices, marked: [Letter], letters: [Letter], ends: [Bool]) {
+proof fn marks_change_no_walk(
+  prices: Prices,
+  marked: [Letter],
+  letters: [Letter],
+  ends: [Bool],
+  will_overrun: Bool,
+) {
   require ends.size <= marked.size == letters.size
   require every at, letter in letters { marked[at].is_like(letter) }
   decreases ends.size
-  claim prices.walk(marked, ends) == prices.walk(letters, ends)
+  claim ending_after(marked, ends) == ending_after(letters, ends)
+  claim prices.walk_given(marked, ends, will_overrun)
+    == prices.walk_given(letters, ends, will_overrun)
 
   if ends.size > 0 {
-    marks_change_no_walk(prices, marked, letters, ends[..ends.size - 1])
+    spec guess = guess_before(letters, ends, will_overrun)
+    marks_change_no_walk(prices, marked, letters, ends[..ends.size - 1], guess)
   }
 }
 
-// A word's price, leaving out any count of the whole word.
-spec fn Prices.uncounted(self, previous: [Letter], word: [Letter]) -> Int {
-  unknown = @lexicon.rarest_cost + @weights.unknown_word + @price_of_unknown(word)
+// A walk only makes moves that its places allow, and its guesses agree with theirs.
+pub proof fn last_move_is_allowed(
+  prices: Prices,
+  letters: [Letter],
+  ends: [Bool],
+  will_overrun: Bool,
+) {
+  require 0 < ends.size <= letters.size <= max_letters
+
+  spec last = ends.size - 1
+  spec guess = guess_before(letters, ends, will_overrun)
+  spec before = prices.walk_given(letters, ends[..last], guess).place
+  spec move = last_move(letters, ends, will_overrun)
+  claim before.will_overrun == guess and before.allows(letters[last].gap, move)
+  claim move.ends_word == ends[last]
+}
+
+// Any move that a walk's place allows is the last of a longer walk.
+pub proof fn allowed_move_is_last(
+  prices: Prices,
+  letters: [Letter],
+  ends: [Bool],
+  place: Place,
+  move: Move,
+) {
+  require ends.size < letters.size <= max_letters
+  require prices.walk_given(letters, ends, place.will_overrun).place == place
+  require place.allows(letters[ends.size].gap, move)
+
+  spec longer = ends + [move.ends_word]
+  claim last_move(letters, longer, move.will_overrun) == move
+  claim guess_before(letters, longer, move.will_overrun) == place.will_overrun
+
+  prove longer[..ends.size] == ends
+}
+
+spec fn Prices.unknown(self, word: [Letter]) -> Int {
+  @lexicon.rarest_cost + @weights.unknown_word + @price_of_unknown(word)
+}
+
+// A word's price, leaving out any count of the whole word. If it's going to overrun, its
+// apostrophes will have saved it nothing.
+spec fn Prices.uncounted(self, previous: [Letter], word: [Letter], will_overrun: Bool) -> Int {
   stem = stem_size(word)
-  if stem == 0 { return unknown }
-  min(unknown, @price(previous, word[..stem]) + @price_of_unknown(word[stem..]))
+  if will_overrun or stem == 0 or overruns(word[stem..]) { return @unknown(word) }
+  min(@unknown(word), @price(previous, word[..stem]) + @price_of_unknown(word[stem..]))
 }
 
 // What the first letters of a word add to its price, if it turns out not to be counted.
-spec fn Prices.carried(self, previous: [Letter], begun: [Letter]) -> Int {
+spec fn Prices.carried(self, previous: [Letter], begun: [Letter], will_overrun: Bool) -> Int {
   if begun.size == 0 { return 0 }
   match begun[begun.size - 1].gap {
-    :apostrophe | :plural => @price(previous, begun)
-    :hint => @uncounted(previous, begun) + @weights.strong_hint
-    else => @uncounted(previous, begun)
+    :apostrophe | :plural if not will_overrun => @price(previous, begun)
+    :hint => @uncounted(previous, begun, will_overrun) + @weights.strong_hint
+    else => @uncounted(previous, begun, will_overrun)
   }
+}
+
+// What the letters after a word's last apostrophe are, just after its last letter.
+spec fn ending_of(word: [Letter]) -> Ending {
+  stem = stem_size(word)
+  if stem == 0 or overruns(word[stem..]) { return :absent }
+  (size, first) = (word.size - stem, word[stem].key)
+  if size == 1 and first is 's' | 't' | 'd' | 'm' { return :whole }
+  if size == 1 and first is 'r' | 'v' { return :needs_e }
+  if size == 1 and first is 'l' { return :needs_l }
+  if size == 2 and (first, word[stem + 1].key) is ('r', 'e') | ('v', 'e') | ('l', 'l') {
+    return :whole
+  }
+
+  :other
+}
+
+// The same, after that letter's gap too.
+spec fn ending_past(begun: [Letter]) -> Ending {
+  if begun.size > 0 and begun[begun.size - 1].gap.is_apostrophe() {
+    :empty
+  } else {
+    ending_of(begun)
+  }
+}
+
+proof fn one_more_in_ending(word: [Letter]) {
+  require word.size > 0
+  claim ending_of(word) == ending_past(word[..word.size - 1]).after(word[word.size - 1].key)
 }
 
 // The node of the previous word, if it leads a pair.
@@ -72,7 +150,8 @@ spec fn Prices.stands_for(
   begun: [Letter],
 ) -> Bool {
   place.node == @lexicon.trie.node_of(key_of(begun))
-    and paid + place.owed == @carried(previous, begun)
+    and paid + place.owed == @carried(previous, begun, place.will_overrun)
+    and place.ending == ending_past(begun)
     and if place.node is not none {
       paid == 0
         and place.previous == @leader(previous)
@@ -83,17 +162,25 @@ spec fn Prices.stands_for(
 // The same, just after a letter and before its gap.
 spec fn Prices.has_read(self, place: Place, paid: Int, previous: [Letter], word: [Letter]) -> Bool {
   place.node == @lexicon.trie.node_of(key_of(word))
-    and paid + place.owed == @uncounted(previous, word)
+    and paid + place.owed == @uncounted(previous, word, place.will_overrun)
+    and place.ending == ending_of(word)
     and if place.node is not none {
       paid == 0 and place.previous == @leader(previous) and place.hints == hints_in(word)
     }
 }
 
 // This is why a place needs only one number for all the ways that a word may go uncounted.
-proof fn one_more_uncounted(prices: Prices, previous: [Letter], word: [Letter]) {
-  require word.size > 1
-  claim prices.uncounted(previous, word)
-    == prices.carried(previous, word[..word.size - 1]) + prices.weights.unknown_letter
+proof fn one_more_uncounted(
+  prices: Prices,
+  previous: [Letter],
+  word: [Letter],
+  will_overrun: Bool,
+) {
+  require word.size > 1, will_overrun or ending_past(word[..word.size - 1]) is not :whole
+  claim prices.uncounted(previous, word, will_overrun)
+    == prices.carried(previous, word[..word.size - 1], will_overrun) + prices.weights.unknown_letter
+
+  one_more_in_ending(word)
 }
 
 proof fn reads_a_letter(
@@ -105,11 +192,15 @@ proof fn reads_a_letter(
 ) {
   require word.size > 0, place.is_within(max_letters)
   require prices.stands_for(place, paid, previous, word[..word.size - 1])
+  require place.will_overrun or place.ending is not :whole
   claim prices.has_read(prices.after_letter(place, word[word.size - 1].key), paid, previous, word)
 
   prove key_of(word)[..word.size - 1] == key_of(word[..word.size - 1])
 
-  if word.size > 1 { one_more_uncounted(prices, previous, word) }
+  one_more_in_ending(word)
+  if word.size > 1 {
+    one_more_uncounted(prices, previous, word, place.will_overrun)
+  }
 }
 
 proof fn prices_a_word(
@@ -120,6 +211,7 @@ proof fn prices_a_word(
   word: [Letter],
 ) {
   require place.is_within(max_letters + 1), prices.has_read(place, paid, previous, word)
+  require not place.will_overrun or place.ending is :absent
   claim paid + prices.word_cost(place) == prices.price(previous, word)
 }
 
@@ -129,30 +221,34 @@ proof fn takes_a_step(
   paid: Int,
   previous: [Letter],
   word: [Letter],
-  ends_word: Bool,
+  move: Move,
 ) {
   require word.size > 0, place.is_within(max_letters)
   require prices.stands_for(place, paid, previous, word[..word.size - 1])
+  require place.allows(word[word.size - 1].gap, move)
 
   spec letter = word[word.size - 1]
-  spec step = prices.step(place, letter, if ends_word { :end_word } else { :go_on })
-  claim if not ends_word {
+  spec step = prices.step(place, letter, move)
+  claim if not move.ends_word {
     prices.stands_for(step.place, paid + step.cost, previous, word)
   }
 
-  claim if ends_word {
+  claim if move.ends_word {
     paid + step.cost == prices.price(previous, word) + prices.price_to_end(letter.gap)
       and prices.stands_for(step.place, 0, if letter.gap is :stop { [] } else { word }, [])
   }
 
   // After the letter, the place stands for the whole word, and so gives the word's price.
   reads_a_letter(prices, place, paid, previous, word)
-  prices_a_word(prices, prices.after_letter(place, letter.key), paid, previous, word)
+  spec reached = prices.after_letter(place, letter.key)
+  spec guessed = Place { ..reached, will_overrun: move.will_overrun }
+  prove prices.has_read(guessed, paid, previous, word)
+  if not move.will_overrun { prices_a_word(prices, guessed, paid, previous, word) }
 }
 
 // A walk has paid for its finished words, and its place stands for the unfinished one.
-spec fn Prices.keeps_up(self, letters: [Letter], ends: [Bool]) -> Bool {
-  walk = @walk(letters, ends)
+spec fn Prices.keeps_up(self, letters: [Letter], ends: [Bool], will_overrun: Bool) -> Bool {
+  walk = @walk_given(letters, ends, will_overrun)
   finished = ends[..word_start(ends)]
   ends.size <= letters.size
     and @stands_for(
@@ -163,24 +259,26 @@ spec fn Prices.keeps_up(self, letters: [Letter], ends: [Bool]) -> Bool {
     )
 }
 
-proof fn walk_keeps_up(prices: Prices, letters: [Letter], ends: [Bool]) {
+proof fn walk_keeps_up(prices: Prices, letters: [Letter], ends: [Bool], will_overrun: Bool) {
   require ends.size <= letters.size <= max_letters
   decreases ends.size
-  claim prices.keeps_up(letters, ends)
+  claim prices.keeps_up(letters, ends, will_overrun)
 
   if ends.size > 0 {
     spec before = ends[..ends.size - 1]
     spec finished = before[..word_start(before)]
     spec word = letters[finished.size..ends.size]
-    spec walk = prices.walk(letters, before)
-    walk_keeps_up(prices, letters, before)
+    spec guess = guess_before(letters, ends, will_overrun)
+    spec walk = prices.walk_given(letters, before, guess)
+    walk_keeps_up(prices, letters, before, guess)
+    last_move_is_allowed(prices, letters, ends, will_overrun)
     takes_a_step(
       prices,
       walk.place,
       walk.cost - prices.total(letters, finished),
       word_to_pair(letters, finished),
       word,
-      ends[before.size],
+      last_move(letters, ends, will_overrun),
     )
   }
 }
