@@ -57,9 +57,9 @@ pub data Place {
 
 // What a word does after a letter.
 pub table Move     | ends_word: Bool | will_overrun: Bool {
-  end_word         | true            | false
   go_on            | false           | false
   go_on_to_overrun | false           | true
+  end_word         | true            | false
 }
 
 // Whether this move, after the next letter, agrees with the place's guess. A new guess is made at
@@ -130,6 +130,8 @@ pub spec fn ending_after(letters: [Letter], ends: [Bool]) -> Ending {
 }
 
 pub spec fn last_move(letters: [Letter], ends: [Bool], will_overrun: Bool) -> Move {
+  opaque
+
   if ends.last() == true { return :end_word }
   if will_overrun and ending_after(letters, ends) is not :absent {
     :go_on_to_overrun

@@ -77,7 +77,9 @@ pub fn cheapest(prices: Prices, letters: [Letter], limit: Size) -> List<Found> {
   found =
     paths.map(path => Found { ends: path.ends(), cost: path.cost, word_count: path.word_count })
   prove every ends: List<Bool> {
-    if is_division(letters, ends) { covers(paths, candidate(prices, letters, ends), limit) }
+    if is_division(letters, ends) {
+      covers(paths, candidate(prices, letters, ends, false), limit)
+    }
   } by {
     prove prices.walk(letters, ends).place == start
   }
@@ -99,31 +101,64 @@ fn advanced(
   claim is_sound(prices, letters, at + 1, result, limit)
   claim is_complete(prices, letters, at + 1, result, limit)
 
+  prove every ends: List<Bool> {
+    every guess: Bool {
+      place = origin(prices, letters, ends, guess)
+      if ends.size == at + 1 and is_allowed(letters, ends) {
+        can_make(place, letters[at], pricing.last_move(letters, ends, guess))
+          and frontier.get(place) is some(paths)
+          and covers(paths, candidate(prices, letters, ends[..at], place.will_overrun), limit)
+      }
+    }
+  } by {
+    one_move_back(prices, letters, at, ends, guess)
+  }
+
   var next = Frontier()
   for place, paths in frontier {
     invariant is_sound(prices, letters, at + 1, next, limit)
-    invariant every _, kept in next {
-      every path in kept { not _rest.has(origin(prices, letters, path.choices())) }
-    }
-
-    invariant every ends: List<Bool> {
-      if ends.size == at + 1
-          and is_allowed(letters, ends)
-          and not _rest.has(origin(prices, letters, ends)) {
-        accounts_for(prices, letters, next, ends, limit)
+    invariant every reached, kept in next {
+      every path in kept {
+        not _rest.has(origin(prices, letters, path.choices(), reached.will_overrun))
       }
     }
 
-    if can_make(place, letters[at], :go_on) {
-      follow(edit next, prices, letters, at, place, paths, :go_on, limit)
+    invariant every ends: List<Bool> {
+      every guess: Bool {
+        if ends.size == at + 1
+            and is_allowed(letters, ends)
+            and not _rest.has(origin(prices, letters, ends, guess)) {
+          accounts_for(prices, letters, next, ends, guess, limit)
+        }
+      }
     }
 
-    if can_make(place, letters[at], :go_on_to_overrun) {
-      follow(edit next, prices, letters, at, place, paths, :go_on_to_overrun, limit)
-    }
+    spec before = next
+    for tried, move in Move.all {
+      invariant is_sound(prices, letters, at + 1, next, limit)
+      invariant every reached, kept in next {
+        every path in kept {
+          origin(prices, letters, path.choices(), reached.will_overrun) == place
+              and Int(pricing.last_move(letters, path.choices(), reached.will_overrun)) < tried
+            or before.get(reached) is some(earlier) and earlier.has(path)
+        }
+      }
 
-    if can_make(place, letters[at], :end_word) {
-      follow(edit next, prices, letters, at, place, paths, :end_word, limit)
+      invariant every ends: List<Bool> {
+        every guess: Bool {
+          if ends.size == at + 1
+              and is_allowed(letters, ends)
+              and (accounts_for(prices, letters, before, ends, guess, limit)
+                or origin(prices, letters, ends, guess) == place
+                  and Int(pricing.last_move(letters, ends, guess)) < tried) {
+            accounts_for(prices, letters, next, ends, guess, limit)
+          }
+        }
+      }
+
+      if can_make(place, letters[at], move) {
+        follow(edit next, prices, letters, at, place, paths, move, limit)
+      }
     }
   }
 
@@ -149,29 +184,35 @@ fn follow(
   proved require can_make(place, letters[at], move)
   proved require are_sound(prices, letters, at, place, paths, limit)
   proved require is_sound(prices, letters, at + 1, next, limit)
-  proved require every _, kept in next {
-    every path in kept { not comes_from(prices, letters, path.choices(), place, move) }
+  proved require every reached, kept in next {
+    every path in kept {
+      not comes_from(prices, letters, path.choices(), reached.will_overrun, place, move)
+    }
   }
 
   claim is_sound(prices, letters, at + 1, next, limit)
   claim every reached, kept in next {
     every path in kept {
-      comes_from(prices, letters, path.choices(), place, move)
+      comes_from(prices, letters, path.choices(), reached.will_overrun, place, move)
         or (old next).get(reached) is some(before) and before.has(path)
     }
   }
 
   claim every ends: List<Bool> {
-    if ends.size == at + 1 and accounts_for(prices, letters, old next, ends, limit) {
-      accounts_for(prices, letters, next, ends, limit)
+    every guess: Bool {
+      if ends.size == at + 1 and accounts_for(prices, letters, old next, ends, guess, limit) {
+        accounts_for(prices, letters, next, ends, guess, limit)
+      }
     }
   }
 
   claim every ends: List<Bool> {
-    if ends.size == at + 1
-        and comes_from(prices, letters, ends, place, move)
-        and covers(paths, candidate(prices, letters, ends[..at]), limit) {
-      accounts_for(prices, letters, next, ends, limit)
+    every guess: Bool {
+      if ends.size == at + 1
+          and comes_from(prices, letters, ends, guess, place, move)
+          and covers(paths, candidate(prices, letters, ends[..at], place.will_overrun), limit) {
+        accounts_for(prices, letters, next, ends, guess, limit)
+      }
     }
   }
 
@@ -185,21 +226,31 @@ fn follow(
 
   prove every i, path in longer {
     is_real(prices, letters, at + 1, step.place, path)
-      and comes_from(prices, letters, path.choices(), place, move)
+      and comes_from(prices, letters, path.choices(), step.place.will_overrun, place, move)
   } by {
-    one_more_choice(prices, letters, paths[i].choices(), move.ends_word)
+    one_move_on(prices, letters, at, place, move, paths[i], path)
   }
 
   prove are_different(longer)
   prove every ends: List<Bool> {
-    if ends.size == at + 1
-        and comes_from(prices, letters, ends, place, move)
-        and covers(paths, candidate(prices, letters, ends[..at]), limit) {
-      prices.walk(letters, ends).place == step.place
-        and covers(longer, candidate(prices, letters, ends), limit)
+    every guess: Bool {
+      if ends.size == at + 1
+          and comes_from(prices, letters, ends, guess, place, move)
+          and covers(paths, candidate(prices, letters, ends[..at], place.will_overrun), limit) {
+        prices.walk_given(letters, ends, guess).place == step.place
+          and covers(longer, candidate(prices, letters, ends, guess), limit)
+      }
     }
   } by {
-    one_more_choice(prices, letters, ends[..at], move.ends_word)
+    one_move_back(prices, letters, at, ends, guess)
+    longer_paths_cover(
+      paths,
+      longer,
+      candidate(prices, letters, ends[..at], place.will_overrun),
+      candidate(prices, letters, ends, guess),
+      move.ends_word,
+      limit,
+    )
   }
 
   edit best = next.get_or_insert(step.place, [])

@@ -1,4 +1,5 @@
-// The terms and lemmas that the search's proofs use.
+// The terms and lemmas that the search's proofs use. A guess says whether the unfinished word will
+// overrun a contraction. Together with a division of the first letters, it decides the place.
 
 part of search
 
@@ -47,14 +48,15 @@ spec fn covers(paths: [Path], rival: Candidate, limit: Int) -> Bool {
     or paths.size == limit and every path in paths { path.is_as_good_as(rival) }
 }
 
-spec fn candidate(prices: Prices, letters: [Letter], ends: [Bool]) -> Candidate {
-  Candidate { ends, cost: prices.walk(letters, ends).cost, word_count: ends.count_of(true) }
+spec fn candidate(prices: Prices, letters: [Letter], ends: [Bool], guess: Bool) -> Candidate {
+  cost = prices.walk_given(letters, ends, guess).cost
+  Candidate { ends, cost, word_count: ends.count_of(true) }
 }
 
 // The path divides the first `done` letters, leads to this place, and has its true rank.
 spec fn is_real(prices: Prices, letters: [Letter], done: Int, place: Place, path: Path) -> Bool {
   ends = path.choices()
-  walk = prices.walk(letters, ends)
+  walk = prices.walk_given(letters, ends, place.will_overrun)
   ends.size == done
     and is_allowed(letters, ends)
     and walk.place == place
@@ -93,10 +95,11 @@ spec fn accounts_for(
   letters: [Letter],
   frontier: Frontier,
   ends: [Bool],
+  guess: Bool,
   limit: Int,
 ) -> Bool {
-  frontier.get(prices.walk(letters, ends).place) is some(paths)
-    and covers(paths, candidate(prices, letters, ends), limit)
+  frontier.get(prices.walk_given(letters, ends, guess).place) is some(paths)
+    and covers(paths, candidate(prices, letters, ends, guess), limit)
 }
 
 // The frontier has dropped no division of the first `done` letters that it should have kept.
@@ -108,38 +111,95 @@ spec fn is_complete(
   limit: Int,
 ) -> Bool {
   every ends: List<Bool> {
-    if ends.size == done and is_allowed(letters, ends) {
-      accounts_for(prices, letters, frontier, ends, limit)
+    every guess: Bool {
+      if ends.size == done and is_allowed(letters, ends) {
+        accounts_for(prices, letters, frontier, ends, guess, limit)
+      }
     }
   }
 }
 
 // The place where the last of these choices was made.
-spec fn origin(prices: Prices, letters: [Letter], ends: [Bool]) -> Place {
-  prices.walk(letters, ends[..max(ends.size - 1, 0)]).place
+spec fn origin(prices: Prices, letters: [Letter], ends: [Bool], guess: Bool) -> Place {
+  opaque
+
+  earlier = ends[..max(ends.size - 1, 0)]
+  prices.walk_given(letters, earlier, pricing.guess_before(letters, ends, guess)).place
 }
 
 spec fn comes_from(
   prices: Prices,
   letters: [Letter],
   ends: [Bool],
+  guess: Bool,
   place: Place,
   move: Move,
 ) -> Bool {
-  ends.size > 0 and ends[ends.size - 1] == move.ends_word and origin(prices, letters, ends) == place
+  pricing.last_move(letters, ends, guess) == move and origin(prices, letters, ends, guess) == place
 }
 
-proof fn one_more_choice(prices: Prices, letters: [Letter], ends: [Bool], ends_word: Bool) {
-  require ends.size < letters.size <= max_letters
+// A real path is still real after any move that it can make.
+proof fn one_move_on(
+  prices: Prices,
+  letters: [Letter],
+  at: Size,
+  place: Place,
+  move: Move,
+  path: Path,
+  longer: Path,
+) {
+  require at < letters.size <= max_letters, place.is_within(at), can_make(place, letters[at], move)
+  require is_real(prices, letters, at, place, path)
 
-  spec before = prices.walk(letters, ends)
-  spec after = prices.walk(letters, ends + [ends_word])
-  spec step =
-    prices.step(before.place, letters[ends.size], if ends_word { :end_word } else { :go_on })
-  claim after.place == step.place and after.cost == before.cost + step.cost
-  claim origin(prices, letters, ends + [ends_word]) == before.place
-  claim (ends + [ends_word]).count_of(true) == ends.count_of(true) + Int(ends_word)
-  claim if is_allowed(letters, ends) and letters[ends.size].allows(ends_word) {
-    is_allowed(letters, ends + [ends_word])
+  spec step = prices.step(place, letters[at], move)
+
+  require longer.choices() == path.choices() + [move.ends_word]
+  require longer.cost == path.cost + step.cost
+  require longer.word_count == path.word_count + Int(move.ends_word)
+
+  claim is_real(prices, letters, at + 1, step.place, longer)
+  claim comes_from(prices, letters, longer.choices(), step.place.will_overrun, place, move)
+
+  prove longer.choices()[..at] == path.choices()
+  pricing.allowed_move_is_last(prices, letters, path.choices(), place, move)
+}
+
+// Any division of the first letters is one move on from a shorter one.
+proof fn one_move_back(prices: Prices, letters: [Letter], at: Size, ends: [Bool], guess: Bool) {
+  require ends.size == at + 1, at < letters.size <= max_letters
+
+  spec place = origin(prices, letters, ends, guess)
+  spec move = pricing.last_move(letters, ends, guess)
+  spec before = prices.walk_given(letters, ends[..at], place.will_overrun)
+  spec after = prices.walk_given(letters, ends, guess)
+  claim before.place == place and place.is_within(at)
+  claim after.place == prices.step(place, letters[at], move).place
+  claim after.cost == before.cost + prices.step(place, letters[at], move).cost
+  claim ends == ends[..at] + [move.ends_word]
+  claim ends.count_of(true) == ends[..at].count_of(true) + Int(move.ends_word)
+  claim if is_allowed(letters, ends) {
+    is_allowed(letters, ends[..at]) and can_make(place, letters[at], move)
   }
+
+  pricing.last_move_is_allowed(prices, letters, ends, guess)
+}
+
+// If each path is made longer in the same way, they still cover a rival that's made longer so too.
+proof fn longer_paths_cover(
+  paths: [Path],
+  longer: [Path],
+  rival: Candidate,
+  longer_rival: Candidate,
+  ends_word: Bool,
+  limit: Int,
+) {
+  require covers(paths, rival, limit), longer.size == paths.size
+  require longer_rival.ends == rival.ends + [ends_word]
+  require every i, path in longer {
+    path.choices() == paths[i].choices() + [ends_word]
+      and path.cost - paths[i].cost == longer_rival.cost - rival.cost
+      and path.word_count - paths[i].word_count == longer_rival.word_count - rival.word_count
+  }
+
+  claim covers(longer, longer_rival, limit)
 }
