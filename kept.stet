@@ -17,7 +17,7 @@ pub spec fn is_marked(marked: Letter, letter: Letter, parts: [Part]) -> Bool {
 }
 
 // Goes through the letters and the parts together, so long parts that overlap take no more time.
-pub fn mark(edit letters: List<Letter>, parts: [Part]) {
+internal fn mark(edit letters: List<Letter>, parts: [Part]) {
   proved require spaces_rise(letters)
   claim letters.size == old letters.size
   claim every at, letter in old letters { is_marked(letters[at], letter, parts) }

@@ -86,7 +86,7 @@ pub spec fn Place.is_within(self, letter_count: Int) -> Bool {
 }
 
 // Reads one letter, and then either ends its word or goes on with it.
-pub fn Prices.step(self, place: Place, letter: Letter, move: Move) -> Step {
+internal fn Prices.step(self, place: Place, letter: Letter, move: Move) -> Step {
   proved require place.is_within(max_letters)
   claim never panics
   claim result.cost >= 0 and result.place.owed >= 0 and 0 <= result.place.hints <= place.hints + 1

@@ -30,7 +30,7 @@ data Path {
 type Frontier = Map<Place, List<Path>>
 
 // Returns the best divisions in order: `limit` of them, or all that there are if that's fewer.
-pub fn cheapest(prices: Prices, letters: [Letter], limit: Size) -> List<Found> {
+internal fn cheapest(prices: Prices, letters: [Letter], limit: Size) -> List<Found> {
   proved require letters.is_empty() or letters[letters.size - 1].gap is :stop
   proved require letters.size <= max_letters
   claim result.size <= limit

@@ -55,7 +55,7 @@ pub fn space_offsets(letters: [Letter], ends: [Bool], space_punctuation: Bool) -
   offsets
 }
 
-pub fn with_spaces(text: Str, offsets: [Size]) -> Text {
+internal fn with_spaces(text: Str, offsets: [Size]) -> Text {
   proved require are_rising(text, offsets), every offset in offsets { text.is_boundary(offset) }
   claim result == spaced(text, offsets, 0)
 

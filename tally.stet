@@ -9,7 +9,7 @@ pub fn Tally.new() -> Tally<K> { Tally { counts: Map(), total: 0 } }
 
 pub fn Tally.count(self, key: K) -> i128 { @counts.get(key) else 0 }
 
-pub fn Tally.add(edit self, key: K, count: Int) {
+internal fn Tally.add(edit self, key: K, count: Int) {
   proved require count > 0
   claim @total == old @total + count
   claim every other: K {

@@ -39,7 +39,7 @@ pub spec fn Trie.extends(self, earlier: Trie) -> Bool {
 }
 
 // Returns the child, after adding it if it's new.
-pub fn Trie.add_child(edit self, parent: Node, letter: Char) -> Node {
+internal fn Trie.add_child(edit self, parent: Node, letter: Char) -> Node {
   proved require @has(parent)
   claim @child(parent, letter) == result
   claim @extends(old self)
