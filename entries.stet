@@ -33,9 +33,14 @@ pub spec fn most_hints(spellings: [Spelling], key: [Char]) -> Int {
   if last.key == key { max(earlier, last.hints) } else { earlier }
 }
 
+// No real text is longer than this, but a proof's may be.
+spec fn spellings_of(text: Str) -> [Spelling] {
+  if text.size > Size.max_items() { [] } else { spellings_in(letters_of(text)) }
+}
+
 // An entry with a count of 0 is the same as no entry.
 pub spec fn words_of(entry: (Text, Int)) -> [Spelling] {
-  if entry.1 > 0 { spellings_in(letters_of(entry.0)) } else { [] }
+  if entry.1 > 0 { spellings_of(entry.0) } else { [] }
 }
 
 // An entry counts for each of its words, and entries add up.
@@ -64,7 +69,7 @@ pub spec fn sides_of(pair: (Text, Text, Int)) -> Sides? {
   claim if result is some(sides) { sides.left.size > 0 and sides.right.size > 0 }
 
   if pair.2 <= 0 { return none }
-  (left, right) = (spellings_in(letters_of(pair.0)), spellings_in(letters_of(pair.1)))
+  (left, right) = (spellings_of(pair.0), spellings_of(pair.1))
   if left.size > 0 and right.size > 0 { Sides { left, right } } else { none }
 }
 

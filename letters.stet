@@ -85,7 +85,7 @@ pub spec fn is_between_characters(text: Str, offset: Int) -> Bool {
   decreases offset
   claim if result { text.bytes.is_boundary(offset) }
 
-  if not text.bytes.is_boundary(offset) { return false }
+  if text.size > Size.max_items() or not text.bytes.is_boundary(offset) { return false }
   offset == 0 or any start in 0..offset {
     is_between_characters(text, start)
       and offset == start + unicode.first_grapheme_size(text.last_bytes(text.size - start))

@@ -232,13 +232,13 @@ fn follow(
   }
 
   prove are_different(longer)
+  admit(edit next, prices, letters, at + 1, step.place, longer, limit)
   prove every ends: List<Bool> {
     every guess: Bool {
       if ends.size == at + 1
           and comes_from(prices, letters, ends, guess, place, move)
           and covers(paths, candidate(prices, letters, ends[..at], place.will_overrun), limit) {
-        prices.walk_given(letters, ends, guess).place == step.place
-          and covers(longer, candidate(prices, letters, ends, guess), limit)
+        accounts_for(prices, letters, next, ends, guess, limit)
       }
     }
   } by {
@@ -251,11 +251,52 @@ fn follow(
       move.ends_word,
       limit,
     )
+    prove prices.walk_given(letters, ends, guess).place == step.place
+  }
+}
+
+// Adds paths of `done` letters to those at their place, and keeps the best `limit` there.
+fn admit(
+  edit next: Frontier,
+  prices: Prices,
+  letters: [Letter],
+  done: Size,
+  place: Place,
+  paths: [Path],
+  limit: Size,
+) {
+  proved require done <= max_letters and is_sound(prices, letters, done, next, limit)
+  proved require are_sound(prices, letters, done, place, paths, limit)
+  proved require if next.get(place) is some(kept) { are_apart(kept, paths) }
+  claim is_sound(prices, letters, done, next, limit)
+  claim every reached, kept in next {
+    every path in kept {
+      reached == place and paths.has(path)
+        or (old next).get(reached) is some(before) and before.has(path)
+    }
   }
 
-  edit best = next.get_or_insert(step.place, [])
-  prove are_apart(best, longer)
-  best = merged(best, longer, limit)
+  claim every ends: List<Bool> {
+    every guess: Bool {
+      if ends.size == done
+          and (accounts_for(prices, letters, old next, ends, guess, limit)
+            or prices.walk_given(letters, ends, guess).place == place
+              and covers(paths, candidate(prices, letters, ends, guess), limit)) {
+        accounts_for(prices, letters, next, ends, guess, limit)
+      }
+    }
+  } by {
+    // `merged` only speaks of rivals whose numbers fit in code, and a caller's release needs
+    // telling.
+    spec rival = candidate(prices, letters, ends, guess)
+    prove 0 <= rival.cost <= Int.max_value() and 0 <= rival.word_count <= Int.max_value()
+    spec reached = prices.walk_given(letters, ends, guess).place
+    prove reached == place or identical(next.get(reached), (old next).get(reached))
+    prove next.get(reached) is some(kept) and covers(kept, rival, limit)
+  }
+
+  edit best = next.get_or_insert(place, [])
+  best = merged(best, paths, limit)
 }
 
 // Returns the best `limit` paths of two ordered lists.

@@ -8,7 +8,7 @@ import ./letters { Letter, has_room_for_spaces, is_division }
 pub spec fn spaced(text: [u8], offsets: [Size], from: Int) -> [u8] {
   decreases text.size - from
 
-  if from < 0 or from >= text.size { return [] }
+  if from < 0 or from >= text.size or text.size > Size.max_items() { return [] }
   (if offsets.has(from) { [' ', text[from]] } else { [text[from]] })
     + spaced(text, offsets, from + 1)
 }

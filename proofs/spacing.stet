@@ -3,7 +3,7 @@
 part of spacing
 
 proof fn copies_up_to(text: [u8], offsets: [Size], from: Int, to: Int) {
-  require 0 <= from <= to <= text.size, every offset in offsets { offset >= to }
+  require 0 <= from <= to <= text.size <= Size.max_items(), every offset in offsets { offset >= to }
   decreases to - from
   claim spaced(text, offsets, from) == text[from..to] + spaced(text, offsets, to)
 
@@ -11,13 +11,13 @@ proof fn copies_up_to(text: [u8], offsets: [Size], from: Int, to: Int) {
 }
 
 proof fn passes_first_offset(text: [u8], offsets: [Size]) {
-  require offsets.size > 0, are_rising(text, offsets)
+  require text.size <= Size.max_items(), offsets.size > 0, are_rising(text, offsets)
   claim spaced(text, offsets, offsets[0]) == [' '] + spaced(text, offsets[1..], offsets[0])
 }
 
 // Nothing but spaces is added, and nothing is lost or moved.
 pub proof fn only_adds_spaces(text: [u8], offsets: [Size], from: Int) {
-  require 0 <= from <= text.size
+  require 0 <= from <= text.size <= Size.max_items()
   decreases text.size - from
   claim spaced(text, offsets, from).filter(byte => byte != ' ')
     == text[from..].filter(byte => byte != ' ')
@@ -35,6 +35,7 @@ pub proof fn choices_show(
   b_offsets: [Size],
   space_punctuation: Bool,
 ) {
+  require text.size <= Size.max_items()
   require has_room_for_spaces(text, letters), is_division(letters, a), is_division(letters, b)
   require are_spaces_of(a_offsets, letters, a, space_punctuation)
   require are_spaces_of(b_offsets, letters, b, space_punctuation)
@@ -52,7 +53,7 @@ pub proof fn choices_show(
 }
 
 proof fn offsets_show(text: [u8], a: [Size], b: [Size], from: Int) {
-  require 0 <= from <= text.size, spaced(text, a, from) == spaced(text, b, from)
+  require 0 <= from <= text.size <= Size.max_items(), spaced(text, a, from) == spaced(text, b, from)
   require every at in 0..text.size { a.has(at) == b.has(at) or text[at] != ' ' }
   decreases text.size - from
   claim every at in from..text.size { a.has(at) == b.has(at) }
