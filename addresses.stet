@@ -108,14 +108,10 @@ fn char_holding(text: Str, at: Size) -> Char {
   }
 
   (char, size) = text.bytes.decode_char(start) else never
-  proof utf8_chars_cut(text, start)
-  proof utf8_rest(text.bytes[start..])
-  prove text.bytes.is_boundary(start + size)
-  prove at < start + size
-  prove every other in at - 3..start {
-    if text.bytes.decode_char(other) is some((_, width)) { other + width <= start }
-  }
 
+  // The next character starts where this one ends, so this one reaches `at`.
+  proof utf8_chars_cut(text, start)
+  prove text.bytes.is_boundary(start + size)
   char
 }
 

@@ -33,7 +33,6 @@ internal fn mark(edit letters: List<Letter>, parts: [Part]) {
     offset = letters[at].space_at else continue
     while begun < by_start.size and by_start[begun].0 < offset {
       decreases by_start.size - begun
-      invariant begun <= by_start.size and is_furthest_end(furthest_end, by_start, begun)
       invariant begun == 0 or by_start[begun - 1].0 < offset
 
       furthest_end = max(furthest_end, by_start[begun].1)

@@ -231,7 +231,6 @@ fn follow(
     one_move_on(prices, letters, at, place, move, paths[i], path)
   }
 
-  prove are_different(longer)
   admit(edit next, prices, letters, at + 1, step.place, longer, limit)
   prove every ends: List<Bool> {
     every guess: Bool {
@@ -285,14 +284,6 @@ fn admit(
         accounts_for(prices, letters, next, ends, guess, limit)
       }
     }
-  } by {
-    // `merged` only speaks of rivals whose numbers fit in code, and a caller's release needs
-    // telling.
-    spec rival = candidate(prices, letters, ends, guess)
-    prove 0 <= rival.cost <= Int.max_value() and 0 <= rival.word_count <= Int.max_value()
-    spec reached = prices.walk_given(letters, ends, guess).place
-    prove reached == place or identical(next.get(reached), (old next).get(reached))
-    prove next.get(reached) is some(kept) and covers(kept, rival, limit)
   }
 
   edit best = next.get_or_insert(place, [])

@@ -80,8 +80,6 @@ pub proof fn allowed_move_is_last(
   spec longer = ends + [move.ends_word]
   claim last_move(letters, longer, move.will_overrun) == move
   claim guess_before(letters, longer, move.will_overrun) == place.will_overrun
-
-  prove longer[..ends.size] == ends
 }
 
 spec fn Prices.unknown(self, word: [Letter]) -> Int {
@@ -130,11 +128,6 @@ spec fn ending_past(begun: [Letter]) -> Ending {
   }
 }
 
-proof fn one_more_in_ending(word: [Letter]) {
-  require word.size > 0
-  claim ending_of(word) == ending_past(word[..word.size - 1]).after(word[word.size - 1].key)
-}
-
 // The node of the previous word, if it leads a pair.
 spec fn Prices.leader(self, previous: [Letter]) -> Node? {
   node = try @lexicon.trie.node_of(key_of(previous))
@@ -179,8 +172,6 @@ proof fn one_more_uncounted(
   require word.size > 1, will_overrun or ending_past(word[..word.size - 1]) is not :whole
   claim prices.uncounted(previous, word, will_overrun)
     == prices.carried(previous, word[..word.size - 1], will_overrun) + prices.weights.unknown_letter
-
-  one_more_in_ending(word)
 }
 
 proof fn reads_a_letter(
@@ -195,9 +186,6 @@ proof fn reads_a_letter(
   require place.will_overrun or place.ending is not :whole
   claim prices.has_read(prices.after_letter(place, word[word.size - 1].key), paid, previous, word)
 
-  prove key_of(word)[..word.size - 1] == key_of(word[..word.size - 1])
-
-  one_more_in_ending(word)
   if word.size > 1 {
     one_more_uncounted(prices, previous, word, place.will_overrun)
   }
@@ -242,7 +230,6 @@ proof fn takes_a_step(
   reads_a_letter(prices, place, paid, previous, word)
   spec reached = prices.after_letter(place, letter.key)
   spec guessed = Place { ..reached, will_overrun: move.will_overrun }
-  prove prices.has_read(guessed, paid, previous, word)
   if not move.will_overrun { prices_a_word(prices, guessed, paid, previous, word) }
 }
 
@@ -271,6 +258,8 @@ proof fn walk_keeps_up(prices: Prices, letters: [Letter], ends: [Bool], will_ove
     spec guess = guess_before(letters, ends, will_overrun)
     spec walk = prices.walk_given(letters, before, guess)
     walk_keeps_up(prices, letters, before, guess)
+
+    // A step only keeps up if its move agrees with the place's guess.
     last_move_is_allowed(prices, letters, ends, will_overrun)
     takes_a_step(
       prices,

@@ -181,6 +181,7 @@ proof fn one_move_back(prices: Prices, letters: [Letter], at: Size, ends: [Bool]
     is_allowed(letters, ends[..at]) and can_make(place, letters[at], move)
   }
 
+  // So dropping the wrong guesses never drops a division.
   pricing.last_move_is_allowed(prices, letters, ends, guess)
 }
 
