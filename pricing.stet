@@ -101,6 +101,9 @@ pub spec data Walk { place: Place, cost: Int }
 
 // Where a whole division leads, and what it costs on the way.
 pub spec fn Prices.walk(self, letters: [Letter], ends: [Bool]) -> Walk {
+  claim result.place.is_within(ends.size)
+  claim result.cost >= 0 and result.cost + result.place.owed <= ends.size * max_letter_cost
+
   @walk_given(letters, ends, false)
 }
 
