@@ -24,6 +24,8 @@ fn main() {
 1955 the cat is no where
 ```
 
+`stet release` then builds your program as usual. If it has claims of its own on code that calls the package, the release proves the package's claims again, which takes a minute or two the first time.
+
 demo/main.stet splits its arguments, or some samples. Build it with `stet build demo/main.stet -o tmp/demo`, and try `tmp/demo Top10SongsOf2027`. No word list comes with the package. The results are as good as your counts, so use thousands of words from text like yours.
 
 | Call | What it does |
@@ -138,7 +140,7 @@ How a text is read is only tested: which characters are letters, where a word ma
 - It's proved, in letters.stet, for the step that reads what stands between two letters. Pairing never changes whether a word may end there, or at what price. It changes the space there only if a `"` stands between the two.
 
 **The costs**
-- A division costs the sum of its words, each priced as under Costs, with its pair, hints and apostrophes, plus the price for splitting each time that a word ends where it could have gone on. price_list.stet has those rules as the claims use them. It's only tested that a call passes your weights and your price for splitting on to them.
+- A division costs the sum of its words, each priced as under Costs, with its pair, hints, apostrophes and contractions, plus the price for splitting each time that a word ends where it could have gone on. price_list.stet has those rules as the claims use them. It's only tested that a call passes your weights and your price for splitting on to them.
 - `Restorer.new` prices each word and pair from the right count and total, and prices no others. Repeated entries add up, and an entry counts for each of its words. It also finds the rarest word's cost, and the most hints in your spellings of each word. The logarithm that turns a count into a cost is only tested.
 - `Restorer.new` fails if a count is negative, and only then.
 
@@ -154,8 +156,8 @@ How a text is read is only tested: which characters are letters, where a word ma
 `stet add` reports those 3 calls. It also reports 2 guards, which are on counters, and the claims rule them out.
 
 ## What's only tested
-**Reading a text or an entry.** The proofs take the package's word for which characters are letters, what they fold to, where words may end, where the hints are, which apostrophes follow a single s, which quotes open and close, and which punctuation gets a space or parts a pair. That reading is tested against a plain model that shares no code with the package, and tries every division of short texts, with punctuation spaced and not, and with kept parts, addresses and prices for splitting. Those have several scripts, accents, letters that fold to several, apostrophes, soft hyphens, quotations and other punctuation, and their entries may have several words or none. Beyond ASCII, the model knows 25 letters and digits. A script also tries every Unicode character, for whether it can be part of a word, what it's looked up by, which hints it gives and whether it counts as an s. It checks that no space parts a letter from its mark, even where they're two graphemes, as in Burmese.
+**Reading a text or an entry.** The proofs take the package's word for which characters are letters, what they fold to, where words may end, where the hints are, which apostrophes follow a single s, which quotes open and close, and which punctuation gets a space or parts a pair. That reading is tested against a plain model that shares no code with the package, and tries every division of short texts, with punctuation spaced and not, and with kept parts, addresses and prices for splitting. Those have several scripts, accents, letters that fold to several, apostrophes, contractions, soft hyphens, English and German quotations and other punctuation, and their entries may have several words or none. Beyond ASCII, the model knows 25 letters and digits. A script also tries every Unicode character, for whether it can be part of a word, what it's looked up by, which hints it gives and whether it counts as an s. It checks that no space parts a letter from its mark, even where they're two graphemes, as in Burmese.
 
 **The logarithm.** That a count and its total give 100 × log2(total ÷ count), rounded, is tested against exact arithmetic. It uses floating point, so a cost that's all but halfway between two whole numbers may round to either.
 
-**The rest.** Tests also check that asking for more divisions doesn't reorder ties, that `restore` breaks a tie as `divisions` does, and that texts of a megabyte finish, even with 50,000 kept parts or nothing but addresses or quotes. Nothing is proved about time or memory.
+**The rest.** Tests also check that asking for more divisions doesn't reorder ties, that `restore` breaks a tie as `divisions` does, and that texts of a megabyte finish, even with 50,000 kept parts or nothing but addresses or quotes, or with an apostrophe in every word. Scripts release three programs that call the package: the first example above, one that uses every choice, and one with claims of its own. The last is in slow/, and is run by hand. Nothing is proved about time or memory.
