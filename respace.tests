@@ -113,14 +113,28 @@ const few_words: List<(Text, Int)> = [
   ("steam", 10),
 ]
 
-fn ranked(text: Str, limit: Size) -> List<Text> {
-  Restorer.new(few_words).divisions(text, limit).map(division => "{division.cost} {division.text}")
+// Shows each division as its cost, its text and the offsets of its spaces.
+fn ranked(
+  words: [(Text, Int)],
+  text: Str,
+  limit: Size = 5,
+  space_punctuation: Bool = true,
+  split_price: u16 = 0,
+  keep: [(Int, Int)] = [],
+  keep_addresses: Bool = false,
+) -> List<Text> {
+  restorer = Restorer.new(words)
+  found = restorer.divisions(text, limit, space_punctuation, split_price, keep, keep_addresses)
+  found.map(division => "{division.cost} {division.text} {division.inserted_at}")
 }
 
 test "a plural possessive keeps its s, and is parted from the next word" {
-  expect ranked("thegirls'team", 3)
-    == ["1070 the girls' team", "1170 the girl s'team", "2084 the girl s' team"]
-  expect keeping("thegirls'team", [(3, 13)])[0] == "4014 the girls'team"
+  expect ranked(few_words, "thegirls'team", 3) == [
+    "1070 the girls' team [3, 9]",
+    "1170 the girl s'team [3, 7]",
+    "2084 the girl s' team [3, 7, 9]",
+  ]
+  expect ranked(few_words, "thegirls'team", keep: [(3, 13)])[0] == "4014 the girls'team [3]"
   restorer = Restorer.new(few_words)
   expect restorer.divisions("thegirls'team")[0].inserted_at == [3, 9]
   expect restorer.divisions("THEGIRLS’TEAM")[0]
@@ -128,8 +142,10 @@ test "a plural possessive keeps its s, and is parted from the next word" {
 }
 
 test "a singular possessive keeps its s, even after ss" {
-  expect ranked("theboss'steam", 2) == ["1478 the boss's team", "2128 the boss' steam"]
-  expect ranked("thegirl'steam", 2) == ["1070 the girl's team", "1970 the girl' steam"]
+  expect ranked(few_words, "theboss'steam", 2)
+    == ["1478 the boss's team [3, 9]", "2128 the boss' steam [3, 8]"]
+  expect ranked(few_words, "thegirl'steam", 2)
+    == ["1070 the girl's team [3, 9]", "1970 the girl' steam [3, 8]"]
 }
 
 test "punctuation gets the space that prose would give it" {
@@ -160,10 +176,9 @@ test "one restorer leaves an address's punctuation alone on request, and spaces 
 }
 
 test "the alternatives and the best text alone leave punctuation alone too" {
+  expect ranked(few_words, "newfile?id=3", 2, space_punctuation: false)
+    == ["3242 new file?id=3 [3]", "4006 new file?i d=3 [3, 9]"]
   restorer = Restorer.new(few_words)
-  found = restorer.divisions("newfile?id=3", 2, space_punctuation: false)
-  expect found.map(division => "{division.cost} {division.text}")
-    == ["3242 new file?id=3", "4006 new file?i d=3"]
   expect restorer.restore("newfile?id=3", space_punctuation: false) == "new file?id=3"
 }
 
@@ -298,31 +313,28 @@ test "the highest price for splitting adds to the highest weights" {
   expect found.map(division => division.cost) == [3 * 65_535, 6 * 65_535]
 }
 
-fn keeping(text: Str, keep: [(Int, Int)]) -> List<Text> {
-  found = Restorer.new(few_words).divisions(text, keep: keep)
-  found.map(division => "{division.cost} {division.text}")
-}
-
 test "a kept part gets no space, and a word may end at its edges or go on" {
   restorer = Restorer.new(few_words)
   expect restorer.divisions("thenewfileteam", keep: [(3, 10)])[0]
     == Division { text: "the newfile team", cost: 3778, word_count: 3, inserted_at: [3, 10] }
-  expect keeping("thenewfileteam", [(3, 10)]).first_items(3)
-    == ["3778 the newfile team", "4714 the newfileteam", "4728 thenewfile team"]
+  expect ranked(few_words, "thenewfileteam", keep: [(3, 10)]).first_items(3)
+    == ["3778 the newfile team [3, 10]", "4714 the newfileteam [3]", "4728 thenewfile team [10]"]
   expect restorer.restore("thenewfileteam", keep: [(3, 10)]) == "the newfile team"
 }
 
 test "kept parts may come in any order, touch, overlap, repeat or lie inside each other" {
-  expect keeping("newfile", [(3, 7), (0, 3)]) == ["664 new file", "3214 newfile"]
-  expect keeping("newfile", [(0, 4), (3, 7)]) == ["3214 newfile"]
-  expect keeping("newfile", [(1, 2), (0, 7), (1, 2)]) == ["3214 newfile"]
+  expect ranked(few_words, "newfile", keep: [(3, 7), (0, 3)])
+    == ["664 new file [3]", "3214 newfile []"]
+  expect ranked(few_words, "newfile", keep: [(0, 4), (3, 7)]) == ["3214 newfile []"]
+  expect ranked(few_words, "newfile", keep: [(1, 2), (0, 7), (1, 2)]) == ["3214 newfile []"]
 }
 
 test "a kept part may reach past the text, or keep nothing" {
   (least, most) = (Int.min_value(), Int.max_value())
-  expect keeping("newfile", [each((0, 99), (-5, 7), (least, most))]) == ["3214 newfile"]
+  expect ranked(few_words, "newfile", keep: [each((0, 99), (-5, 7), (least, most))])
+    == ["3214 newfile []"]
   for part in [(5, 1), (3, 3), (7, 99), (most, least), (least, 1)] {
-    expect keeping("newfile", [part]) == ranked("newfile", 5)
+    expect ranked(few_words, "newfile", keep: [part]) == ranked(few_words, "newfile", 5)
   }
 }
 
@@ -335,8 +347,9 @@ test "a kept part gets no space after an apostrophe or punctuation, which still 
 }
 
 test "a word may end at an apostrophe if its space would be at the edge of a kept part" {
-  expect keeping("girls'team", [(0, 6)])[0] == "970 girls' team"
-  expect keeping("girls'team", [(5, 10)]).all(shown => shown.ends_with("'team"))
+  expect ranked(few_words, "girls'team", keep: [(0, 6)])[0] == "970 girls' team [6]"
+  found = Restorer.new(few_words).divisions("girls'team", keep: [(5, 10)])
+  expect found.all(division => division.text.ends_with("'team"))
 }
 
 test "any kept part of any text comes back unbroken" (text: Text, start: u8, size: u8) {
@@ -405,7 +418,7 @@ test "README.md's example of all three choices is true" {
     == "isHere: the cat is Theo, cat@nowhere.org"
 }
 
-const quoted_words: List<(Text, Int)> = [
+const prose_words: List<(Text, Int)> = [
   ("the", 500),
   ("new", 200),
   ("said", 100),
@@ -418,14 +431,8 @@ const quoted_words: List<(Text, Int)> = [
   ("yes", 10),
 ]
 
-// The text, the cost and the offsets of the first division.
-fn first_division(text: Str) -> (Text, Int, List<Size>) {
-  best = Restorer.new(quoted_words).divisions(text)[0]
-  (best.text, best.cost, best.inserted_at)
-}
-
 test "straight double quotes get their spaces in the best text and the alternatives" {
-  restorer = Restorer.new(quoted_words)
+  restorer = Restorer.new(prose_words)
   found = restorer.divisions(`Hesaid"no"andleft.`)
   expect found[0] == Division {
     text: `He said "no" and left.`,
@@ -439,7 +446,7 @@ test "straight double quotes get their spaces in the best text and the alternati
 }
 
 test "quotes get no spaces if punctuation gets none, and pay no price for splitting" {
-  restorer = Restorer.new(quoted_words)
+  restorer = Restorer.new(prose_words)
   expect restorer.divisions(`Hesaid"no"andleft.`, space_punctuation: false)[0]
     == Division { text: `He said"no"and left.`, cost: 2097, word_count: 5, inserted_at: [2, 13] }
   priced = restorer.divisions(`Hesaid"no"andleft.`, split_price: 500)[0]
@@ -447,44 +454,45 @@ test "quotes get no spaces if punctuation gets none, and pay no price for splitt
 }
 
 test "quotes are closing and opening marks among the others" {
-  expect first_division(`hesaid:"yes","no"(and"help")`)
-    == (`he said: "yes", "no" (and "help")`, 2837, [2, 7, 13, 17, 21])
-  expect first_division(`"yes""no"`) == (`"yes" "no"`, 1162, [5])
+  expect ranked(prose_words, `hesaid:"yes","no"(and"help")`)[0]
+    == `2837 he said: "yes", "no" (and "help") [2, 7, 13, 17, 21]`
+  expect ranked(prose_words, `"yes""no"`)[0] == `1162 "yes" "no" [5]`
 }
 
 test "a quote makes one mark with all that stands between it and its quotation's words" {
-  expect first_division(`the":help"file`) == (`the ":help" file`, 1146, [3, 10])
-  expect first_division(`hesaid"#newfile*"andleft`)
-    == (`he said "#new file*" and left`, 2314, [2, 6, 11, 17, 20])
-  expect first_division(`hesaid"no."Heleft`) == (`he said "no." He left`, 2080, [2, 6, 11, 13])
-  expect first_division(`said"- no ("and`).0 == `said "- no (" and`
+  expect ranked(prose_words, `the":help"file`)[0] == `1146 the ":help" file [3, 10]`
+  expect ranked(prose_words, `hesaid"#newfile*"andleft`)[0]
+    == `2314 he said "#new file*" and left [2, 6, 11, 17, 20]`
+  expect ranked(prose_words, `hesaid"no."Heleft`)[0] == `2080 he said "no." He left [2, 6, 11, 13]`
+  expect Restorer.new(prose_words).divisions(`said"- no ("and`)[0].text == `said "- no (" and`
 }
 
 test "an odd number of quotes leaves just that line's quotes unspaced" {
-  expect first_division("the5\"fileand\"no\"\nhesaid\"yes\"and")
-    == ("the 5\"file and\"no\"\nhe said \"yes\" and", 4333, [3, 9, 19, 23, 28])
+  expect ranked(prose_words, "the5\"fileand\"no\"\nhesaid\"yes\"and")[0]
+    == "4333 the 5\"file and\"no\"\nhe said \"yes\" and [3, 9, 19, 23, 28]"
 }
 
 test "a quotation with no word takes its turn, and gets no spaces" {
-  expect first_division(`the"-"and"new"file`) == (`the"-"and "new" file`, 1195, [9, 14])
-  expect first_division(`"yes""""no"`).0 == `"yes""""no"`
+  expect ranked(prose_words, `the"-"and"new"file`)[0] == `1195 the"-"and "new" file [9, 14]`
+  expect Restorer.new(prose_words).divisions(`"yes""""no"`)[0].text == `"yes""""no"`
 }
 
 test "quotes get no space if they face the wrong way, or are by other marks, digits or a space" {
   (text, cost) = each((`no" and "yes`, 1543), (`"yes"/"no"`, 1162), (`"1","2"`, 2262))
-  expect first_division(text) == (text, cost, [])
-  expect first_division(`he said "no" andleft`) == (`he said "no" and left`, 2097, [16])
+  expect ranked(prose_words, text)[0] == "{cost} {text} []"
+  expect ranked(prose_words, `he said "no" andleft`)[0] == `2097 he said "no" and left [16]`
 }
 
 test "a quote that shares a visible character takes its turn, and no space goes inside that" {
-  expect first_division("said\"\u{301}no\"and").0 == "said \"\u{301}no\" and"
-  expect first_division("said\"no\"\u{301}and").0 == "said \"no\"\u{301}and"
-  expect first_division("said\u{600}\"no\u{600}\"and").0 == "said\u{600}\"no\u{600}\" and"
-  expect first_division("\u{d4e}\"no\"and").0.ends_with("\" and")
+  restorer = Restorer.new(prose_words)
+  expect restorer.divisions("said\"\u{301}no\"and")[0].text == "said \"\u{301}no\" and"
+  expect restorer.divisions("said\"no\"\u{301}and")[0].text == "said \"no\"\u{301}and"
+  expect restorer.divisions("said\u{600}\"no\u{600}\"and")[0].text == "said\u{600}\"no\u{600}\" and"
+  expect restorer.divisions("\u{d4e}\"no\"and")[0].text.ends_with("\" and")
 }
 
 test "a kept part or an address gets no space at a quote, which still takes its turn" {
-  restorer = Restorer.new(quoted_words)
+  restorer = Restorer.new(prose_words)
   expect restorer.restore(`hesaid"no"and`, keep: [(2, 9)]) == `he said"no" and`
   expect restorer.restore(`hesaid"no"and`, keep: [(6, 10)]) == `he said "no" and`
   expect restorer.restore(`the"www.no"and the"no"file`, keep_addresses: true)
@@ -492,8 +500,9 @@ test "a kept part or an address gets no space at a quote, which still takes its 
 }
 
 test "the pairing can be fooled by inch marks, or a quotation over two lines" {
-  expect first_division(`the5"fileand3"file`).0 == `the 5 "file and 3" file`
-  expect first_division("said\"no\nand\"he").0 == "said\"no\nand\"he"
+  expect Restorer.new(prose_words).divisions(`the5"fileand3"file`)[0].text
+    == `the 5 "file and 3" file`
+  expect Restorer.new(prose_words).divisions("said\"no\nand\"he")[0].text == "said\"no\nand\"he"
 }
 
 // An = is a symbol that gets no space, as every quote was before quotes were paired.
@@ -510,41 +519,35 @@ test "quotes change no word, cost or rank, and only add spaces" (pieces: [Text; 
 }
 
 test "the space after www. is only left out where a word starts straight after it" {
-  expect first_division(`Awww."No"`) == (`Awww. "No"`, 2662, [5])
-  expect first_division("Awww.No") == ("Awww.No", 2662, [])
+  expect ranked(prose_words, `Awww."No"`)[0] == `2662 Awww. "No" [5]`
+  expect ranked(prose_words, "Awww.No")[0] == "2662 Awww.No []"
 }
 
 test "German quotes get their spaces outside the quotation" {
-  expect first_division("hesaid„no“andleft") == ("he said „no“ and left", 2097, [2, 6, 14, 17])
-  expect Restorer.new(quoted_words).divisions("hesaid„no“andleft", space_punctuation: false)[0]
+  expect ranked(prose_words, "hesaid„no“andleft")[0] == "2097 he said „no“ and left [2, 6, 14, 17]"
+  expect Restorer.new(prose_words).divisions("hesaid„no“andleft", space_punctuation: false)[0]
     == Division { text: "he said„no“and left", cost: 2097, word_count: 5, inserted_at: [2, 17] }
 }
 
 test "a “ opens again once its line has closed the „, or on the next line" {
-  expect first_division("„no“,and“yes”") == ("„no“, and “yes”", 1543, [9, 12])
-  expect first_division("hesaid„no”and“yes”left")
-    == ("he said „no” and “yes” left", 2778, [2, 6, 14, 17, 26])
-  expect first_division("„no\nsaid“yes”") == ("„no\nsaid “yes”", 1511, [10])
+  expect ranked(prose_words, "„no“,and“yes”")[0] == "1543 „no“, and “yes” [9, 12]"
+  expect ranked(prose_words, "hesaid„no”and“yes”left")[0]
+    == "2778 he said „no” and “yes” left [2, 6, 14, 17, 26]"
+  expect ranked(prose_words, "„no\nsaid“yes”")[0] == "1511 „no\nsaid “yes” [10]"
 }
 
 test "Arabic and Hindi punctuation gets its space, except between digits, and guillemets get none" {
-  expect first_division("yes،no؟yes।no") == ("yes، no؟ yes। no", 2324, [5, 9, 15])
-  expect first_division("yes؛no॥yes").0 == "yes؛ no॥ yes"
-  expect first_division("1،2") == ("1،2", 2262, [])
-  expect first_division("hesaid«no»and") == ("he said«no»and", 1575, [2])
+  expect ranked(prose_words, "yes،no؟yes।no")[0] == "2324 yes، no؟ yes। no [5, 9, 15]"
+  expect Restorer.new(prose_words).divisions("yes؛no॥yes")[0].text == "yes؛ no॥ yes"
+  expect ranked(prose_words, "1،2")[0] == "2262 1،2 []"
+  expect ranked(prose_words, "hesaid«no»and")[0] == "1575 he said«no»and [2]"
 }
 
 test "a „ counts even if it's kept or has an accent, and so does the quote that closes it" {
-  restorer = Restorer.new(quoted_words)
+  restorer = Restorer.new(prose_words)
   expect restorer.restore("said„no“and", keep: [(0, 9)]) == "said„no“ and"
   expect restorer.restore("said„\u{301}no“and") == "said„\u{301}no“ and"
   expect restorer.restore("„no“\u{301}and“yes”") == "„no“\u{301}and “yes”"
-}
-
-// The text, the cost and the offsets of each division, with addresses kept.
-fn with_addresses_kept(text: Str) -> List<(Text, Int, List<Size>)> {
-  found = Restorer.new(quoted_words).divisions(text, keep_addresses: true)
-  found.map(division => (division.text, division.cost, division.inserted_at))
 }
 
 test "a mail address is kept whole if it has an accent, another script or an apostrophe" {
@@ -555,26 +558,24 @@ test "a mail address is kept whole if it has an accent, another script or an apo
     ("newfile@почта.рф", 7243),
     ("newfile'no@new.com", 6011),
   )
-  expect with_addresses_kept(text) == [(text, cost, [])]
+  expect ranked(prose_words, text, keep_addresses: true) == ["{cost} {text} []"]
 }
 
 test "ftp:// begins a web address" {
-  expect with_addresses_kept("hesaidFTP://newfile.com")[0]
-    == ("he said FTP://newfile.com", 7606, [2, 6])
+  expect ranked(prose_words, "hesaidFTP://newfile.com", keep_addresses: true)[0]
+    == "7606 he said FTP://newfile.com [2, 6]"
 }
 
 test "a bare domain is no address, and letters with no case end one" {
-  expect with_addresses_kept("newfile@müller")[0] == ("new file@müller", 3579, [3])
-  expect with_addresses_kept("newfile.com/thehelp")[0] == ("new file.com/the help", 3226, [3, 15])
-  expect with_addresses_kept("文件newfile@new.de文件thefile")[0]
-    == ("文件newfile@new.de文件 the file", 6926, [26, 29])
+  expect ranked(prose_words, "newfile@müller", keep_addresses: true)[0]
+    == "3579 new file@müller [3]"
+  expect ranked(prose_words, "newfile.com/thehelp", keep_addresses: true)[0]
+    == "3226 new file.com/the help [3, 15]"
+  expect ranked(prose_words, "文件newfile@new.de文件thefile", keep_addresses: true)[0]
+    == "6926 文件newfile@new.de文件 the file [26, 29]"
 }
 
-const contraction_words: List<(Text, Int)> = quoted_words + [("a", 25)]
-
-fn best_two(text: Str, words: [(Text, Int)] = contraction_words) -> List<Text> {
-  Restorer.new(words).divisions(text, 2).map(division => "{division.cost} {division.text}")
-}
+const contraction_words: List<(Text, Int)> = prose_words + [("a", 25)]
 
 test "the word after a contraction is parted from it" {
   restorer = Restorer.new(contraction_words)
@@ -582,17 +583,17 @@ test "the word after a contraction is parted from it" {
     == Division { text: "he's a new file", cost: 1973, word_count: 4, inserted_at: [4, 5, 8] }
   expect restorer.divisions("HE’SANEWFILE")[0]
     == Division { text: "HE’S A NEW FILE", cost: 1973, word_count: 4, inserted_at: [6, 7, 10] }
-  expect best_two("he'sanewfile")[1] == "2888 he'sa new file"
-  expect best_two("he'sa") == ["1269 he's a", "2184 he'sa"]
+  expect ranked(contraction_words, "he'sanewfile", 2)[1] == "2888 he'sa new file [5, 8]"
+  expect ranked(contraction_words, "he'sa", 2) == ["1269 he's a [4]", "2184 he'sa []"]
 }
 
 test "a word that goes on past a contraction still takes its own count" {
-  expect best_two("he'sa", contraction_words + [("he'sa", 5)])[0] == "785 he'sa"
+  expect ranked(contraction_words + [("he'sa", 5)], "he'sa", 2)[0] == "785 he'sa []"
 }
 
 test "a whole contraction, or any other ending, keeps the price for an apostrophe" {
-  expect best_two("he'llhelp")[0] == "1651 he'll help"
-  expect best_two("O'Sullivanleft")[0] == "4459 O'Sullivan left"
+  expect ranked(contraction_words, "he'llhelp", 2)[0] == "1651 he'll help [5]"
+  expect ranked(contraction_words, "O'Sullivanleft", 2)[0] == "4459 O'Sullivan left [10]"
   text = each("he'ear", "he'd've")
-  expect best_two(text)[0] == "1417 {text}"
+  expect ranked(contraction_words, text, 2)[0] == "1417 {text} []"
 }
