@@ -117,6 +117,12 @@ test "a pair can change the best division" {
   expect restorer.restore("itisnowhere") == "it is now here"
 }
 
+test "a pair applies across any whitespace, but not across a zero-width space" {
+  restorer = Restorer.new(prose_words, [("new", "file", 100)])
+  (text, cost) = each(("new\u{2028}file", 349), ("new\u{200b}file", 698))
+  expect restorer.divisions(text)[0] == Division { text, cost, word_count: 2, inserted_at: [] }
+}
+
 test "a pair counts for nothing if either entry has no word, even as a spelling" {
   pair: (Text, Text, Int) = each(("iPhone", "?!", 1), ("?!", "iPhone", 1))
   expect Restorer.new([("iphone", 1)], [pair]).divisions("iPhone")[0].cost == 800
@@ -215,6 +221,18 @@ test "a numeral that's written as a letter is part of its word" {
   expect Restorer.new([("二〇二〇", 1), ("年", 1)]).restore("二〇二〇年") == "二〇二〇 年"
 }
 
+test "a raised digit or a word joiner ends a word, and gets no space" {
+  text = each("new²file", "new\u{2060}file")
+  expect Restorer.new(prose_words).divisions(text)[0]
+    == Division { text, cost: 698, word_count: 2, inserted_at: [] }
+}
+
+test "words that meet in an Indic conjunct can't be parted" {
+  restorer = Restorer.new([("బ్యాంక్", 1), ("ఆఫ్", 1), ("బరోడా", 1)])
+  expect restorer.divisions("బ్యాంక్ఆఫ్బరోడా")[0]
+    == Division { text: "బ్యాంక్ ఆఫ్బరోడా", cost: 3216, word_count: 2, inserted_at: [21] }
+}
+
 test "full-width letters, presentation forms and İ don't match their plain forms" {
   (form, plain) = each(("ｃａｔ", "cat"), ("\u{fefb}", "لا"), ("İzmir", "izmir"))
   restorer = Restorer.new([(plain, 1)])
@@ -272,6 +290,19 @@ test "a whole contraction, or any other ending, keeps the price for an apostroph
   expect ranked(contraction_words, text, 2)[0] == "1417 {text} []"
 }
 
+test "a later apostrophe doesn't bring back the price that a word lost past a contraction" {
+  expect ranked(contraction_words, "he'sa'b", 2) == ["1619 he's a'b [4]", "2534 he'sa'b []"]
+}
+
+test "French elision is split if both parts are counted" {
+  expect ranked(prose_words + [("l", 50), ("homme", 5)], "l'homme", 2)
+    == ["2043 l' homme [2]", "2205 l'homme []"]
+}
+
+test "U+02BC is a letter, and not an apostrophe" {
+  expect ranked(prose_words, "he\u{2bc}s", 2) == ["1845 he \u{2bc}s [2]", "2181 he\u{2bc}s []"]
+}
+
 // ---- Punctuation ----
 
 test "punctuation gets the space that prose would give it" {
@@ -289,6 +320,11 @@ test "Arabic and Hindi punctuation gets its space, except between digits, and gu
   expect Restorer.new(prose_words).divisions("yes؛no॥yes")[0].text == "yes؛ no॥ yes"
   expect ranked(prose_words, "1،2")[0] == "2262 1،2 []"
   expect ranked(prose_words, "hesaid«no»and")[0] == "1575 he said«no»and [2]"
+}
+
+test "in a script with no capitals, a comma gets its space but a full stop doesn't" {
+  expect ranked(prose_words, "כן.לא")[0] == "2962 כן.לא []"
+  expect ranked(prose_words, "כן,לא")[0] == "2962 כן, לא [5]"
 }
 
 test "the dot after www gets no space, whatever its case" {
@@ -411,6 +447,15 @@ test "the pairing can be fooled by inch marks, or a quotation over two lines" {
   expect Restorer.new(prose_words).divisions("said\"no\nand\"he")[0].text == "said\"no\nand\"he"
 }
 
+test "a quotation inside another is spaced inside out" {
+  expect Restorer.new(prose_words).divisions(`said"the"no"file"and`)[0] == Division {
+    text: `said "the" no "file" and`,
+    cost: 1776,
+    word_count: 5,
+    inserted_at: [4, 9, 11, 17],
+  }
+}
+
 // An = ends a word just as a quote does, but never gets a space.
 test "quotes change no word, cost or rank, and only add spaces" (pieces: [Text; 5]) {
   restorer = Restorer.new(english)
@@ -476,6 +521,21 @@ test "the highest price for splitting adds to the highest weights" {
   weights = Weights { unknown_word: most, unknown_letter: most, weak_hint: most, strong_hint: most }
   found = Restorer.new([], weights: weights).divisions(each("12", "a'b"), split_price: most)
   expect found.map(division => division.cost) == [3 * 65_535, 6 * 65_535]
+}
+
+test "a price of 1500 still splits an uncounted word at a hint" {
+  expect ranked(prose_words, "the 2nd file", 2, split_price: 1500)
+    == ["4677 the 2 nd file [5]", "6396 the 2nd file []"]
+  expect ranked(prose_words, "the 1990s", 2, split_price: 1500)
+    == ["4928 the 1990 s [8]", "6647 the 1990s []"]
+}
+
+test "no price for splitting stops the rule for punctuation from spoiling right text" {
+  text = `the "file".txt`
+  expect ranked(prose_words, text, split_price: each(1500, 65_535))[0]
+    == `2396 the "file". txt [11]`
+  expect ranked(prose_words, text, space_punctuation: false, split_price: 1500)[0]
+    == "2396 {text} []"
 }
 
 // ---- Kept parts ----
