@@ -2,7 +2,9 @@
 
 import random
 import respace { Division, Restorer, Weights }
-import ./drawing { Alphabet, random_choices, random_count, random_counts, random_text }
+import ./drawing {
+  Alphabet, random_choices, random_count, random_counts, random_limit, random_text,
+}
 import ./finding
 import ./model { Choices, Counts, Model, offsets_of }
 import ./quoting
@@ -37,8 +39,8 @@ test "the divisions are the best of all that there are" (seed: u64) {
   for alphabet in Alphabet.all {
     counts = random_counts(edit rng, alphabet)
     for size in 0..=8 {
-      text = random_text(edit rng, alphabet, size)
-      expect_agreement(counts, text, [1, 2, 5, 200][rng.below(4)])
+      text = random_text(edit rng, alphabet.pieces, size)
+      expect_agreement(counts, text, random_limit(edit rng))
     }
   }
 }
@@ -48,9 +50,9 @@ test "the divisions are the best of all that the caller's choices leave" (seed: 
   for alphabet in Alphabet.all {
     counts = random_counts(edit rng, alphabet)
     for size in 0..=6 {
-      text = random_text(edit rng, alphabet, size)
+      text = random_text(edit rng, alphabet.pieces, size)
       choices = random_choices(edit rng, text)
-      expect_agreement(counts, text, [1, 2, 5, 200][rng.below(4)], choices)
+      expect_agreement(counts, text, random_limit(edit rng), choices)
     }
   }
 }
@@ -59,7 +61,7 @@ test "asking for more divisions doesn't change the first ones, even in a tie" (s
   var rng = random.new(seed)
   for alphabet in Alphabet.all {
     restorer = restorer_of(random_counts(edit rng, alphabet))
-    text = random_text(edit rng, alphabet, 20)
+    text = random_text(edit rng, alphabet.pieces, 20)
     many = restorer.divisions(text, 12)
     expect restorer.restore(text) == many[0].text
     expect restorer.divisions(text, 3) == many.first_items(3)
@@ -70,7 +72,7 @@ test "punctuation gets its spaces or not, in the same divisions in the same orde
   var rng = random.new(seed)
   for alphabet in [Alphabet.addresses, :phrases, :quotations, :foreign] {
     counts = random_counts(edit rng, alphabet)
-    text = random_text(edit rng, alphabet, 20)
+    text = random_text(edit rng, alphabet.pieces, 20)
 
     // The rule's spaces are those that the text gets even if no run of letters is divided.
     characters = Reading.new(quoting.as_brackets(text))
@@ -106,25 +108,22 @@ test "whatever follows an apostrophe, the word has its price" {
 // A word that began long ago may still lose what it saved at its first apostrophe.
 test "words with several apostrophes have their prices, whichever of them overruns" (seed: u64) {
   var rng = random.new(seed)
-  pieces = "'a|'a|'b|'s|'sa|'ll|'reb|a|B".split('|').list()
+  pieces = "'a|'a|'b|'s|'sa|'ll|'reb|a|B"
   words: List<Text> = ["a", "b", "aa", "ab", "a's", "a'sa", "b'sa'a", "sa"]
   counts = Counts {
     ..random_counts(edit rng, :contractions),
     words: words.map(word => (word, random_count(edit rng))),
   }
 
-  text = "a" + List.filled_by(4, _ => pieces[rng.below(pieces.size)]).join("")
+  text = "a" + random_text(edit rng, pieces, 4)
   choices = random_choices(edit rng, text)
-  expect_agreement(counts, text, [1, 2, 5, 200][rng.below(4)], choices)
+  expect_agreement(counts, text, random_limit(edit rng), choices)
 }
 
 test "the addresses that are found are kept as if they had been listed" (seed: u64) {
   var rng = random.new(seed)
-  pieces =
-    "ab|B|1|é|@|@|.|.|.A|-|_|%|+|,|'|:|/|w|wW.|www.|http|hTTp://|Https://|fTp://| |\n|\u{a0}".split(
-      '|'
-    ).list()
-  text = List.filled_by(16, _ => pieces[rng.below(pieces.size)]).join("")
+  pieces = "ab|B|1|é|@|@|.|.|.A|-|_|%|+|,|'|:|/|w|wW.|www.|http|hTTp://|Https://|fTp://| |\n|\u{a0}"
+  text = random_text(edit rng, pieces, 16)
 
   // With these weights, the best division has every space that it may have.
   weights = Weights { unknown_word: 0, unknown_letter: 1000, weak_hint: 0, strong_hint: 0 }
@@ -191,9 +190,9 @@ test "any marks on each side of a quotation's quotes get the spaces that the rul
 test "lines with many quotations get the spaces that the rule gives them" (seed: u64) {
   var rng = random.new(seed)
   restorer = Restorer.new([])
-  pieces = "||a|a|é|a b|-a.|(a,b)|- a ?|-|,|(|,(|\u{a0}|\r|\n".split('|').list()
+  pieces = "||a|a|é|a b|-a.|(a,b)|- a ?|-|,|(|,(|\u{a0}|\r|\n"
   for size in 0..20 {
-    text = List.filled_by(size, _ => pieces[rng.below(pieces.size)]).join("\"")
+    text = random_text(edit rng, pieces, size, separator: "\"")
     expect_same_punctuation(restorer, text)
   }
 }
@@ -201,9 +200,9 @@ test "lines with many quotations get the spaces that the rule gives them" (seed:
 test "a “ opens or closes by the quotes before it on its line, wherever they stand" (seed: u64) {
   var rng = random.new(seed)
   restorer = Restorer.new([])
-  pieces = "a|a|a|é|„|„|“|“|“|”|\"|,|(|-|।| |\r|\u{2028}|\n".split('|').list()
+  pieces = "a|a|a|é|„|„|“|“|“|”|\"|,|(|-|।| |\r|\u{2028}|\n"
   for size in 0..30 {
-    text = List.filled_by(size, _ => pieces[rng.below(pieces.size)]).join("")
+    text = random_text(edit rng, pieces, size)
     expect_same_punctuation(restorer, text)
   }
 }

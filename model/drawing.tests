@@ -21,15 +21,16 @@ pub table Alphabet | pieces: Str {
   foreign          | "a|a|b|A|1|„|„a|“|b“|”|\"|،|؟|।|«|(| |\n"
 }
 
-pub fn random_text(edit rng: random.Rng, alphabet: Alphabet, size: Int) -> Text {
-  pieces = alphabet.pieces.split('|').list()
-  List.filled_by(size, _ => pieces[rng.below(pieces.size)]).join("")
+// Draws `count` of the pieces, which have a | between them.
+pub fn random_text(edit rng: random.Rng, pieces: Text, count: Int, separator: Text = "") -> Text {
+  listed = pieces.split('|').list()
+  List.filled_by(count, _ => listed[rng.below(listed.size)]).join(separator)
 }
 
 // An entry may have several words, or none.
 fn random_entry(edit rng: random.Rng, alphabet: Alphabet) -> Text {
   size = [0, 1, 1, 1, 2, 2, 2, 3, 3, 5][rng.below(10)]
-  random_text(edit rng, alphabet, size)
+  random_text(edit rng, alphabet.pieces, size)
 }
 
 // The numbers are round, so that costs tie.
@@ -61,6 +62,8 @@ pub fn random_counts(edit rng: random.Rng, alphabet: Alphabet) -> Counts {
     },
   }
 }
+
+pub fn random_limit(edit rng: random.Rng) -> Size { [1, 2, 5, 200][rng.below(4)] }
 
 // A part may reach past either end of the text, or end before it starts.
 fn random_part(edit rng: random.Rng, text: Str) -> (Int, Int) {
