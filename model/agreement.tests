@@ -8,7 +8,7 @@ import ./drawing {
 import ./finding
 import ./model { Choices, Counts, Model, offsets_of }
 import ./quoting
-import ./reading { Reading }
+import ./reading { Reading, whitespace }
 
 fn restorer_of(counts: Counts) -> Restorer {
   Restorer.new(counts.words, counts.pairs, counts.weights)
@@ -83,6 +83,11 @@ test "punctuation gets its spaces or not, in the same divisions in the same orde
     expect off.map(division => division.inserted_at)
       == on.map(division => division.inserted_at.filter(offset => not by_rule.has(offset)))
   }
+}
+
+test "a pair applies across any whitespace" {
+  counts = Counts { words: [("a", 1), ("b", 1)], pairs: [("a", "b", 1)] }
+  for space in whitespace { expect_agreement(counts, "a{space}b") }
 }
 
 test "whatever comes before an apostrophe, ending a word there has its price" {

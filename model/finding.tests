@@ -1,5 +1,7 @@
 // How the model finds addresses, going by README.md. It tries every stretch of the text.
 
+import ./reading { whitespace }
+
 // These have the only capitals, small letters and accents beyond ASCII that the model's mail has.
 const letters_and_digits =
   "abcdefghijklmnopqrstuvwxyzABCDEFGHIJKLMNOPQRSTUVWXYZ0123456789" + "éÉΣǅяაẞ𐐨"
@@ -7,9 +9,6 @@ const letters_and_digits =
 const accents = "\u{300}\u{301}\u{36f}"
 const name_chars = letters_and_digits + accents + "._%+-'"
 const domain_chars = letters_and_digits + accents + ".-"
-
-// The only whitespace that the model's texts have.
-pub const whitespace = [" ", "\t", "\r", "\n", "\u{a0}", "\u{2028}"]
 
 fn is_web_address(stretch: Str, after: Str) -> Bool {
   ["http://", "https://", "ftp://", "www."].any(prefix => stretch.lower_ascii().starts_with(prefix))

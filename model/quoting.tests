@@ -1,8 +1,7 @@
 // How the model reads the quotes that may either open or close, going by README.md. It writes marks
 // over them that only face one way, and leaves the rest to the rule for other punctuation.
 
-import ./finding { whitespace }
-import ./reading { Reading }
+import ./reading { Reading, whitespace }
 
 // Returns the text with a ( for each byte of a quotation's opening mark, and a ) for each byte of
 // its closing mark, so that no offset moves. A “ that closes becomes a ”.

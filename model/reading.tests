@@ -33,6 +33,9 @@ const known_characters: List<(Text, Text, Kind)> = [
   ("٣", "٣", :digit),
 ]
 
+// The only whitespace that the model's texts have.
+pub const whitespace = [" ", "\t", "\r", "\n", "\u{a0}", "\u{2028}"]
+
 // One visible letter or digit, and whatever stands between it and the next one.
 pub data Character { shape: Text, key: Text, kind: Kind, after: Text = "" }
 
@@ -53,8 +56,9 @@ fn first_character(text: Str) -> Character? {
   Character { shape: text.first_bytes(1), key: text.first_bytes(1).lower_ascii(), kind }
 }
 
-// This takes a Text, because `stet test` would damage a Str, and the model can only divide short
-// ones.
+// Keep this parameter a Text. A thorough run repeats each test with the Str arguments altered at
+// random, and some come out far longer. Each letter doubles the divisions that the model lists, so
+// it would run out of memory. A Text is never altered.
 pub fn Reading.new(text: Text) -> Reading {
   var reading = Reading {}, rest: Str = text
   while not rest.is_empty() {
@@ -90,7 +94,7 @@ pub fn Reading.run_of_s(self, at: Int) -> Int {
 pub fn Reading.may_go_on(self, at: Int) -> Bool { @touches_next(at) or @is_apostrophe_after(at) }
 
 pub fn Reading.may_pair(self, at: Int) -> Bool {
-  @may_go_on(at) or @characters[at].after.chars.all(mark => " \t\r\n\u{a0}".chars.has(mark))
+  @may_go_on(at) or @characters[at].after.chars.all(char => whitespace.has("{char}"))
 }
 
 pub fn Reading.is_in_number(self, at: Int) -> Bool {
