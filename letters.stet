@@ -1,6 +1,9 @@
 // Reads a text as the letters of its words, and the gaps between them. Digits count as letters.
 
 import unicode
+import ./glyphs {
+  Glyph, Kind, are_in, character_at, glyphs_of, is_between_characters, text_between,
+}
 import ./limits { max_letters, too_large }
 import ./quotes { Quotation, is_in_german_quotation, quotations_in }
 
@@ -57,11 +60,6 @@ pub spec fn Letter.is_like(self, other: Letter) -> Bool {
   @key == other.key and @gap == other.gap and @space_at == other.space_at
 }
 
-type Kind = small | capital | caseless | digit | mark | space | symbol
-
-// One visible character of a word, with any marks that follow it. It's text[start..end].
-data Glyph { start: Size, end: Size, kind: Kind }
-
 // What a word is looked up by.
 pub spec fn key_of(word: [Letter]) -> [Char] { word.map(letter => letter.key) }
 
@@ -77,19 +75,6 @@ pub spec fn is_allowed(letters: [Letter], ends: [Bool]) -> Bool {
 
 pub spec fn is_division(letters: [Letter], ends: [Bool]) -> Bool {
   ends.size == letters.size and is_allowed(letters, ends)
-}
-
-// Whether this byte is where one visible character ends and the next begins, or an end of the text.
-// The characters are Unicode's graphemes, counted off from the start.
-pub spec fn is_between_characters(text: Str, offset: Int) -> Bool {
-  decreases offset
-  claim if result { text.bytes.is_boundary(offset) }
-
-  if text.size > Size.max_items() or not text.bytes.is_boundary(offset) { return false }
-  offset == 0 or any start in 0..offset {
-    is_between_characters(text, start)
-      and offset == start + unicode.first_grapheme_size(text.last_bytes(text.size - start))
-  }
 }
 
 // Each letter's space has the start of a visible character to itself. And wherever a word may
@@ -116,16 +101,6 @@ pub spec fn spaces_rise(letters: [Letter]) -> Bool {
       }
     }
   }
-}
-
-// The glyphs are whole characters in the text's order, and none starts with a space.
-spec fn are_in(text: Str, glyphs: [Glyph]) -> Bool {
-  (every glyph in glyphs {
-    glyph.start < glyph.end <= text.size
-      and text[glyph.start] != ' '
-      and is_between_characters(text, glyph.start)
-      and is_between_characters(text, glyph.end)
-  }) and every at in 1..glyphs.size { glyphs[at - 1].end <= glyphs[at].start }
 }
 
 pub fn letters_of(text: Str) -> List<Letter> {
@@ -163,59 +138,6 @@ pub fn letters_of(text: Str) -> List<Letter> {
 
 // No letter does, in Unicode's tables. test/every_character.stet tries them all.
 pub fn folds_to_nothing() -> never { panic("a letter folds to at least one letter") }
-
-fn glyphs_of(text: Str) -> List<Glyph> {
-  claim are_in(text, result)
-
-  var glyphs = List<Glyph>(), start: Size = 0
-  while start < text.size {
-    decreases text.size - start
-    invariant is_between_characters(text, start)  // Each pass takes one whole character.
-    invariant are_in(text, glyphs) and every glyph in glyphs { glyph.end <= start }
-
-    shape = character_at(text, start)
-
-    // Without this, `stet add` warns users that the loop may not end.
-    if shape.size == 0 { never }
-    end = start + shape.size
-    kind = kind_of(shape)
-    if kind is :small | :capital | :caseless | :digit { glyphs.push(Glyph { start, end, kind }) }
-
-    // Some marks, such as Burmese vowel signs, aren't in their letter's grapheme.
-    if kind is :mark and glyphs.last()?.end == start { glyphs[glyphs.size - 1].end = end }
-    start = end
-  }
-
-  glyphs
-}
-
-// Returns the visible character that begins at this byte.
-fn character_at(text: Str, start: Size) -> Str {
-  proved require start < text.size and is_between_characters(text, start)
-  claim result.size > 0 and is_between_characters(text, start + result.size)
-  claim result == text.bytes[start..start + result.size]
-
-  unicode.first_graphemes(text.last_bytes(text.size - start), 1)
-}
-
-fn kind_of(shape: Str) -> Kind {
-  proved require shape.size > 0
-  claim result is :space or shape[0] != ' '
-
-  var rest = shape
-  first = rest.next_char() else never
-
-  // A few letters join whatever follows them into one grapheme, even a space.
-  if first.is_space() or rest.next_back() is some(last) and last.is_space() { return :space }
-  match unicode.category(first) {
-    :lowercase_letter => :small
-    :uppercase_letter | :titlecase_letter => :capital
-    :modifier_letter | :other_letter | :letter_number => :caseless
-    :decimal_number => :digit
-    :nonspacing_mark | :spacing_mark | :enclosing_mark => :mark
-    else => :symbol
-  }
-}
 
 // Returns the gap after glyphs[at], and where it takes a space. `ahead` is the quotations that
 // close after that glyph.
@@ -261,12 +183,6 @@ pub proof fn pairing_only_spaces_quotes(text: Str, at: Size, passed: Size) {
   claim paired.0 == unpaired.0
   claim paired.1 == unpaired.1
     or paired.0 is :stop and any i in glyphs[at].end..glyphs[at + 1].start { text[i] == '"' }
-}
-
-fn text_between(text: Str, left: Glyph, right: Glyph) -> Str {
-  proved require left.end <= right.start, text.is_boundary(left.end), text.is_boundary(right.start)
-
-  text.slice(left.end, right.start) else never
 }
 
 // This goes by the text as it's written, since other letters fold to s too.
@@ -338,7 +254,6 @@ fn skip_to(text: Str, start: Size, offset: Size) -> Size? {
     decreases offset - end
 
     character = character_at(text, end)
-    if character.size == 0 { never }
     end += character.size
   }
 
@@ -355,7 +270,6 @@ fn skip_marks(text: Str, start: Size, marks: Str) -> Size {
     decreases text.size - end
 
     character = character_at(text, end)
-    if character.size == 0 { never }
 
     // This quote opens in English, but closes in German.
     closes = character == "“" and is_in_german_quotation(text.first_bytes(end))

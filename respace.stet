@@ -8,8 +8,9 @@ pub module
 must only panic explicitly
 
 import ./addresses { addresses_in, is_inside_address }
+import ./glyphs { is_between_characters }
 import ./kept { is_inside }
-import ./letters { Letter, is_between_characters, is_division, letters_of }
+import ./letters { Letter, is_division, letters_of }
 import ./lexicon { Lexicon }
 import ./limits { too_large }
 import ./pricing { Prices }
