@@ -1,22 +1,13 @@
 // Reads a text as the letters of its words, and the gaps between them. Digits count as letters.
 
 import unicode
-import ./glyphs {
-  Glyph, Kind, are_in, character_at, glyphs_of, is_between_characters, text_between,
-}
+import ./glyphs { Glyph, Kind, are_in, glyphs_of, is_between_characters, text_between }
 import ./limits { max_letters, too_large }
-import ./quotes { Quotation, is_in_german_quotation, quotations_in }
+import ./punctuation
+import ./quotes { Quotation, quotations_in }
 
 // Text that was extracted from a page often has these unseen inside its words.
 const soft_hyphen = "\u{ad}"
-
-// Punctuation that clings to the word before it, and to the word after it.
-const closing_marks = `,;:!?.…)]}”` + arabic_marks + hindi_marks
-const opening_marks = `([{“„¿¡`
-
-// The comma, the semicolon and the question mark.
-const arabic_marks = "\u{60c}\u{61b}\u{61f}"
-const hindi_marks = "।॥"
 
 // What follows a letter, and whether a word may end there or go on past it.
 pub table Gap | may_end: Bool | may_go_on: Bool {
@@ -111,20 +102,14 @@ pub fn letters_of(text: Str) -> List<Letter> {
 
   glyphs = glyphs_of(text)
   quotations = quotations_in(text)
-  var letters = List<Letter>(), passed: Size = 0
+  var letters = List<Letter>()
   for at, glyph in glyphs {
     invariant has_room_for_spaces(text, letters)
     invariant every letter in letters {
       if letter.space_at is some(offset) { at == glyphs.size or offset <= glyphs[at].start }
     }
 
-    while passed < quotations.size and quotations[passed].close < glyph.end {
-      decreases quotations.size - passed
-
-      passed += 1
-    }
-
-    (gap, space_at) = gap_after(text, glyphs, at, quotations[passed..])
+    (gap, space_at) = gap_after(text, glyphs, at, quotations)
     shape = text.slice(glyph.start, glyph.end) else never
     var keys = unicode.name_key(shape).char_list()
     last = keys.pop() else folds_to_nothing()
@@ -139,9 +124,8 @@ pub fn letters_of(text: Str) -> List<Letter> {
 // No letter does, in Unicode's tables. test/every_character.stet tries them all.
 pub fn folds_to_nothing() -> never { panic("a letter folds to at least one letter") }
 
-// Returns the gap after glyphs[at], and where it takes a space. `ahead` is the quotations that
-// close after that glyph.
-fn gap_after(text: Str, glyphs: [Glyph], at: Size, ahead: [Quotation]) -> (Gap, Size?) {
+// Returns the gap after glyphs[at], and where it takes a space.
+fn gap_after(text: Str, glyphs: [Glyph], at: Size, quotations: [Quotation]) -> (Gap, Size?) {
   proved require at < glyphs.size and are_in(text, glyphs)
   claim if result.1 is some(offset) {
     glyphs[at].end <= offset <= glyphs[at + 1].start and is_between_characters(text, offset)
@@ -159,9 +143,7 @@ fn gap_after(text: Str, glyphs: [Glyph], at: Size, ahead: [Quotation]) -> (Gap, 
 
   if not is_unseen(between) {
     if unicode.trim(between).is_empty() { return (:space, none) }
-    is_after_www = text.first_bytes(next.start).last_bytes(4).equals_no_case_ascii("www.")
-    if is_after_www { return (:stop, none) }
-    return (:stop, space_in_punctuation(text, glyphs[at], next, ahead))
+    return (:stop, punctuation.space_between(text, glyphs[at], next, quotations))
   }
 
   is_small_next = glyphs.get(at + 2) is some(third)
@@ -172,12 +154,12 @@ fn gap_after(text: Str, glyphs: [Glyph], at: Size, ahead: [Quotation]) -> (Gap, 
 
 // Pairing the quotes changes no gap, and the search and the prices go by the gaps. Nor does it
 // change the space between two glyphs, unless a quote stands there.
-pub proof fn pairing_only_spaces_quotes(text: Str, at: Size, passed: Size) {
+pub proof fn pairing_only_spaces_quotes(text: Str, at: Size) {
   require glyphs_of(text) returns _, quotations_in(text) returns _
-  require at < glyphs_of(text).size and passed <= quotations_in(text).size
+  require at < glyphs_of(text).size
 
   spec glyphs = glyphs_of(text)
-  spec paired = gap_after(text, glyphs, at, quotations_in(text)[passed..])
+  spec paired = gap_after(text, glyphs, at, quotations_in(text))
   spec unpaired = gap_after(text, glyphs, at, [])
 
   claim paired.0 == unpaired.0
@@ -203,79 +185,4 @@ table gap_between(left: Kind, right: Kind, is_small_next: Bool) -> Gap {
   // The last capital of a run starts the next word, as in "HTMLParser".
   :capital  | :capital | true => :hint
   _         | _        | _    => :plain
-}
-
-// Returns where a space goes in the marks between two words, as in "late, so" or "it. (Then". This
-// is a fixed rule, and has no cost.
-fn space_in_punctuation(text: Str, left: Glyph, right: Glyph, ahead: [Quotation]) -> Size? {
-  proved require is_between_characters(text, left.end), is_between_characters(text, right.start)
-  proved require left.end <= right.start
-  claim if result is some(offset) {
-    left.end <= offset <= right.start and is_between_characters(text, offset)
-  }
-
-  // These are left as in "1,000", "12:30", "example.com" and "U.S.A".
-  if left.kind is :digit and right.kind is :digit { return none }
-  is_lone_dot = text_between(text, left, right) == "."
-  if is_lone_dot and (left.kind is :capital or right.kind is not :capital) { return none }
-
-  // A quote makes one mark with all that stands between it and the nearest word of its quotation.
-  var start = left.end
-  if closing_quote(left, right, ahead) is some(close) {
-    start = try skip_to(text, start, close + 1)
-  }
-
-  end = opening_quote(left, right, ahead) else right.start
-
-  closed = skip_marks(text, start, closing_marks)
-  if skip_marks(text, closed, opening_marks) == end { closed } else { none }
-}
-
-// Returns where a quotation closes, if `left` is its last glyph.
-fn closing_quote(left: Glyph, right: Glyph, ahead: [Quotation]) -> Size? {
-  first = try ahead.first()
-  if first.open < left.start and left.end <= first.close < right.start { first.close } else { none }
-}
-
-// Returns where a quotation opens, if `right` is its first glyph. The search only passes those that
-// close between the two glyphs, so none is passed twice.
-fn opening_quote(left: Glyph, right: Glyph, ahead: [Quotation]) -> Size? {
-  first = try ahead.first_where(quotation => quotation.close > right.start)
-  if left.end <= first.open < right.start { first.open } else { none }
-}
-
-// Returns `offset`, unless it's inside a visible character, as between a quote and an accent.
-fn skip_to(text: Str, start: Size, offset: Size) -> Size? {
-  proved require offset <= text.size and is_between_characters(text, start)
-  claim if result is some(end) { end == offset and is_between_characters(text, end) }
-
-  var end = start
-  while end < offset {
-    decreases offset - end
-
-    character = character_at(text, end)
-    end += character.size
-  }
-
-  if end == offset { end } else { none }
-}
-
-// Returns where a run of these marks ends.
-fn skip_marks(text: Str, start: Size, marks: Str) -> Size {
-  proved require is_between_characters(text, start)
-  claim result >= start and is_between_characters(text, result)
-
-  var end = start
-  while end < text.size {
-    decreases text.size - end
-
-    character = character_at(text, end)
-
-    // This quote opens in English, but closes in German.
-    closes = character == "“" and is_in_german_quotation(text.first_bytes(end))
-    if not marks.contains(if closes { "”" } else { character }) { break }
-    end += character.size
-  }
-
-  end
 }
