@@ -2,9 +2,10 @@
 
 import unicode
 
-pub type Kind = small | capital | caseless | digit | mark | space | symbol
+// A combining character is an accent, a vowel sign or the like.
+pub type Kind = small | capital | caseless | digit | combining | space | symbol
 
-// One visible character of a word, with any marks that follow it. It's text[start..end].
+// One visible character of a word, with any combining ones that follow it. It's text[start..end].
 pub data Glyph { start: Size, end: Size, kind: Kind }
 
 // Whether this byte is where one visible character ends and the next begins, or an end of the text.
@@ -44,8 +45,8 @@ pub fn glyphs_of(text: Str) -> List<Glyph> {
     kind = kind_of(shape)
     if kind is :small | :capital | :caseless | :digit { glyphs.push(Glyph { start, end, kind }) }
 
-    // Some marks, such as Burmese vowel signs, aren't in their letter's grapheme.
-    if kind is :mark and glyphs.last()?.end == start { glyphs[glyphs.size - 1].end = end }
+    // Some combining characters, such as Burmese vowel signs, aren't in their letter's grapheme.
+    if kind is :combining and glyphs.last()?.end == start { glyphs[glyphs.size - 1].end = end }
     start = end
   }
 
@@ -79,7 +80,7 @@ fn kind_of(shape: Str) -> Kind {
     :uppercase_letter | :titlecase_letter => :capital
     :modifier_letter | :other_letter | :letter_number => :caseless
     :decimal_number => :digit
-    :nonspacing_mark | :spacing_mark | :enclosing_mark => :mark
+    :nonspacing_mark | :spacing_mark | :enclosing_mark => :combining
     else => :symbol
   }
 }

@@ -1,4 +1,4 @@
-// Marks the letters whose spaces would break a part of the text that the caller wants kept.
+// Flags the letters whose spaces would break a part of the text that the caller wants kept.
 
 import ./letters { Letter, spaces_rise }
 
@@ -11,16 +11,16 @@ pub spec fn is_inside(parts: [Part], offset: Int) -> Bool {
 }
 
 // Whether this is the same letter, and says truly if its space would break one of the parts.
-pub spec fn is_marked(marked: Letter, letter: Letter, parts: [Part]) -> Bool {
-  marked.is_like(letter)
-    and if letter.space_at is some(offset) { marked.is_kept == is_inside(parts, offset) }
+pub spec fn is_flagged(flagged: Letter, letter: Letter, parts: [Part]) -> Bool {
+  flagged.is_like(letter)
+    and if letter.space_at is some(offset) { flagged.is_kept == is_inside(parts, offset) }
 }
 
 // Goes through the letters and the parts together, so long parts that overlap take no more time.
-internal fn mark(edit letters: List<Letter>, parts: [Part]) {
+internal fn flag(edit letters: List<Letter>, parts: [Part]) {
   proved require spaces_rise(letters)
   claim letters.size == old letters.size
-  claim every at, letter in old letters { is_marked(letters[at], letter, parts) }
+  claim every at, letter in old letters { is_flagged(letters[at], letter, parts) }
 
   by_start = parts.sorted()
   var begun: Size = 0, furthest_end = 0

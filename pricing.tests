@@ -10,12 +10,12 @@ fn sample() -> Lexicon {
 
 const weights = Weights { unknown_word: 20, unknown_letter: 7, weak_hint: 5, strong_hint: 1000 }
 
-// Prices a text in which each | marks the end of a word.
-fn price(marked: Str, split_price: u16 = 0) -> Int {
+// Prices a text in which each | stands for the end of a word.
+fn price(divided: Str, split_price: u16 = 0) -> Int {
   counted = sample()
   prices = Prices { lexicon: counted, weights, split_price }
   var ends = List<Bool>()
-  for part in marked.split('|') {
+  for part in divided.split('|') {
     letters = letters_of(part)
     for at, letter in letters {
       ends.push(at == letters.size - 1 or not letter.gap.may_go_on)
@@ -23,7 +23,7 @@ fn price(marked: Str, split_price: u16 = 0) -> Int {
   }
 
   var ways: List<Step> = [Step { place: start, cost: 0 }]
-  for at, letter in letters_of(marked.replace("|", "")) {
+  for at, letter in letters_of(divided.replace("|", "")) {
     var next = List<Step>()
     for way in ways {
       for move in Move.all {

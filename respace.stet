@@ -60,7 +60,7 @@ pub fn Restorer.restore(
   keep: [(Int, Int)] = [],
   keep_addresses: Bool = false,
 ) -> Text {
-  spec marked = marked_letters(text, keep, keep_addresses)
+  spec flagged = flagged_letters(text, keep, keep_addresses)
   spec prices = @prices(split_price)
 
   claim terminates
@@ -73,10 +73,10 @@ pub fn Restorer.restore(
       and (every offset in best.inserted_at { is_between_characters(text, offset) })
       and (every offset in best.inserted_at { not is_kept(text, keep, keep_addresses, offset) })
       and (any ends: List<Bool> {
-        is_division(marked, ends) and describes(prices, best, marked, ends, space_punctuation)
+        is_division(flagged, ends) and describes(prices, best, flagged, ends, space_punctuation)
       })
       and every ends: List<Bool> {
-        if is_division(marked, ends) { is_as_good(prices, best, marked, ends) }
+        if is_division(flagged, ends) { is_as_good(prices, best, flagged, ends) }
       }
   }
 
@@ -99,7 +99,7 @@ pub fn Restorer.divisions(
   keep: [(Int, Int)] = [],
   keep_addresses: Bool = false,
 ) -> List<Division> {
-  spec marked = marked_letters(text, keep, keep_addresses)
+  spec flagged = flagged_letters(text, keep, keep_addresses)
   spec prices = @prices(split_price)
 
   claim terminates
@@ -128,7 +128,7 @@ pub fn Restorer.divisions(
   // There's always a first division, and no other costs less.
   claim result.is_empty() == (limit == 0)
   claim every ends: List<Bool> {
-    if limit > 0 and is_division(marked, ends) { result[0].cost <= prices.total(marked, ends) }
+    if limit > 0 and is_division(flagged, ends) { result[0].cost <= prices.total(flagged, ends) }
   }
 
   // They all read differently, and come in order of cost, with ties going to fewer words.
@@ -142,41 +142,45 @@ pub fn Restorer.divisions(
   // Each is a real division, with its own number of words, and costs the sum of their prices.
   claim every division in result {
     any ends: List<Bool> {
-      is_division(marked, ends) and describes(prices, division, marked, ends, space_punctuation)
+      is_division(flagged, ends) and describes(prices, division, flagged, ends, space_punctuation)
     }
   }
 
   // A division is only left out if there are `limit` that are at least as good.
   claim result.size <= limit
   claim every ends: List<Bool> {
-    if is_division(marked, ends) {
-      (any division in result { describes(prices, division, marked, ends, space_punctuation) })
+    if is_division(flagged, ends) {
+      (any division in result {
+        describes(prices, division, flagged, ends, space_punctuation)
+      })
         or result.size == limit
-          and every division in result { is_as_good(prices, division, marked, ends) }
+          and every division in result { is_as_good(prices, division, flagged, ends) }
     }
   }
 
   // They're the search's divisions in the search's order, and it isn't told about the spacing.
-  spec searched = search.cheapest(prices, marked, limit)
+  spec searched = search.cheapest(prices, flagged, limit)
   claim result.size == searched.size and every at, division in result {
-    is_division(marked, searched[at].ends)
-      and describes(prices, division, marked, searched[at].ends, space_punctuation)
+    is_division(flagged, searched[at].ends)
+      and describes(prices, division, flagged, searched[at].ends, space_punctuation)
   }
 
-  all_letters = marked_letters(text, keep, keep_addresses)
+  all_letters = flagged_letters(text, keep, keep_addresses)
   best = search.cheapest(@prices(split_price), all_letters, limit)
-  prove is_division(marked, marked.map(letter => letter.may_end()))
+  prove is_division(flagged, flagged.map(letter => letter.may_end()))
   prove every ends: List<Bool> {
-    if is_division(marked, ends) { prices.walk(marked, ends).cost == prices.total(marked, ends) }
+    if is_division(flagged, ends) {
+      prices.walk(flagged, ends).cost == prices.total(flagged, ends)
+    }
   } by {
-    pricing.walk_is_total(prices, marked, ends)
+    pricing.walk_is_total(prices, flagged, ends)
   }
 
   var written = List<Division>()
   for at, found in best {
     invariant written.size == at
     invariant every i, division in written {
-      describes(prices, division, marked, best[i].ends, space_punctuation)
+      describes(prices, division, flagged, best[i].ends, space_punctuation)
         and are_rising(text, division.inserted_at)
         and division.text == spaced(text, division.inserted_at, 0)
     }
@@ -201,7 +205,7 @@ pub fn Restorer.divisions(
   } by {
     spacing.choices_show(
       text,
-      marked,
+      flagged,
       best[i].ends,
       written[i].inserted_at,
       best[j].ends,
@@ -213,7 +217,8 @@ pub fn Restorer.divisions(
   written
 }
 
-fn marked_letters(text: Str, keep: [(Int, Int)], keep_addresses: Bool) -> List<Letter> {
+// Reads the text, and flags each letter whose space would break a kept part.
+fn flagged_letters(text: Str, keep: [(Int, Int)], keep_addresses: Bool) -> List<Letter> {
   claim result.size == letters_of(text).size
   claim every at, letter in letters_of(text) {
     result[at].is_like(letter)
@@ -222,10 +227,10 @@ fn marked_letters(text: Str, keep: [(Int, Int)], keep_addresses: Bool) -> List<L
       }
   }
 
-  var parts = copy keep, marked = letters_of(text)
+  var parts = copy keep, flagged = letters_of(text)
   if keep_addresses { parts += addresses_in(text) }
-  kept.mark(edit marked, parts)
-  marked
+  kept.flag(edit flagged, parts)
+  flagged
 }
 
 fn Restorer.prices(self, split_price: u16) -> Prices {
@@ -242,24 +247,25 @@ pub proof fn spacing_changes_no_division(
   keep: [(Int, Int)],
   keep_addresses: Bool,
 ) {
-  spec marked = marked_letters(text, keep, keep_addresses)
+  spec flagged = flagged_letters(text, keep, keep_addresses)
   spec prices = restorer.prices(split_price)
 
   claim if restorer.divisions(text, limit, true, split_price, keep, keep_addresses) returns on {
     if restorer.divisions(text, limit, false, split_price, keep, keep_addresses) returns off {
       on.size == off.size and every at in 0..on.size {
         any ends: List<Bool> {
-          is_division(marked, ends)
-            and describes(prices, on[at], marked, ends, true)
-            and describes(prices, off[at], marked, ends, false)
+          is_division(flagged, ends)
+            and describes(prices, on[at], flagged, ends, true)
+            and describes(prices, off[at], flagged, ends, false)
         }
       }
     }
   }
 }
 
-// The claims on both calls are about marked letters. This says what that means for the text as it's
-// read with nothing kept: just the divisions that would break a part are lost, and no cost changes.
+// The claims on both calls are about flagged letters. This says what that means for the text as
+// it's read with nothing kept: just the divisions that would break a part are lost, and no cost
+// changes.
 pub proof fn keeping_only_takes_divisions_away(
   restorer: Restorer,
   text: Str,
@@ -268,23 +274,25 @@ pub proof fn keeping_only_takes_divisions_away(
   keep_addresses: Bool,
   ends: [Bool],
 ) {
-  require marked_letters(text, keep, keep_addresses) returns _
+  require flagged_letters(text, keep, keep_addresses) returns _
 
-  spec unmarked = letters_of(text)
-  spec marked = marked_letters(text, keep, keep_addresses)
+  spec unflagged = letters_of(text)
+  spec flagged = flagged_letters(text, keep, keep_addresses)
   spec prices = restorer.prices(split_price)
-  spec breaks_a_part = any at, letter in unmarked {
+  spec breaks_a_part = any at, letter in unflagged {
     ends.get(at) == true
       and letter.gap.may_go_on
       and letter.space_at is some(offset)
       and is_kept(text, keep, keep_addresses, offset)
   }
 
-  claim is_division(marked, ends) == (is_division(unmarked, ends) and not breaks_a_part)
-  claim if is_division(marked, ends) { prices.total(marked, ends) == prices.total(unmarked, ends) }
+  claim is_division(flagged, ends) == (is_division(unflagged, ends) and not breaks_a_part)
+  claim if is_division(flagged, ends) {
+    prices.total(flagged, ends) == prices.total(unflagged, ends)
+  }
 
-  if is_division(marked, ends) {
-    pricing.marks_change_no_total(prices, marked, unmarked, ends)
+  if is_division(flagged, ends) {
+    pricing.keeping_changes_no_total(prices, flagged, unflagged, ends)
   }
 }
 
@@ -297,16 +305,16 @@ spec fn is_kept(text: Str, keep: [(Int, Int)], keep_addresses: Bool, offset: Int
 spec fn describes(
   prices: Prices,
   division: Division,
-  marked: [Letter],
+  flagged: [Letter],
   ends: [Bool],
   space_punctuation: Bool,
 ) -> Bool {
-  are_spaces_of(division.inserted_at, marked, ends, space_punctuation)
-    and division.cost == prices.total(marked, ends)
+  are_spaces_of(division.inserted_at, flagged, ends, space_punctuation)
+    and division.cost == prices.total(flagged, ends)
     and division.word_count == ends.count_of(true)
 }
 
 // Whether the division is cheaper than these choices, or as cheap with no more words.
-spec fn is_as_good(prices: Prices, division: Division, marked: [Letter], ends: [Bool]) -> Bool {
-  not outranks(prices.total(marked, ends), ends.count_of(true), division.cost, division.word_count)
+spec fn is_as_good(prices: Prices, division: Division, flagged: [Letter], ends: [Bool]) -> Bool {
+  not outranks(prices.total(flagged, ends), ends.count_of(true), division.cost, division.word_count)
 }

@@ -101,7 +101,7 @@ fn goes_past_contraction(ending: Str) -> Bool {
 // Returns the offsets in the text at which these words call for a space.
 pub fn offsets_of(text: Reading, words: [Word], space_punctuation: Bool) -> List<Size> {
   var offsets = List<Size>()
-  for at, byte in text.marked(words, space_punctuation).bytes {
+  for at, byte in text.with_bars(words, space_punctuation).bytes {
     if byte == '|' { offsets.push(at - offsets.size) }
   }
 

@@ -151,7 +151,7 @@ pub fn Reading.divisions(self, first: Int = 0) -> List<List<Word>> {
 }
 
 // Writes the text with a | for each space that this division inserts.
-pub fn Reading.marked(self, words: [Word], space_punctuation: Bool) -> Text {
+pub fn Reading.with_bars(self, words: [Word], space_punctuation: Bool) -> Text {
   var text = @before
   for at, character in @characters {
     text.add(character.shape)
@@ -160,7 +160,7 @@ pub fn Reading.marked(self, words: [Word], space_punctuation: Bool) -> Text {
     } else if @may_go_on(at) {
       text.add("{character.after}|")
     } else if space_punctuation {
-      text.add(marked_punctuation(text, character, @characters[at + 1]))
+      text.add(punctuation_with_bar(text, character, @characters[at + 1]))
     } else {
       text.add(character.after)
     }
@@ -173,7 +173,7 @@ pub fn Reading.marked(self, words: [Word], space_punctuation: Bool) -> Text {
 const closing_marks = `,;:!?.…)]}”` + "\u{60c}\u{61b}\u{61f}\u{964}\u{965}"
 const opening_marks = `([{“„¿¡`
 
-fn marked_punctuation(written: Str, left: Character, right: Character) -> Text {
+fn punctuation_with_bar(written: Str, left: Character, right: Character) -> Text {
   marks = left.after
   closing = Text.from_chars(marks.char_list().filter(mark => closing_marks.chars.has(mark)))
   opening = Text.from_chars(marks.char_list().filter(mark => opening_marks.chars.has(mark)))

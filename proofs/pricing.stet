@@ -10,41 +10,41 @@ pub proof fn walk_is_total(prices: Prices, letters: [Letter], ends: [Bool]) {
   walk_keeps_up(prices, letters, ends, false)
 }
 
-pub proof fn marks_change_no_total(
+pub proof fn keeping_changes_no_total(
   prices: Prices,
-  marked: [Letter],
+  flagged: [Letter],
   letters: [Letter],
   ends: [Bool],
 ) {
-  require is_division(marked, ends), is_division(letters, ends), letters.size <= max_letters
+  require is_division(flagged, ends), is_division(letters, ends), letters.size <= max_letters
   require letters.size == 0 or letters[letters.size - 1].gap is :stop
-  require every at, letter in letters { marked[at].is_like(letter) }
-  claim prices.total(marked, ends) == prices.total(letters, ends)
+  require every at, letter in letters { flagged[at].is_like(letter) }
+  claim prices.total(flagged, ends) == prices.total(letters, ends)
 
-  marks_change_no_walk(prices, marked, letters, ends, false)
+  keeping_changes_no_walk(prices, flagged, letters, ends, false)
 
   // The two walks are the same, and each comes to its own total.
-  walk_is_total(prices, marked, ends)
+  walk_is_total(prices, flagged, ends)
   walk_is_total(prices, letters, ends)
 }
 
-proof fn marks_change_no_walk(
+proof fn keeping_changes_no_walk(
   prices: Prices,
-  marked: [Letter],
+  flagged: [Letter],
   letters: [Letter],
   ends: [Bool],
   will_overrun: Bool,
 ) {
-  require ends.size <= marked.size == letters.size
-  require every at, letter in letters { marked[at].is_like(letter) }
+  require ends.size <= flagged.size == letters.size
+  require every at, letter in letters { flagged[at].is_like(letter) }
   decreases ends.size
-  claim ending_after(marked, ends) == ending_after(letters, ends)
-  claim prices.walk_given(marked, ends, will_overrun)
+  claim ending_after(flagged, ends) == ending_after(letters, ends)
+  claim prices.walk_given(flagged, ends, will_overrun)
     == prices.walk_given(letters, ends, will_overrun)
 
   if ends.size > 0 {
     spec guess = guess_before(letters, ends, will_overrun)
-    marks_change_no_walk(prices, marked, letters, ends[..ends.size - 1], guess)
+    keeping_changes_no_walk(prices, flagged, letters, ends[..ends.size - 1], guess)
   }
 }
 

@@ -68,7 +68,7 @@ fn main() {
   check(
     "M",
     "no space parts it from its letter",
-    mark => restorer.divisions("a{mark}{mark}").size == 1,
+    char => restorer.divisions("a{char}{char}").size == 1,
   )
   check(
     "M No P S Z C",
