@@ -59,7 +59,8 @@ pub spec fn hints_in(word: [Letter]) -> Int {
   if word.size == 0 { 0 } else { word[..word.size - 1].count(letter => letter.gap is :hint) }
 }
 
-// Whether these are fair choices for the first letters. Each says if a word ends at its letter.
+// A division is given by its `ends`, which say for each letter whether a word ends there. This is
+// whether the first letters allow these.
 pub spec fn is_allowed(letters: [Letter], ends: [Bool]) -> Bool {
   ends.size <= letters.size and every at, ends_word in ends { letters[at].allows(ends_word) }
 }
@@ -69,7 +70,7 @@ pub spec fn is_division(letters: [Letter], ends: [Bool]) -> Bool {
 }
 
 // Each letter's space has the start of a visible character to itself. And wherever a word may
-// either end or go on, the choice shows, since it puts a space before something that isn't one.
+// either end or go on, an end shows, since it puts a space before something that isn't one.
 pub spec fn has_room_for_spaces(text: Str, letters: [Letter]) -> Bool {
   (every letter in letters {
     if letter.space_at is some(offset) {

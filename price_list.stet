@@ -3,7 +3,7 @@
 
 part of pricing
 
-// What a division costs: the sum of its words. Each choice says if a word ends at its letter.
+// What a division costs: the sum of its words.
 pub spec fn Prices.total(self, letters: [Letter], ends: [Bool]) -> Int {
   decreases ends.size
 
@@ -14,7 +14,7 @@ pub spec fn Prices.total(self, letters: [Letter], ends: [Bool]) -> Int {
     + @price_to_end(letters[ends.size - 1].gap)
 }
 
-// Where the word begins that these choices leave unfinished.
+// Where the word begins that these ends leave unfinished.
 spec fn word_start(ends: [Bool]) -> Int {
   claim 0 <= result <= ends.size
 

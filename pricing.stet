@@ -107,7 +107,7 @@ pub spec fn Prices.walk(self, letters: [Letter], ends: [Bool]) -> Walk {
   @walk_given(letters, ends, false)
 }
 
-// The same of choices for the first letters, given whether the unfinished word will overrun.
+// The same of ends for the first letters, given whether the unfinished word will overrun.
 pub spec fn Prices.walk_given(self, letters: [Letter], ends: [Bool], will_overrun: Bool) -> Walk {
   decreases ends.size
   claim result.place.is_within(ends.size)
@@ -122,7 +122,7 @@ pub spec fn Prices.walk_given(self, letters: [Letter], ends: [Bool], will_overru
   Walk { place: step.place, cost: before.cost + step.cost }
 }
 
-// The ending of the word that these choices leave unfinished.
+// The ending of the word that these ends leave unfinished.
 pub spec fn ending_after(letters: [Letter], ends: [Bool]) -> Ending {
   decreases ends.size
 

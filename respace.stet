@@ -203,7 +203,7 @@ pub fn Restorer.divisions(
   prove every j in 0..written.size {
     every i in 0..j { written[i].text != written[j].text }
   } by {
-    spacing.choices_show(
+    spacing.ends_show(
       text,
       flagged,
       best[i].ends,
@@ -301,7 +301,7 @@ spec fn is_kept(text: Str, keep: [(Int, Int)], keep_addresses: Bool, offset: Int
   is_inside(keep, offset) or keep_addresses and is_inside_address(text, offset)
 }
 
-// Whether the division has the spaces, the cost and the words that these choices give.
+// Whether the division has the spaces, the cost and the words that these ends give.
 spec fn describes(
   prices: Prices,
   division: Division,
@@ -314,7 +314,7 @@ spec fn describes(
     and division.word_count == ends.count_of(true)
 }
 
-// Whether the division is cheaper than these choices, or as cheap with no more words.
+// Whether the division is cheaper than the one with these ends, or as cheap with no more words.
 spec fn is_as_good(prices: Prices, division: Division, flagged: [Letter], ends: [Bool]) -> Bool {
   not outranks(prices.total(flagged, ends), ends.count_of(true), division.cost, division.word_count)
 }

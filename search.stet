@@ -74,8 +74,12 @@ internal fn cheapest(prices: Prices, letters: [Letter], limit: Size) -> List<Fou
   spec shortest = letters.map(letter => letter.may_end())
   prove is_division(letters, shortest) and prices.walk(letters, shortest).place == start
   paths = frontier.get(start) else never
-  found =
-    paths.map(path => Found { ends: path.ends(), cost: path.cost, word_count: path.word_count })
+  found = paths.map(path => Found {
+    ends: path.list_ends(),
+    cost: path.cost,
+    word_count: path.word_count,
+  })
+
   prove every ends: List<Bool> {
     if is_division(letters, ends) {
       covers(paths, candidate(prices, letters, ends, false), limit)
@@ -119,7 +123,7 @@ fn advanced(
     invariant is_sound(prices, letters, at + 1, next, limit)
     invariant every reached, kept in next {
       every path in kept {
-        not _rest.has(origin(prices, letters, path.choices(), reached.will_overrun))
+        not _rest.has(origin(prices, letters, path.ends(), reached.will_overrun))
       }
     }
 
@@ -138,8 +142,8 @@ fn advanced(
       invariant is_sound(prices, letters, at + 1, next, limit)
       invariant every reached, kept in next {
         every path in kept {
-          origin(prices, letters, path.choices(), reached.will_overrun) == place
-              and Int(pricing.last_move(letters, path.choices(), reached.will_overrun)) < tried
+          origin(prices, letters, path.ends(), reached.will_overrun) == place
+              and Int(pricing.last_move(letters, path.ends(), reached.will_overrun)) < tried
             or before.get(reached) is some(earlier) and earlier.has(path)
         }
       }
@@ -186,14 +190,14 @@ fn follow(
   proved require is_sound(prices, letters, at + 1, next, limit)
   proved require every reached, kept in next {
     every path in kept {
-      not comes_from(prices, letters, path.choices(), reached.will_overrun, place, move)
+      not comes_from(prices, letters, path.ends(), reached.will_overrun, place, move)
     }
   }
 
   claim is_sound(prices, letters, at + 1, next, limit)
   claim every reached, kept in next {
     every path in kept {
-      comes_from(prices, letters, path.choices(), reached.will_overrun, place, move)
+      comes_from(prices, letters, path.ends(), reached.will_overrun, place, move)
         or (old next).get(reached) is some(before) and before.has(path)
     }
   }
@@ -219,14 +223,14 @@ fn follow(
   step = prices.step(place, letters[at], move)
   longer = paths.map(path => path.extended(move.ends_word, step.cost))
   prove every i, path in longer {
-    path.choices() == paths[i].choices() + [move.ends_word]
+    path.ends() == paths[i].ends() + [move.ends_word]
       and path.cost == paths[i].cost + step.cost
       and path.word_count == paths[i].word_count + Int(move.ends_word)
   }
 
   prove every i, path in longer {
     is_real(prices, letters, at + 1, step.place, path)
-      and comes_from(prices, letters, path.choices(), step.place.will_overrun, place, move)
+      and comes_from(prices, letters, path.ends(), step.place.will_overrun, place, move)
   } by {
     one_move_on(prices, letters, at, place, move, paths[i], path)
   }
@@ -330,8 +334,8 @@ fn Path.beats(self, other: Path) -> Bool { (@cost, @word_count) < (other.cost, o
 
 fn Path.extended(self, ends_word: Bool, step_cost: Int) -> Path {
   proved require 0 <= @cost + step_cost <= Int.max_value()
-  proved require @word_count <= @choices().size < max_letters
-  claim result.choices() == @choices() + [ends_word]
+  proved require @word_count <= @ends().size < max_letters
+  claim result.ends() == @ends() + [ends_word]
 
   cost = @cost + step_cost
   if ends_word {
@@ -341,13 +345,13 @@ fn Path.extended(self, ends_word: Bool, step_cost: Int) -> Path {
   }
 }
 
-fn Path.ends(self) -> List<Bool> {
-  claim result == @choices()
+fn Path.list_ends(self) -> List<Bool> {
+  claim result == @ends()
 
   var backward = List<Bool>(), path = copy self
   loop {
-    invariant path.choices() + backward.reversed() == @choices()
-    decreases path.choices().size
+    invariant path.ends() + backward.reversed() == @ends()
+    decreases path.ends().size
 
     backward.grow_by(path.unfinished, false)
     earlier = path.earlier else return backward.reversed()

@@ -20,7 +20,7 @@ pub spec fn are_rising(text: [u8], offsets: [Size]) -> Bool {
   }
 }
 
-// The offsets are just those of the spaces that these choices call for. Unless punctuation is
+// The offsets are just those of the spaces that these ends call for. Unless punctuation is
 // spaced, a word only gets one where it could have gone on. None goes in a kept part.
 pub spec fn are_spaces_of(
   offsets: [Size],

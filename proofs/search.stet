@@ -12,9 +12,10 @@ spec fn falses(count: Int) -> [Bool] {
   if count <= 0 { [] } else { falses(count - 1) + [false] }
 }
 
-spec fn Path.choices(self) -> [Bool] {
+// For each of its letters, whether a word ends there.
+spec fn Path.ends(self) -> [Bool] {
   if @earlier is some(earlier) {
-    earlier.choices() + [true] + falses(@unfinished)
+    earlier.ends() + [true] + falses(@unfinished)
   } else {
     falses(@unfinished)
   }
@@ -28,13 +29,13 @@ spec fn is_in_order(paths: [Path]) -> Bool {
 
 spec fn are_different(paths: [Path]) -> Bool {
   every j in 0..paths.size {
-    every i in 0..j { paths[i].choices() != paths[j].choices() }
+    every i in 0..j { paths[i].ends() != paths[j].ends() }
   }
 }
 
 spec fn are_apart(left: [Path], right: [Path]) -> Bool {
   every a in left {
-    every b in right { a.choices() != b.choices() }
+    every b in right { a.ends() != b.ends() }
   }
 }
 
@@ -44,7 +45,7 @@ spec fn Path.is_as_good_as(self, rival: Candidate) -> Bool {
 
 // The rival is one of these paths, or there's no room for it because `limit` of them are as good.
 spec fn covers(paths: [Path], rival: Candidate, limit: Int) -> Bool {
-  (any path in paths { path.choices() == rival.ends and path.is_as_good_as(rival) })
+  (any path in paths { path.ends() == rival.ends and path.is_as_good_as(rival) })
     or paths.size == limit and every path in paths { path.is_as_good_as(rival) }
 }
 
@@ -55,7 +56,7 @@ spec fn candidate(prices: Prices, letters: [Letter], ends: [Bool], guess: Bool) 
 
 // The path divides the first `done` letters, leads to this place, and has its true rank.
 spec fn is_real(prices: Prices, letters: [Letter], done: Int, place: Place, path: Path) -> Bool {
-  ends = path.choices()
+  ends = path.ends()
   walk = prices.walk_given(letters, ends, place.will_overrun)
   ends.size == done
     and is_allowed(letters, ends)
@@ -119,7 +120,7 @@ spec fn is_complete(
   }
 }
 
-// The place where the last of these choices was made.
+// The place from which the last of these letters was read.
 spec fn origin(prices: Prices, letters: [Letter], ends: [Bool], guess: Bool) -> Place {
   opaque
 
@@ -153,15 +154,15 @@ proof fn one_move_on(
 
   spec step = prices.step(place, letters[at], move)
 
-  require longer.choices() == path.choices() + [move.ends_word]
+  require longer.ends() == path.ends() + [move.ends_word]
   require longer.cost == path.cost + step.cost
   require longer.word_count == path.word_count + Int(move.ends_word)
 
   claim is_real(prices, letters, at + 1, step.place, longer)
-  claim comes_from(prices, letters, longer.choices(), step.place.will_overrun, place, move)
+  claim comes_from(prices, letters, longer.ends(), step.place.will_overrun, place, move)
 
-  prove longer.choices()[..at] == path.choices()
-  pricing.allowed_move_is_last(prices, letters, path.choices(), place, move)
+  prove longer.ends()[..at] == path.ends()
+  pricing.allowed_move_is_last(prices, letters, path.ends(), place, move)
 }
 
 // Any division of the first letters is one move on from a shorter one.
@@ -197,7 +198,7 @@ proof fn longer_paths_cover(
   require covers(paths, rival, limit), longer.size == paths.size
   require longer_rival.ends == rival.ends + [ends_word]
   require every i, path in longer {
-    path.choices() == paths[i].choices() + [ends_word]
+    path.ends() == paths[i].ends() + [ends_word]
       and path.cost - paths[i].cost == longer_rival.cost - rival.cost
       and path.word_count - paths[i].word_count == longer_rival.word_count - rival.word_count
   }

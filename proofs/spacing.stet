@@ -26,7 +26,7 @@ pub proof fn only_adds_spaces(text: [u8], offsets: [Size], from: Int) {
 }
 
 // Two divisions that differ are written differently.
-pub proof fn choices_show(
+pub proof fn ends_show(
   text: Str,
   letters: [Letter],
   a: [Bool],
