@@ -1,7 +1,8 @@
 // Follows the letters after a word's last apostrophe, to tell if they overrun a contraction: if
 // they begin with s, t, d, m, re, ve or ll and go on past that, as in "he'sa".
 
-pub type Ending =
+// What the letters after a word's last apostrophe are so far.
+pub type Suffix =
   // The word has no apostrophe, or it has overrun since the last one.
   | absent
   | empty
@@ -11,7 +12,7 @@ pub type Ending =
   | whole
   | other
 
-pub table Ending.after(self, key: Char) -> Ending {
+pub table Suffix.after(self, key: Char) -> Suffix {
   :absent or :whole | _                        => :absent
   :empty            | 's' or 't' or 'd' or 'm' => :whole
   :empty            | 'r' or 'v'               => :needs_e

@@ -39,9 +39,9 @@ spec fn Prices.price(self, previous: [Letter], word: [Letter]) -> Int {
 }
 
 // Whether the letters after an apostrophe begin as a contraction ends, and go on past that.
-spec fn overruns(ending: [Letter]) -> Bool {
-  ending.size > 1 and ending[0].key is 's' | 't' | 'd' | 'm'
-    or ending.size > 2 and (ending[0].key, ending[1].key) is ('r', 'e') | ('v', 'e') | ('l', 'l')
+spec fn overruns(suffix: [Letter]) -> Bool {
+  suffix.size > 1 and suffix[0].key is 's' | 't' | 'd' | 'm'
+    or suffix.size > 2 and (suffix[0].key, suffix[1].key) is ('r', 'e') | ('v', 'e') | ('l', 'l')
 }
 
 spec fn Prices.price_of_unknown(self, letters: [Letter]) -> Int {

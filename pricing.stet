@@ -10,7 +10,7 @@
 
 part price_list, proofs/pricing
 
-import ./contractions { Ending }
+import ./contractions { Suffix }
 import ./letters { Gap, Letter, hints_in, is_division, key_of }
 import ./lexicon { Lexicon, max_cost }
 import ./limits { max_letters }
@@ -49,8 +49,8 @@ pub data Place {
   // The number of hints among them.
   hints: Int = 0,
   // What follows the last apostrophe among them.
-  ending: Ending = :absent,
-  // Whether the word has to overrun a contraction before it ends. If not, and it has an ending, it
+  suffix: Suffix = :absent,
+  // Whether the word has to overrun a contraction before it ends. If not, and it has a suffix, it
   // never may.
   will_overrun: Bool = false,
 }
@@ -65,7 +65,7 @@ pub table Move     | ends_word: Bool | will_overrun: Bool {
 // Whether this move, after the next letter, agrees with the place's guess. A new guess is made at
 // an apostrophe, if none is under way.
 pub fn Place.allows(self, gap: Gap, move: Move) -> Bool {
-  match @ending {
+  match @suffix {
     :absent => gap.is_apostrophe() or not move.will_overrun
     :whole => @will_overrun and (gap.is_apostrophe() or not move.will_overrun)
     :empty | :needs_e | :needs_l | :other => move.will_overrun == @will_overrun
@@ -112,8 +112,8 @@ pub spec fn Prices.walk_given(self, letters: [Letter], ends: [Bool], will_overru
   decreases ends.size
   claim result.place.is_within(ends.size)
   claim result.cost >= 0 and result.cost + result.place.owed <= ends.size * max_letter_cost
-  claim if ends.size <= max_letters { result.place.ending == ending_after(letters, ends) }
-  claim result.place.will_overrun == (will_overrun and result.place.ending is not :absent)
+  claim if ends.size <= max_letters { result.place.suffix == unfinished_suffix(letters, ends) }
+  claim result.place.will_overrun == (will_overrun and result.place.suffix is not :absent)
 
   if not 0 < ends.size <= min(letters.size, max_letters) { return Walk { place: start, cost: 0 } }
   last = ends.size - 1
@@ -122,21 +122,21 @@ pub spec fn Prices.walk_given(self, letters: [Letter], ends: [Bool], will_overru
   Walk { place: step.place, cost: before.cost + step.cost }
 }
 
-// The ending of the word that these ends leave unfinished.
-pub spec fn ending_after(letters: [Letter], ends: [Bool]) -> Ending {
+// The suffix of the word that these ends leave unfinished.
+pub spec fn unfinished_suffix(letters: [Letter], ends: [Bool]) -> Suffix {
   decreases ends.size
 
   if not 0 < ends.size <= letters.size or ends[ends.size - 1] { return :absent }
   letter = letters[ends.size - 1]
   if letter.gap.is_apostrophe() { return :empty }
-  ending_after(letters, ends[..ends.size - 1]).after(letter.key)
+  unfinished_suffix(letters, ends[..ends.size - 1]).after(letter.key)
 }
 
 pub spec fn last_move(letters: [Letter], ends: [Bool], will_overrun: Bool) -> Move {
   opaque
 
   if ends.last() == true { return :end_word }
-  if will_overrun and ending_after(letters, ends) is not :absent {
+  if will_overrun and unfinished_suffix(letters, ends) is not :absent {
     :go_on_to_overrun
   } else {
     :go_on
@@ -145,7 +145,7 @@ pub spec fn last_move(letters: [Letter], ends: [Bool], will_overrun: Bool) -> Mo
 
 // Whether the word was going to overrun, one letter earlier.
 pub spec fn guess_before(letters: [Letter], ends: [Bool], will_overrun: Bool) -> Bool {
-  before = ending_after(letters, ends[..max(ends.size - 1, 0)])
+  before = unfinished_suffix(letters, ends[..max(ends.size - 1, 0)])
   before is :whole or before is not :absent and last_move(letters, ends, will_overrun).will_overrun
 }
 
@@ -157,7 +157,7 @@ fn Prices.after_letter(self, place: Place, key: Char) -> Place {
     ..place,
     node: if place.node is some(parent) { @lexicon.trie.child(parent, key) } else { none },
     owed: place.owed + opening + @weights.unknown_letter,
-    ending: place.ending.after(key),
+    suffix: place.suffix.after(key),
   }
 }
 
@@ -168,11 +168,11 @@ fn Prices.end_word(self, place: Place, gap: Gap) -> Step {
   splitting = if gap.may_go_on { @split_price } else { 0 }
   Step {
     place: if may_pair { Place { previous: place.node } } else { start },
-    cost: @word_cost(place) + @ending_cost(gap) + splitting,
+    cost: @word_cost(place) + @cost_to_end(gap) + splitting,
   }
 }
 
-fn Prices.ending_cost(self, gap: Gap) -> u16 {
+fn Prices.cost_to_end(self, gap: Gap) -> u16 {
   match gap {
     :in_number => @weights.strong_hint
     :apostrophe => @weights.weak_hint
@@ -190,7 +190,7 @@ fn Prices.go_on(self, reached: Place, gap: Gap) -> Step {
   }
 
   if gap.is_apostrophe() {
-    place.ending = :empty
+    place.suffix = :empty
 
     // The part before an apostrophe keeps its price, so "cat's" is cheap if "cat" was counted.
     if not place.will_overrun { place.owed = @word_cost(place) }
@@ -199,7 +199,7 @@ fn Prices.go_on(self, reached: Place, gap: Gap) -> Step {
   if place.node is not none { return Step { place, cost: 0 } }
 
   // An unknown word pays as it goes, so that all of them share a few places, wherever they began.
-  shared = Place { node: none, ending: place.ending, will_overrun: place.will_overrun }
+  shared = Place { node: none, suffix: place.suffix, will_overrun: place.will_overrun }
   Step { place: shared, cost: place.owed }
 }
 

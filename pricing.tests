@@ -67,18 +67,18 @@ test "going against a hint costs a little in a counted word, and a lot elsewhere
   expect price("12") == 320 + 2 * 7 and price("1|2") == 2 * (320 + 7) + 1000
 }
 
-test "after an apostrophe, an unknown ending is charged by its letters alone" {
+test "after an apostrophe, an unknown suffix is charged by its letters alone" {
   expect price("the'll") == 100 + 2 * 7
   expect price("dog's") == 320 + 4 * 7
   expect price("the'|cat") == 100 + 5 + 200
 }
 
 test "a word that overruns a contraction is unknown, whatever its earlier apostrophes saved" {
-  for ending in ["s", "t", "d", "m", "re", "ve", "ll"] {
-    expect price("the'{ending}") == 100 + ending.size * 7
-    expect price("the'{ending}x") == 320 + (4 + ending.size) * 7
-    expect price("the'x'{ending}x") == 320 + (5 + ending.size) * 7
-    expect price("the'{ending}x'x") == 320 + (5 + ending.size) * 7
+  for suffix in ["s", "t", "d", "m", "re", "ve", "ll"] {
+    expect price("the'{suffix}") == 100 + suffix.size * 7
+    expect price("the'{suffix}x") == 320 + (4 + suffix.size) * 7
+    expect price("the'x'{suffix}x") == 320 + (5 + suffix.size) * 7
+    expect price("the'{suffix}x'x") == 320 + (5 + suffix.size) * 7
   }
 }
 

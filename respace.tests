@@ -283,7 +283,7 @@ test "a word that goes on past a contraction still takes its own count" {
   expect ranked(contraction_words + [("he'sa", 5)], "he'sa", 2)[0] == "785 he'sa []"
 }
 
-test "a whole contraction, or any other ending, keeps the price for an apostrophe" {
+test "a whole contraction, or any other suffix, keeps the price for an apostrophe" {
   expect ranked(contraction_words, "he'llhelp", 2)[0] == "1651 he'll help [5]"
   expect ranked(contraction_words, "O'Sullivanleft", 2)[0] == "4459 O'Sullivan left [10]"
   text = each("he'ear", "he'd've")

@@ -83,9 +83,9 @@ fn Model.word_cost(self, previous: Str, text: Reading, word: Word) -> Int {
   if @pair_cost(previous, key) is some(cost) { costs.push(cost + penalty) }
   for at in reverse word.first..word.last {
     if not text.is_apostrophe_after(at) { continue }
-    (stem, ending) = (Word { ..word, last: at }, Word { ..word, first: at + 1 })
-    if not goes_past_contraction(text.key(ending)) {
-      costs.push(@word_cost(previous, text, stem) + @unknown_letters_cost(text, ending))
+    (stem, suffix) = (Word { ..word, last: at }, Word { ..word, first: at + 1 })
+    if not goes_past_contraction(text.key(suffix)) {
+      costs.push(@word_cost(previous, text, stem) + @unknown_letters_cost(text, suffix))
     }
 
     break
@@ -94,8 +94,8 @@ fn Model.word_cost(self, previous: Str, text: Reading, word: Word) -> Int {
   costs.sorted()[0]
 }
 
-fn goes_past_contraction(ending: Str) -> Bool {
-  ["s", "t", "d", "m", "re", "ve", "ll"].any(known => ending.starts_with(known) and ending != known)
+fn goes_past_contraction(suffix: Str) -> Bool {
+  ["s", "t", "d", "m", "re", "ve", "ll"].any(known => suffix.starts_with(known) and suffix != known)
 }
 
 // Returns the offsets in the text at which these words call for a space.

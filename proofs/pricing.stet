@@ -38,7 +38,7 @@ proof fn keeping_changes_no_walk(
   require ends.size <= flagged.size == letters.size
   require every at, letter in letters { flagged[at].is_like(letter) }
   decreases ends.size
-  claim ending_after(flagged, ends) == ending_after(letters, ends)
+  claim unfinished_suffix(flagged, ends) == unfinished_suffix(letters, ends)
   claim prices.walk_given(flagged, ends, will_overrun)
     == prices.walk_given(letters, ends, will_overrun)
 
@@ -104,8 +104,8 @@ spec fn Prices.carried(self, previous: [Letter], begun: [Letter], will_overrun: 
   }
 }
 
-// What the letters after a word's last apostrophe are, just after its last letter.
-spec fn ending_of(word: [Letter]) -> Ending {
+// A word's suffix once its last letter is read, but not yet the gap after that.
+spec fn suffix_before_gap(word: [Letter]) -> Suffix {
   stem = stem_size(word)
   if stem == 0 or overruns(word[stem..]) { return :absent }
   (size, first) = (word.size - stem, word[stem].key)
@@ -119,12 +119,12 @@ spec fn ending_of(word: [Letter]) -> Ending {
   :other
 }
 
-// The same, after that letter's gap too.
-spec fn ending_past(begun: [Letter]) -> Ending {
+// A word's suffix once that gap is read too, which begins a new one if it's an apostrophe.
+spec fn suffix_after_gap(begun: [Letter]) -> Suffix {
   if begun.size > 0 and begun[begun.size - 1].gap.is_apostrophe() {
     :empty
   } else {
-    ending_of(begun)
+    suffix_before_gap(begun)
   }
 }
 
@@ -144,7 +144,7 @@ spec fn Prices.stands_for(
 ) -> Bool {
   place.node == @lexicon.trie.node_of(key_of(begun))
     and paid + place.owed == @carried(previous, begun, place.will_overrun)
-    and place.ending == ending_past(begun)
+    and place.suffix == suffix_after_gap(begun)
     and if place.node is not none {
       paid == 0
         and place.previous == @leader(previous)
@@ -156,7 +156,7 @@ spec fn Prices.stands_for(
 spec fn Prices.has_read(self, place: Place, paid: Int, previous: [Letter], word: [Letter]) -> Bool {
   place.node == @lexicon.trie.node_of(key_of(word))
     and paid + place.owed == @uncounted(previous, word, place.will_overrun)
-    and place.ending == ending_of(word)
+    and place.suffix == suffix_before_gap(word)
     and if place.node is not none {
       paid == 0 and place.previous == @leader(previous) and place.hints == hints_in(word)
     }
@@ -169,7 +169,7 @@ proof fn one_more_uncounted(
   word: [Letter],
   will_overrun: Bool,
 ) {
-  require word.size > 1, will_overrun or ending_past(word[..word.size - 1]) is not :whole
+  require word.size > 1, will_overrun or suffix_after_gap(word[..word.size - 1]) is not :whole
   claim prices.uncounted(previous, word, will_overrun)
     == prices.carried(previous, word[..word.size - 1], will_overrun) + prices.weights.unknown_letter
 }
@@ -183,7 +183,7 @@ proof fn reads_a_letter(
 ) {
   require word.size > 0, place.is_within(max_letters)
   require prices.stands_for(place, paid, previous, word[..word.size - 1])
-  require place.will_overrun or place.ending is not :whole
+  require place.will_overrun or place.suffix is not :whole
   claim prices.has_read(prices.after_letter(place, word[word.size - 1].key), paid, previous, word)
 
   if word.size > 1 {
@@ -199,7 +199,7 @@ proof fn prices_a_word(
   word: [Letter],
 ) {
   require place.is_within(max_letters + 1), prices.has_read(place, paid, previous, word)
-  require not place.will_overrun or place.ending is :absent
+  require not place.will_overrun or place.suffix is :absent
   claim paid + prices.word_cost(place) == prices.price(previous, word)
 }
 
