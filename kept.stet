@@ -10,17 +10,19 @@ pub spec fn is_inside(parts: [Part], offset: Int) -> Bool {
   any part in parts { part.0 < offset < part.1 }
 }
 
-// Whether this is the same letter, and says truly if its space would break one of the parts.
-pub spec fn is_flagged(flagged: Letter, letter: Letter, parts: [Part]) -> Bool {
-  flagged.is_like(letter)
-    and if letter.space_at is some(offset) { flagged.is_kept == is_inside(parts, offset) }
+// Whether these are the same letters, and each that has a space is flagged just if that would break
+// a part.
+pub spec fn are_flagged(flagged: [Letter], letters: [Letter], breaks: fn(Int) -> Bool) -> Bool {
+  flagged.size == letters.size and every at, letter in letters {
+    flagged[at].is_like(letter)
+      and if letter.space_at is some(offset) { flagged[at].is_kept == breaks(offset) }
+  }
 }
 
 // Goes through the letters and the parts together, so long parts that overlap take no more time.
 internal fn flag(edit letters: List<Letter>, parts: [Part]) {
   proved require spaces_rise(letters)
-  claim letters.size == old letters.size
-  claim every at, letter in old letters { is_flagged(letters[at], letter, parts) }
+  claim are_flagged(letters, old letters, offset => is_inside(parts, offset))
 
   by_start = parts.sorted()
   var begun: Size = 0, furthest_end = 0

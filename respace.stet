@@ -9,7 +9,7 @@ must only panic explicitly
 
 import ./addresses { addresses_in, is_inside_address }
 import ./glyphs { is_between_characters }
-import ./kept { is_inside }
+import ./kept { are_flagged, is_inside }
 import ./letters { Letter, is_division, letters_of }
 import ./lexicon { Lexicon }
 import ./limits { too_large }
@@ -219,13 +219,7 @@ pub fn Restorer.divisions(
 
 // Reads the text, and flags each letter whose space would break a kept part.
 fn flagged_letters(text: Str, keep: [(Int, Int)], keep_addresses: Bool) -> List<Letter> {
-  claim result.size == letters_of(text).size
-  claim every at, letter in letters_of(text) {
-    result[at].is_like(letter)
-      and if letter.space_at is some(offset) {
-        result[at].is_kept == is_kept(text, keep, keep_addresses, offset)
-      }
-  }
+  claim are_flagged(result, letters_of(text), at => is_kept(text, keep, keep_addresses, at))
 
   var parts = copy keep, flagged = letters_of(text)
   if keep_addresses { parts += addresses_in(text) }
