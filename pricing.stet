@@ -8,7 +8,7 @@
 // apostrophe a word goes on in two ways, with the saving and without, and each may only continue
 // while its guess can still come true. Just one of them reaches the end of any word.
 
-part price_list, proofs/pricing
+part price_list, proofs/pricing, proofs/walk
 
 import ./contractions { Suffix }
 import ./letters { Gap, Letter, hints_in, is_division, key_of }
@@ -95,58 +95,6 @@ internal fn Prices.step(self, place: Place, letter: Letter, move: Move) -> Step 
   reached = @after_letter(place, letter.key)
   if move.ends_word { return @end_word(reached, letter.gap) }
   @go_on(Place { ..reached, will_overrun: move.will_overrun }, letter.gap)
-}
-
-pub spec data Walk { place: Place, cost: Int }
-
-// Where a whole division leads, and what it costs on the way.
-pub spec fn Prices.walk(self, letters: [Letter], ends: [Bool]) -> Walk {
-  claim result.place.is_within(ends.size)
-  claim result.cost >= 0 and result.cost + result.place.owed <= ends.size * max_letter_cost
-
-  @walk_given(letters, ends, false)
-}
-
-// The same of ends for the first letters, given whether the unfinished word will overrun.
-pub spec fn Prices.walk_given(self, letters: [Letter], ends: [Bool], will_overrun: Bool) -> Walk {
-  decreases ends.size
-  claim result.place.is_within(ends.size)
-  claim result.cost >= 0 and result.cost + result.place.owed <= ends.size * max_letter_cost
-  claim if ends.size <= max_letters { result.place.suffix == unfinished_suffix(letters, ends) }
-  claim result.place.will_overrun == (will_overrun and result.place.suffix is not :absent)
-
-  if not 0 < ends.size <= min(letters.size, max_letters) { return Walk { place: start, cost: 0 } }
-  last = ends.size - 1
-  before = @walk_given(letters, ends[..last], guess_before(letters, ends, will_overrun))
-  step = @step(before.place, letters[last], last_move(letters, ends, will_overrun))
-  Walk { place: step.place, cost: before.cost + step.cost }
-}
-
-// The suffix of the word that these ends leave unfinished.
-pub spec fn unfinished_suffix(letters: [Letter], ends: [Bool]) -> Suffix {
-  decreases ends.size
-
-  if not 0 < ends.size <= letters.size or ends[ends.size - 1] { return :absent }
-  letter = letters[ends.size - 1]
-  if letter.gap.is_apostrophe() { return :empty }
-  unfinished_suffix(letters, ends[..ends.size - 1]).after(letter.key)
-}
-
-pub spec fn last_move(letters: [Letter], ends: [Bool], will_overrun: Bool) -> Move {
-  opaque
-
-  if ends.last() == true { return :end_word }
-  if will_overrun and unfinished_suffix(letters, ends) is not :absent {
-    :go_on_to_overrun
-  } else {
-    :go_on
-  }
-}
-
-// Whether the word was going to overrun, one letter earlier.
-pub spec fn guess_before(letters: [Letter], ends: [Bool], will_overrun: Bool) -> Bool {
-  before = unfinished_suffix(letters, ends[..max(ends.size - 1, 0)])
-  before is :whole or before is not :absent and last_move(letters, ends, will_overrun).will_overrun
 }
 
 fn Prices.after_letter(self, place: Place, key: Char) -> Place {

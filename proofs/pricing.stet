@@ -28,60 +28,6 @@ pub proof fn keeping_changes_no_total(
   walk_is_total(prices, letters, ends)
 }
 
-proof fn keeping_changes_no_walk(
-  prices: Prices,
-  flagged: [Letter],
-  letters: [Letter],
-  ends: [Bool],
-  will_overrun: Bool,
-) {
-  require ends.size <= flagged.size == letters.size
-  require every at, letter in letters { flagged[at].is_like(letter) }
-  decreases ends.size
-  claim unfinished_suffix(flagged, ends) == unfinished_suffix(letters, ends)
-  claim prices.walk_given(flagged, ends, will_overrun)
-    == prices.walk_given(letters, ends, will_overrun)
-
-  if ends.size > 0 {
-    spec guess = guess_before(letters, ends, will_overrun)
-    keeping_changes_no_walk(prices, flagged, letters, ends[..ends.size - 1], guess)
-  }
-}
-
-// A walk only makes moves that its places allow, and its guesses agree with theirs.
-pub proof fn last_move_is_allowed(
-  prices: Prices,
-  letters: [Letter],
-  ends: [Bool],
-  will_overrun: Bool,
-) {
-  require 0 < ends.size <= letters.size <= max_letters
-
-  spec last = ends.size - 1
-  spec guess = guess_before(letters, ends, will_overrun)
-  spec before = prices.walk_given(letters, ends[..last], guess).place
-  spec move = last_move(letters, ends, will_overrun)
-  claim before.will_overrun == guess and before.allows(letters[last].gap, move)
-  claim move.ends_word == ends[last]
-}
-
-// Any move that a walk's place allows is the last of a longer walk.
-pub proof fn allowed_move_is_last(
-  prices: Prices,
-  letters: [Letter],
-  ends: [Bool],
-  place: Place,
-  move: Move,
-) {
-  require ends.size < letters.size <= max_letters
-  require prices.walk_given(letters, ends, place.will_overrun).place == place
-  require place.allows(letters[ends.size].gap, move)
-
-  spec longer = ends + [move.ends_word]
-  claim last_move(letters, longer, move.will_overrun) == move
-  claim guess_before(letters, longer, move.will_overrun) == place.will_overrun
-}
-
 spec fn Prices.unknown(self, word: [Letter]) -> Int {
   @lexicon.rarest_cost + @weights.unknown_word + @price_of_unknown(word)
 }
