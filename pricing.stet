@@ -3,10 +3,13 @@
 // All that later costs depend on is kept in a Place. So of the divisions that reach the same place,
 // only the cheapest few are worth following, and the search needs no limit on a word's length.
 //
-// A word that overruns a contraction loses what its apostrophes saved it, however long ago that
-// was. If a place held that amount, there could be thousands of places at each letter. So at an
-// apostrophe a word goes on in two ways, with the saving and without, and each may only continue
-// while its guess can still come true. Just one of them reaches the end of any word.
+// An apostrophe can make a word cheaper, but the word loses that saving if it later overruns a
+// contraction, as "he'sa" does. If a place held the amount, there could be thousands of places at
+// each letter. So at its first apostrophe a word guesses, and the search follows both guesses:
+// - With `will_overrun` false, it takes the saving, and is dropped if it overruns.
+// - With `will_overrun` true, it goes without, and can't end until it has overrun.
+// An overrun settles the guess, and the next apostrophe makes a new one. So each word ends under
+// just the guesses that came true.
 
 part price_list, proofs/pricing, proofs/walk
 
@@ -50,24 +53,29 @@ pub data Place {
   hints: Int = 0,
   // What follows the last apostrophe among them.
   suffix: Suffix = :absent,
-  // Whether the word has to overrun a contraction before it ends. If not, and it has a suffix, it
-  // never may.
+  // The guess, which is open while there's a suffix: whether the word will overrun a contraction
+  // before it ends. With no suffix, it's false.
   will_overrun: Bool = false,
 }
 
-// What a word does after a letter.
+// What a word does after a letter, and the guess with which it goes on.
 pub table Move     | ends_word: Bool | will_overrun: Bool {
   go_on            | false           | false
   go_on_to_overrun | false           | true
   end_word         | true            | false
 }
 
-// Whether this move, after the next letter, agrees with the place's guess. A new guess is made at
-// an apostrophe, if none is under way.
+// Whether the guess lets a word read one more letter, which has this gap, and then make this move.
 pub fn Place.allows(self, gap: Gap, move: Move) -> Bool {
+  // Only an apostrophe begins a guess, so anywhere else there's just one way to go on.
+  may_start_afresh = gap.is_apostrophe() or not move.will_overrun
   match @suffix {
-    :absent => gap.is_apostrophe() or not move.will_overrun
-    :whole => @will_overrun and (gap.is_apostrophe() or not move.will_overrun)
+    // No guess is open.
+    :absent => may_start_afresh
+    // This letter overruns the contraction. The word must have guessed so, and that settles it.
+    :whole => @will_overrun and may_start_afresh
+    // The guess is still open, so the word keeps to it, even past another apostrophe. If it's to
+    // overrun, it can't end yet.
     :empty | :needs_e | :needs_l | :other => move.will_overrun == @will_overrun
   }
 }

@@ -106,16 +106,16 @@ fn advanced(
   claim is_complete(prices, letters, at + 1, result, limit)
 
   prove every ends: List<Bool> {
-    every guess: Bool {
-      place = origin(prices, letters, ends, guess)
+    every will_overrun: Bool {
+      place = origin(prices, letters, ends, will_overrun)
       if ends.size == at + 1 and is_allowed(letters, ends) {
-        can_make(place, letters[at], pricing.last_move(letters, ends, guess))
+        can_make(place, letters[at], pricing.last_move(letters, ends, will_overrun))
           and frontier.get(place) is some(paths)
           and covers(paths, candidate(prices, letters, ends[..at], place.will_overrun), limit)
       }
     }
   } by {
-    one_move_back(prices, letters, at, ends, guess)
+    one_move_back(prices, letters, at, ends, will_overrun)
   }
 
   var next = Frontier()
@@ -128,11 +128,11 @@ fn advanced(
     }
 
     invariant every ends: List<Bool> {
-      every guess: Bool {
+      every will_overrun: Bool {
         if ends.size == at + 1
             and is_allowed(letters, ends)
-            and not _rest.has(origin(prices, letters, ends, guess)) {
-          accounts_for(prices, letters, next, ends, guess, limit)
+            and not _rest.has(origin(prices, letters, ends, will_overrun)) {
+          accounts_for(prices, letters, next, ends, will_overrun, limit)
         }
       }
     }
@@ -149,13 +149,13 @@ fn advanced(
       }
 
       invariant every ends: List<Bool> {
-        every guess: Bool {
+        every will_overrun: Bool {
           if ends.size == at + 1
               and is_allowed(letters, ends)
-              and (accounts_for(prices, letters, before, ends, guess, limit)
-                or origin(prices, letters, ends, guess) == place
-                  and Int(pricing.last_move(letters, ends, guess)) < tried) {
-            accounts_for(prices, letters, next, ends, guess, limit)
+              and (accounts_for(prices, letters, before, ends, will_overrun, limit)
+                or origin(prices, letters, ends, will_overrun) == place
+                  and Int(pricing.last_move(letters, ends, will_overrun)) < tried) {
+            accounts_for(prices, letters, next, ends, will_overrun, limit)
           }
         }
       }
@@ -203,19 +203,20 @@ fn follow(
   }
 
   claim every ends: List<Bool> {
-    every guess: Bool {
-      if ends.size == at + 1 and accounts_for(prices, letters, old next, ends, guess, limit) {
-        accounts_for(prices, letters, next, ends, guess, limit)
+    every will_overrun: Bool {
+      if ends.size == at + 1
+          and accounts_for(prices, letters, old next, ends, will_overrun, limit) {
+        accounts_for(prices, letters, next, ends, will_overrun, limit)
       }
     }
   }
 
   claim every ends: List<Bool> {
-    every guess: Bool {
+    every will_overrun: Bool {
       if ends.size == at + 1
-          and comes_from(prices, letters, ends, guess, place, move)
+          and comes_from(prices, letters, ends, will_overrun, place, move)
           and covers(paths, candidate(prices, letters, ends[..at], place.will_overrun), limit) {
-        accounts_for(prices, letters, next, ends, guess, limit)
+        accounts_for(prices, letters, next, ends, will_overrun, limit)
       }
     }
   }
@@ -237,24 +238,24 @@ fn follow(
 
   admit(edit next, prices, letters, at + 1, step.place, longer, limit)
   prove every ends: List<Bool> {
-    every guess: Bool {
+    every will_overrun: Bool {
       if ends.size == at + 1
-          and comes_from(prices, letters, ends, guess, place, move)
+          and comes_from(prices, letters, ends, will_overrun, place, move)
           and covers(paths, candidate(prices, letters, ends[..at], place.will_overrun), limit) {
-        accounts_for(prices, letters, next, ends, guess, limit)
+        accounts_for(prices, letters, next, ends, will_overrun, limit)
       }
     }
   } by {
-    one_move_back(prices, letters, at, ends, guess)
+    one_move_back(prices, letters, at, ends, will_overrun)
     longer_paths_cover(
       paths,
       longer,
       candidate(prices, letters, ends[..at], place.will_overrun),
-      candidate(prices, letters, ends, guess),
+      candidate(prices, letters, ends, will_overrun),
       move.ends_word,
       limit,
     )
-    prove prices.walk_given(letters, ends, guess).place == step.place
+    prove prices.walk_given(letters, ends, will_overrun).place == step.place
   }
 }
 
@@ -280,12 +281,12 @@ fn admit(
   }
 
   claim every ends: List<Bool> {
-    every guess: Bool {
+    every will_overrun: Bool {
       if ends.size == done
-          and (accounts_for(prices, letters, old next, ends, guess, limit)
-            or prices.walk_given(letters, ends, guess).place == place
-              and covers(paths, candidate(prices, letters, ends, guess), limit)) {
-        accounts_for(prices, letters, next, ends, guess, limit)
+          and (accounts_for(prices, letters, old next, ends, will_overrun, limit)
+            or prices.walk_given(letters, ends, will_overrun).place == place
+              and covers(paths, candidate(prices, letters, ends, will_overrun), limit)) {
+        accounts_for(prices, letters, next, ends, will_overrun, limit)
       }
     }
   }

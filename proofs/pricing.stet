@@ -201,9 +201,9 @@ proof fn walk_keeps_up(prices: Prices, letters: [Letter], ends: [Bool], will_ove
     spec before = ends[..ends.size - 1]
     spec finished = before[..word_start(before)]
     spec word = letters[finished.size..ends.size]
-    spec guess = guess_before(letters, ends, will_overrun)
-    spec walk = prices.walk_given(letters, before, guess)
-    walk_keeps_up(prices, letters, before, guess)
+    spec earlier = will_overrun_before(letters, ends, will_overrun)
+    spec walk = prices.walk_given(letters, before, earlier)
+    walk_keeps_up(prices, letters, before, earlier)
 
     // A step only keeps up if its move agrees with the place's guess.
     last_move_is_allowed(prices, letters, ends, will_overrun)

@@ -1,5 +1,5 @@
-// The terms and lemmas that the search's proofs use. A guess says whether the unfinished word will
-// overrun a contraction. Together with a division of the first letters, it decides the place.
+// The terms and lemmas that the search's proofs use. The ends of the first letters don't decide a
+// place alone, so they come with `will_overrun`, the unfinished word's guess (see pricing.stet).
 
 part of search
 
@@ -49,8 +49,13 @@ spec fn covers(paths: [Path], rival: Candidate, limit: Int) -> Bool {
     or paths.size == limit and every path in paths { path.is_as_good_as(rival) }
 }
 
-spec fn candidate(prices: Prices, letters: [Letter], ends: [Bool], guess: Bool) -> Candidate {
-  cost = prices.walk_given(letters, ends, guess).cost
+spec fn candidate(
+  prices: Prices,
+  letters: [Letter],
+  ends: [Bool],
+  will_overrun: Bool,
+) -> Candidate {
+  cost = prices.walk_given(letters, ends, will_overrun).cost
   Candidate { ends, cost, word_count: ends.count_of(true) }
 }
 
@@ -96,11 +101,11 @@ spec fn accounts_for(
   letters: [Letter],
   frontier: Frontier,
   ends: [Bool],
-  guess: Bool,
+  will_overrun: Bool,
   limit: Int,
 ) -> Bool {
-  frontier.get(prices.walk_given(letters, ends, guess).place) is some(paths)
-    and covers(paths, candidate(prices, letters, ends, guess), limit)
+  frontier.get(prices.walk_given(letters, ends, will_overrun).place) is some(paths)
+    and covers(paths, candidate(prices, letters, ends, will_overrun), limit)
 }
 
 // The frontier has dropped no division of the first `done` letters that it should have kept.
@@ -112,31 +117,36 @@ spec fn is_complete(
   limit: Int,
 ) -> Bool {
   every ends: List<Bool> {
-    every guess: Bool {
+    every will_overrun: Bool {
       if ends.size == done and is_allowed(letters, ends) {
-        accounts_for(prices, letters, frontier, ends, guess, limit)
+        accounts_for(prices, letters, frontier, ends, will_overrun, limit)
       }
     }
   }
 }
 
 // The place from which the last of these letters was read.
-spec fn origin(prices: Prices, letters: [Letter], ends: [Bool], guess: Bool) -> Place {
+spec fn origin(prices: Prices, letters: [Letter], ends: [Bool], will_overrun: Bool) -> Place {
   opaque
 
   earlier = ends[..max(ends.size - 1, 0)]
-  prices.walk_given(letters, earlier, pricing.guess_before(letters, ends, guess)).place
+  prices.walk_given(
+    letters,
+    earlier,
+    pricing.will_overrun_before(letters, ends, will_overrun),
+  ).place
 }
 
 spec fn comes_from(
   prices: Prices,
   letters: [Letter],
   ends: [Bool],
-  guess: Bool,
+  will_overrun: Bool,
   place: Place,
   move: Move,
 ) -> Bool {
-  pricing.last_move(letters, ends, guess) == move and origin(prices, letters, ends, guess) == place
+  pricing.last_move(letters, ends, will_overrun) == move
+    and origin(prices, letters, ends, will_overrun) == place
 }
 
 // A real path is still real after any move that it can make.
@@ -166,13 +176,19 @@ proof fn one_move_on(
 }
 
 // Any division of the first letters is one move on from a shorter one.
-proof fn one_move_back(prices: Prices, letters: [Letter], at: Size, ends: [Bool], guess: Bool) {
+proof fn one_move_back(
+  prices: Prices,
+  letters: [Letter],
+  at: Size,
+  ends: [Bool],
+  will_overrun: Bool,
+) {
   require ends.size == at + 1, at < letters.size <= max_letters
 
-  spec place = origin(prices, letters, ends, guess)
-  spec move = pricing.last_move(letters, ends, guess)
+  spec place = origin(prices, letters, ends, will_overrun)
+  spec move = pricing.last_move(letters, ends, will_overrun)
   spec before = prices.walk_given(letters, ends[..at], place.will_overrun)
-  spec after = prices.walk_given(letters, ends, guess)
+  spec after = prices.walk_given(letters, ends, will_overrun)
   claim before.place == place and place.is_within(at)
   claim after.place == prices.step(place, letters[at], move).place
   claim after.cost == before.cost + prices.step(place, letters[at], move).cost
@@ -183,7 +199,7 @@ proof fn one_move_back(prices: Prices, letters: [Letter], at: Size, ends: [Bool]
   }
 
   // So dropping the wrong guesses never drops a division.
-  pricing.last_move_is_allowed(prices, letters, ends, guess)
+  pricing.last_move_is_allowed(prices, letters, ends, will_overrun)
 }
 
 // If each path is made longer in the same way, they still cover a rival that's made longer so too.

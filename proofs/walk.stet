@@ -23,7 +23,7 @@ pub spec fn Prices.walk_given(self, letters: [Letter], ends: [Bool], will_overru
 
   if not 0 < ends.size <= min(letters.size, max_letters) { return Walk { place: start, cost: 0 } }
   last = ends.size - 1
-  before = @walk_given(letters, ends[..last], guess_before(letters, ends, will_overrun))
+  before = @walk_given(letters, ends[..last], will_overrun_before(letters, ends, will_overrun))
   step = @step(before.place, letters[last], last_move(letters, ends, will_overrun))
   Walk { place: step.place, cost: before.cost + step.cost }
 }
@@ -38,6 +38,7 @@ pub spec fn unfinished_suffix(letters: [Letter], ends: [Bool]) -> Suffix {
   unfinished_suffix(letters, ends[..ends.size - 1]).after(letter.key)
 }
 
+// The move that a walk makes after its last letter.
 pub spec fn last_move(letters: [Letter], ends: [Bool], will_overrun: Bool) -> Move {
   opaque
 
@@ -49,8 +50,9 @@ pub spec fn last_move(letters: [Letter], ends: [Bool], will_overrun: Bool) -> Mo
   }
 }
 
-// Whether the word was going to overrun, one letter earlier.
-pub spec fn guess_before(letters: [Letter], ends: [Bool], will_overrun: Bool) -> Bool {
+// The guess one letter earlier. If the last letter overran, it was that the word would. If it was
+// open and still is, it's the same.
+pub spec fn will_overrun_before(letters: [Letter], ends: [Bool], will_overrun: Bool) -> Bool {
   before = unfinished_suffix(letters, ends[..max(ends.size - 1, 0)])
   before is :whole or before is not :absent and last_move(letters, ends, will_overrun).will_overrun
 }
@@ -70,8 +72,8 @@ proof fn keeping_changes_no_walk(
     == prices.walk_given(letters, ends, will_overrun)
 
   if ends.size > 0 {
-    spec guess = guess_before(letters, ends, will_overrun)
-    keeping_changes_no_walk(prices, flagged, letters, ends[..ends.size - 1], guess)
+    spec earlier = will_overrun_before(letters, ends, will_overrun)
+    keeping_changes_no_walk(prices, flagged, letters, ends[..ends.size - 1], earlier)
   }
 }
 
@@ -85,10 +87,10 @@ pub proof fn last_move_is_allowed(
   require 0 < ends.size <= letters.size <= max_letters
 
   spec last = ends.size - 1
-  spec guess = guess_before(letters, ends, will_overrun)
-  spec before = prices.walk_given(letters, ends[..last], guess).place
+  spec earlier = will_overrun_before(letters, ends, will_overrun)
+  spec before = prices.walk_given(letters, ends[..last], earlier).place
   spec move = last_move(letters, ends, will_overrun)
-  claim before.will_overrun == guess and before.allows(letters[last].gap, move)
+  claim before.will_overrun == earlier and before.allows(letters[last].gap, move)
   claim move.ends_word == ends[last]
 }
 
@@ -106,5 +108,5 @@ pub proof fn allowed_move_is_last(
 
   spec longer = ends + [move.ends_word]
   claim last_move(letters, longer, move.will_overrun) == move
-  claim guess_before(letters, longer, move.will_overrun) == place.will_overrun
+  claim will_overrun_before(letters, longer, move.will_overrun) == place.will_overrun
 }
