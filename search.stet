@@ -105,60 +105,16 @@ fn advanced(
   claim is_sound(prices, letters, at + 1, result, limit)
   claim is_complete(prices, letters, at + 1, result, limit)
 
-  prove every ends: List<Bool> {
-    every will_overrun: Bool {
-      place = origin(prices, letters, ends, will_overrun)
-      if ends.size == at + 1 and is_allowed(letters, ends) {
-        can_make(place, letters[at], pricing.last_move(letters, ends, will_overrun))
-          and frontier.get(place) is some(paths)
-          and covers(paths, candidate(prices, letters, ends[..at], place.will_overrun), limit)
-      }
-    }
-  } by {
-    one_move_back(prices, letters, at, ends, will_overrun)
-  }
-
+  proof origins_are_in(prices, letters, at, frontier, limit)
   var next = Frontier()
   for place, paths in frontier {
     invariant is_sound(prices, letters, at + 1, next, limit)
-    invariant every reached, kept in next {
-      every path in kept {
-        not _rest.has(origin(prices, letters, path.ends(), reached.will_overrun))
-      }
-    }
-
-    invariant every ends: List<Bool> {
-      every will_overrun: Bool {
-        if ends.size == at + 1
-            and is_allowed(letters, ends)
-            and not _rest.has(origin(prices, letters, ends, will_overrun)) {
-          accounts_for(prices, letters, next, ends, will_overrun, limit)
-        }
-      }
-    }
+    invariant has_followed_all_but(prices, letters, at, _rest, next, limit)
 
     spec before = next
     for tried, move in Move.all {
       invariant is_sound(prices, letters, at + 1, next, limit)
-      invariant every reached, kept in next {
-        every path in kept {
-          origin(prices, letters, path.ends(), reached.will_overrun) == place
-              and Int(pricing.last_move(letters, path.ends(), reached.will_overrun)) < tried
-            or before.get(reached) is some(earlier) and earlier.has(path)
-        }
-      }
-
-      invariant every ends: List<Bool> {
-        every will_overrun: Bool {
-          if ends.size == at + 1
-              and is_allowed(letters, ends)
-              and (accounts_for(prices, letters, before, ends, will_overrun, limit)
-                or origin(prices, letters, ends, will_overrun) == place
-                  and Int(pricing.last_move(letters, ends, will_overrun)) < tried) {
-            accounts_for(prices, letters, next, ends, will_overrun, limit)
-          }
-        }
-      }
+      invariant has_followed_first_moves(prices, letters, at, place, tried, before, next, limit)
 
       if can_make(place, letters[at], move) {
         follow(edit next, prices, letters, at, place, paths, move, limit)
@@ -188,75 +144,17 @@ fn follow(
   proved require can_make(place, letters[at], move)
   proved require are_sound(prices, letters, at, place, paths, limit)
   proved require is_sound(prices, letters, at + 1, next, limit)
-  proved require every reached, kept in next {
-    every path in kept {
-      not comes_from(prices, letters, path.ends(), reached.will_overrun, place, move)
-    }
-  }
-
+  proved require has_none_from(prices, letters, place, move, next)
   claim is_sound(prices, letters, at + 1, next, limit)
-  claim every reached, kept in next {
-    every path in kept {
-      comes_from(prices, letters, path.ends(), reached.will_overrun, place, move)
-        or (old next).get(reached) is some(before) and before.has(path)
-    }
-  }
-
-  claim every ends: List<Bool> {
-    every will_overrun: Bool {
-      if ends.size == at + 1
-          and accounts_for(prices, letters, old next, ends, will_overrun, limit) {
-        accounts_for(prices, letters, next, ends, will_overrun, limit)
-      }
-    }
-  }
-
-  claim every ends: List<Bool> {
-    every will_overrun: Bool {
-      if ends.size == at + 1
-          and comes_from(prices, letters, ends, will_overrun, place, move)
-          and covers(paths, candidate(prices, letters, ends[..at], place.will_overrun), limit) {
-        accounts_for(prices, letters, next, ends, will_overrun, limit)
-      }
-    }
-  }
+  claim only_gains_from(prices, letters, place, move, old next, next)
+  claim still_accounts(prices, letters, at + 1, old next, next, limit)
+  claim accounts_for_move(prices, letters, at, place, paths, move, next, limit)
 
   step = prices.step(place, letters[at], move)
   longer = paths.map(path => path.extended(move.ends_word, step.cost))
-  prove every i, path in longer {
-    path.ends() == paths[i].ends() + [move.ends_word]
-      and path.cost == paths[i].cost + step.cost
-      and path.word_count == paths[i].word_count + Int(move.ends_word)
-  }
-
-  prove every i, path in longer {
-    is_real(prices, letters, at + 1, step.place, path)
-      and comes_from(prices, letters, path.ends(), step.place.will_overrun, place, move)
-  } by {
-    one_move_on(prices, letters, at, place, move, paths[i], path)
-  }
-
+  proof all_one_move_on(prices, letters, at, place, paths, move, longer, limit)
   admit(edit next, prices, letters, at + 1, step.place, longer, limit)
-  prove every ends: List<Bool> {
-    every will_overrun: Bool {
-      if ends.size == at + 1
-          and comes_from(prices, letters, ends, will_overrun, place, move)
-          and covers(paths, candidate(prices, letters, ends[..at], place.will_overrun), limit) {
-        accounts_for(prices, letters, next, ends, will_overrun, limit)
-      }
-    }
-  } by {
-    one_move_back(prices, letters, at, ends, will_overrun)
-    longer_paths_cover(
-      paths,
-      longer,
-      candidate(prices, letters, ends[..at], place.will_overrun),
-      candidate(prices, letters, ends, will_overrun),
-      move.ends_word,
-      limit,
-    )
-    prove prices.walk_given(letters, ends, will_overrun).place == step.place
-  }
+  proof move_is_accounted_for(prices, letters, at, place, paths, move, longer, next, limit)
 }
 
 // Adds paths of `done` letters to those at their place, and keeps the best `limit` there.
@@ -280,16 +178,8 @@ fn admit(
     }
   }
 
-  claim every ends: List<Bool> {
-    every will_overrun: Bool {
-      if ends.size == done
-          and (accounts_for(prices, letters, old next, ends, will_overrun, limit)
-            or prices.walk_given(letters, ends, will_overrun).place == place
-              and covers(paths, candidate(prices, letters, ends, will_overrun), limit)) {
-        accounts_for(prices, letters, next, ends, will_overrun, limit)
-      }
-    }
-  }
+  claim still_accounts(prices, letters, done, old next, next, limit)
+  claim accounts_for_paths(prices, letters, done, place, paths, next, limit)
 
   edit best = next.get_or_insert(place, [])
   best = merged(best, paths, limit)

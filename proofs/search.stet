@@ -149,6 +149,163 @@ spec fn comes_from(
     and origin(prices, letters, ends, will_overrun) == place
 }
 
+spec fn has_none_from(
+  prices: Prices,
+  letters: [Letter],
+  place: Place,
+  move: Move,
+  next: Frontier,
+) -> Bool {
+  every reached, kept in next {
+    every path in kept {
+      not comes_from(prices, letters, path.ends(), reached.will_overrun, place, move)
+    }
+  }
+}
+
+// Each path that `next` has and `before` hadn't came by this move from this place.
+spec fn only_gains_from(
+  prices: Prices,
+  letters: [Letter],
+  place: Place,
+  move: Move,
+  before: Frontier,
+  next: Frontier,
+) -> Bool {
+  every reached, kept in next {
+    every path in kept {
+      comes_from(prices, letters, path.ends(), reached.will_overrun, place, move)
+        or before.get(reached) is some(earlier) and earlier.has(path)
+    }
+  }
+}
+
+// `next` accounts for each division that `before` did.
+spec fn still_accounts(
+  prices: Prices,
+  letters: [Letter],
+  done: Int,
+  before: Frontier,
+  next: Frontier,
+  limit: Int,
+) -> Bool {
+  every ends: List<Bool> {
+    every will_overrun: Bool {
+      if ends.size == done and accounts_for(prices, letters, before, ends, will_overrun, limit) {
+        accounts_for(prices, letters, next, ends, will_overrun, limit)
+      }
+    }
+  }
+}
+
+// `next` accounts for each division that these paths cover at this place.
+spec fn accounts_for_paths(
+  prices: Prices,
+  letters: [Letter],
+  done: Int,
+  place: Place,
+  paths: [Path],
+  next: Frontier,
+  limit: Int,
+) -> Bool {
+  every ends: List<Bool> {
+    every will_overrun: Bool {
+      if ends.size == done
+          and prices.walk_given(letters, ends, will_overrun).place == place
+          and covers(paths, candidate(prices, letters, ends, will_overrun), limit) {
+        accounts_for(prices, letters, next, ends, will_overrun, limit)
+      }
+    }
+  }
+}
+
+// `next` accounts for each division that's this move on from one that these paths cover.
+spec fn accounts_for_move(
+  prices: Prices,
+  letters: [Letter],
+  at: Size,
+  place: Place,
+  paths: [Path],
+  move: Move,
+  next: Frontier,
+  limit: Int,
+) -> Bool {
+  every ends: List<Bool> {
+    every will_overrun: Bool {
+      if ends.size == at + 1
+          and comes_from(prices, letters, ends, will_overrun, place, move)
+          and covers(paths, candidate(prices, letters, ends[..at], place.will_overrun), limit) {
+        accounts_for(prices, letters, next, ends, will_overrun, limit)
+      }
+    }
+  }
+}
+
+// `next` has no path from the places that are left, and accounts for all that comes from others.
+spec fn has_followed_all_but(
+  prices: Prices,
+  letters: [Letter],
+  at: Size,
+  left: SpecMap<Place, List<Path>>,
+  next: Frontier,
+  limit: Int,
+) -> Bool {
+  (every reached, kept in next {
+    every path in kept {
+      not left.has(origin(prices, letters, path.ends(), reached.will_overrun))
+    }
+  })
+    and every ends: List<Bool> {
+      every will_overrun: Bool {
+        if ends.size == at + 1
+            and is_allowed(letters, ends)
+            and not left.has(origin(prices, letters, ends, will_overrun)) {
+          accounts_for(prices, letters, next, ends, will_overrun, limit)
+        }
+      }
+    }
+}
+
+// `next` is `before` with just the first `tried` moves from this place followed too.
+spec fn has_followed_first_moves(
+  prices: Prices,
+  letters: [Letter],
+  at: Size,
+  place: Place,
+  tried: Int,
+  before: Frontier,
+  next: Frontier,
+  limit: Int,
+) -> Bool {
+  (every reached, kept in next {
+    every path in kept {
+      origin(prices, letters, path.ends(), reached.will_overrun) == place
+          and Int(pricing.last_move(letters, path.ends(), reached.will_overrun)) < tried
+        or before.get(reached) is some(earlier) and earlier.has(path)
+    }
+  })
+    and every ends: List<Bool> {
+      every will_overrun: Bool {
+        if ends.size == at + 1
+            and is_allowed(letters, ends)
+            and (accounts_for(prices, letters, before, ends, will_overrun, limit)
+              or origin(prices, letters, ends, will_overrun) == place
+                and Int(pricing.last_move(letters, ends, will_overrun)) < tried) {
+          accounts_for(prices, letters, next, ends, will_overrun, limit)
+        }
+      }
+    }
+}
+
+// Each longer path is the one in the same position, with one more letter at this cost.
+spec fn are_extended(paths: [Path], longer: [Path], ends_word: Bool, step_cost: Int) -> Bool {
+  longer.size == paths.size and every i, path in longer {
+    path.ends() == paths[i].ends() + [ends_word]
+      and path.cost == paths[i].cost + step_cost
+      and path.word_count == paths[i].word_count + Int(ends_word)
+  }
+}
+
 // A real path is still real after any move that it can make.
 proof fn one_move_on(
   prices: Prices,
@@ -173,6 +330,32 @@ proof fn one_move_on(
 
   prove longer.ends()[..at] == path.ends()
   pricing.allowed_move_is_last(prices, letters, path.ends(), place, move)
+}
+
+// The same of all the paths at a place.
+proof fn all_one_move_on(
+  prices: Prices,
+  letters: [Letter],
+  at: Size,
+  place: Place,
+  paths: [Path],
+  move: Move,
+  longer: [Path],
+  limit: Size,
+) {
+  require at < letters.size <= max_letters, can_make(place, letters[at], move)
+  require are_sound(prices, letters, at, place, paths, limit)
+
+  spec step = prices.step(place, letters[at], move)
+
+  require are_extended(paths, longer, move.ends_word, step.cost)
+
+  claim every i, path in longer {
+    is_real(prices, letters, at + 1, step.place, path)
+      and comes_from(prices, letters, path.ends(), step.place.will_overrun, place, move)
+  } by {
+    one_move_on(prices, letters, at, place, move, paths[i], path)
+  }
 }
 
 // Any division of the first letters is one move on from a shorter one.
@@ -202,6 +385,30 @@ proof fn one_move_back(
   pricing.last_move_is_allowed(prices, letters, ends, will_overrun)
 }
 
+// A complete frontier covers each longer division as it was one letter earlier, and at a place that
+// allows its last move.
+proof fn origins_are_in(
+  prices: Prices,
+  letters: [Letter],
+  at: Size,
+  frontier: Frontier,
+  limit: Size,
+) {
+  require at < letters.size <= max_letters, is_complete(prices, letters, at, frontier, limit)
+  claim every ends: List<Bool> {
+    every will_overrun: Bool {
+      place = origin(prices, letters, ends, will_overrun)
+      if ends.size == at + 1 and is_allowed(letters, ends) {
+        can_make(place, letters[at], pricing.last_move(letters, ends, will_overrun))
+          and frontier.get(place) is some(paths)
+          and covers(paths, candidate(prices, letters, ends[..at], place.will_overrun), limit)
+      }
+    }
+  } by {
+    one_move_back(prices, letters, at, ends, will_overrun)
+  }
+}
+
 // If each path is made longer in the same way, they still cover a rival that's made longer so too.
 proof fn longer_paths_cover(
   paths: [Path],
@@ -220,4 +427,47 @@ proof fn longer_paths_cover(
   }
 
   claim covers(longer, longer_rival, limit)
+}
+
+// To account for a move, it's enough to account for the paths that it makes.
+proof fn move_is_accounted_for(
+  prices: Prices,
+  letters: [Letter],
+  at: Size,
+  place: Place,
+  paths: [Path],
+  move: Move,
+  longer: [Path],
+  next: Frontier,
+  limit: Size,
+) {
+  require at < letters.size <= max_letters, place.is_within(at)
+
+  spec step = prices.step(place, letters[at], move)
+
+  require are_extended(paths, longer, move.ends_word, step.cost)
+  require accounts_for_paths(prices, letters, at + 1, step.place, longer, next, limit)
+
+  claim accounts_for_move(prices, letters, at, place, paths, move, next, limit)
+
+  prove every ends: List<Bool> {
+    every will_overrun: Bool {
+      if ends.size == at + 1
+          and comes_from(prices, letters, ends, will_overrun, place, move)
+          and covers(paths, candidate(prices, letters, ends[..at], place.will_overrun), limit) {
+        prices.walk_given(letters, ends, will_overrun).place == step.place
+          and covers(longer, candidate(prices, letters, ends, will_overrun), limit)
+      }
+    }
+  } by {
+    one_move_back(prices, letters, at, ends, will_overrun)
+    longer_paths_cover(
+      paths,
+      longer,
+      candidate(prices, letters, ends[..at], place.will_overrun),
+      candidate(prices, letters, ends, will_overrun),
+      move.ends_word,
+      limit,
+    )
+  }
 }
