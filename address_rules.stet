@@ -65,7 +65,7 @@ spec fn is_alphanumeric_byte(text: [u8], at: Int) -> Bool {
 spec fn char_around(text: [u8], at: Int) -> Char? {
   opaque
 
-  if not 0 <= at < text.size <= Size.max_items() { return none }
+  if not 0 <= at < text.size or not fits_in_memory(text) { return none }
   for start in at - 3..=at {
     if text.decode_char(start) is some((char, size)) and at < start + size { return char }
   }

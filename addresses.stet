@@ -4,6 +4,7 @@ part address_rules
 
 import unicode
 import ./kept { Part, is_inside }
+import ./limits { fits_in_memory }
 
 // Returns parts that cover just the addresses. They may overlap.
 pub fn addresses_in(text: Str) -> List<Part> {

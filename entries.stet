@@ -1,6 +1,7 @@
 // What the caller's entries say about each word, as the claims use it. None of this runs.
 
 import ./letters { Letter, hints_in, key_of, letters_of }
+import ./limits { fits_in_memory }
 
 // One word of an entry, and the number of hints in the way that it's written there.
 pub spec data Spelling { key: List<Char>, hints: Int }
@@ -33,9 +34,8 @@ pub spec fn most_hints(spellings: [Spelling], key: [Char]) -> Int {
   if last.key == key { max(earlier, last.hints) } else { earlier }
 }
 
-// No real text is longer than this, but a proof's may be.
 spec fn spellings_of(text: Str) -> [Spelling] {
-  if text.size > Size.max_items() { [] } else { spellings_in(letters_of(text)) }
+  if fits_in_memory(text) { spellings_in(letters_of(text)) } else { [] }
 }
 
 // An entry with a count of 0 is the same as no entry.

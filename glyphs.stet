@@ -1,6 +1,7 @@
 // Finds the visible characters that a text's words are made of.
 
 import unicode
+import ./limits { fits_in_memory }
 
 // A combining character is an accent, a vowel sign or the like.
 pub type Kind = small | capital | caseless | digit | combining | space | symbol
@@ -14,7 +15,7 @@ pub spec fn is_between_characters(text: Str, offset: Int) -> Bool {
   decreases offset
   claim if result { text.bytes.is_boundary(offset) }
 
-  if text.size > Size.max_items() or not text.bytes.is_boundary(offset) { return false }
+  if not fits_in_memory(text) or not text.bytes.is_boundary(offset) { return false }
   offset == 0 or any start in 0..offset {
     is_between_characters(text, start)
       and offset == start + unicode.first_grapheme_size(text.last_bytes(text.size - start))
@@ -54,6 +55,9 @@ pub fn glyphs_of(text: Str) -> List<Glyph> {
 }
 
 // Returns the visible character that begins at this byte.
+//
+// It's `internal` for the sake of callers' releases. If it were `pub`, each would have to prove its
+// `proved require` again, and most of the package with it.
 internal fn character_at(text: Str, start: Size) -> Str {
   proved require start < text.size and is_between_characters(text, start)
   claim result.size > 0 and is_between_characters(text, start + result.size)
@@ -85,6 +89,8 @@ fn kind_of(shape: Str) -> Kind {
   }
 }
 
+// It's `internal` for the sake of callers' releases. If it were `pub`, each would have to prove its
+// `proved require` again, and most of the package with it.
 internal fn text_between(text: Str, left: Glyph, right: Glyph) -> Str {
   proved require left.end <= right.start, text.is_boundary(left.end), text.is_boundary(right.start)
 

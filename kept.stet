@@ -20,6 +20,9 @@ pub spec fn are_flagged(flagged: [Letter], letters: [Letter], breaks: fn(Int) ->
 }
 
 // Goes through the letters and the parts together, so long parts that overlap take no more time.
+//
+// It's `internal` for the sake of callers' releases. If it were `pub`, each would have to prove its
+// `proved require` again, and most of the package with it.
 internal fn flag(edit letters: List<Letter>, parts: [Part]) {
   proved require spaces_rise(letters)
   claim are_flagged(letters, old letters, offset => is_inside(parts, offset))

@@ -94,6 +94,9 @@ pub spec fn Place.is_within(self, letter_count: Int) -> Bool {
 }
 
 // Reads one letter, and then either ends its word or goes on with it.
+//
+// It's `internal` for the sake of callers' releases. If it were `pub`, each would have to prove its
+// `proved require` again, and most of the package with it.
 internal fn Prices.step(self, place: Place, letter: Letter, move: Move) -> Step {
   proved require place.is_within(max_letters)
   claim never panics

@@ -20,6 +20,9 @@ const hindi_marks = "।॥"
 
 // Returns where a space goes in the punctuation between two words, given the last glyph of one, the
 // first of the next, and all of the text's quotations.
+//
+// It's `internal` for the sake of callers' releases. If it were `pub`, each would have to prove its
+// `proved require` again, and most of the package with it.
 internal fn space_between(text: Str, left: Glyph, right: Glyph, quotations: [Quotation]) -> Size? {
   proved require is_between_characters(text, left.end), is_between_characters(text, right.start)
   proved require left.end <= right.start

@@ -30,6 +30,9 @@ data Path {
 type Frontier = Map<Place, List<Path>>
 
 // Returns the best divisions in order: `limit` of them, or all that there are if that's fewer.
+//
+// It's `internal` for the sake of callers' releases. If it were `pub`, each would have to prove its
+// `proved require` again, and most of the package with it.
 internal fn cheapest(prices: Prices, letters: [Letter], limit: Size) -> List<Found> {
   proved require letters.is_empty() or letters[letters.size - 1].gap is :stop
   proved require letters.size <= max_letters

@@ -3,12 +3,13 @@
 part proofs/spacing
 
 import ./letters { Letter, has_room_for_spaces, is_division }
+import ./limits { fits_in_memory }
 
 // The bytes of the text from `from` on, with a space before each one that's at one of the offsets.
 pub spec fn spaced(text: [u8], offsets: [Size], from: Int) -> [u8] {
   decreases text.size - from
 
-  if from < 0 or from >= text.size or text.size > Size.max_items() { return [] }
+  if from < 0 or from >= text.size or not fits_in_memory(text) { return [] }
   (if offsets.has(from) { [' ', text[from]] } else { [text[from]] })
     + spaced(text, offsets, from + 1)
 }
@@ -55,6 +56,8 @@ pub fn space_offsets(letters: [Letter], ends: [Bool], space_punctuation: Bool) -
   offsets
 }
 
+// It's `internal` for the sake of callers' releases. If it were `pub`, each would have to prove its
+// `proved require` again, and most of the package with it.
 internal fn with_spaces(text: Str, offsets: [Size]) -> Text {
   proved require are_rising(text, offsets), every offset in offsets { text.is_boundary(offset) }
   claim result == spaced(text, offsets, 0)

@@ -9,6 +9,8 @@ pub fn Tally.new() -> Tally<K> { Tally { counts: Map(), total: 0 } }
 
 pub fn Tally.count(self, key: K) -> i128 { @counts.get(key) else 0 }
 
+// It's `internal` for the sake of callers' releases. If it were `pub`, each would have to prove its
+// `proved require` again, and most of the package with it.
 internal fn Tally.add(edit self, key: K, count: Int) {
   proved require count > 0
   claim @total == old @total + count

@@ -39,6 +39,9 @@ pub spec fn Trie.extends(self, earlier: Trie) -> Bool {
 }
 
 // Returns the child, after adding it if it's new.
+//
+// It's `internal` for the sake of callers' releases. If it were `pub`, each would have to prove its
+// `proved require` again, and most of the package with it.
 internal fn Trie.add_child(edit self, parent: Node, letter: Char) -> Node {
   proved require @has(parent)
   claim @child(parent, letter) == result

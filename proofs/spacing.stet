@@ -1,9 +1,11 @@
-// The lemmas that the proofs about inserted spaces use.
+// The lemmas that the proofs about inserted spaces use. Every real text `fits_in_memory`, but a
+// caller's release needs telling, as limits.stet explains.
 
 part of spacing
 
 proof fn copies_up_to(text: [u8], offsets: [Size], from: Int, to: Int) {
-  require 0 <= from <= to <= text.size <= Size.max_items(), every offset in offsets { offset >= to }
+  require fits_in_memory(text), 0 <= from <= to <= text.size
+  require every offset in offsets { offset >= to }
   decreases to - from
   claim spaced(text, offsets, from) == text[from..to] + spaced(text, offsets, to)
 
@@ -11,13 +13,13 @@ proof fn copies_up_to(text: [u8], offsets: [Size], from: Int, to: Int) {
 }
 
 proof fn passes_first_offset(text: [u8], offsets: [Size]) {
-  require text.size <= Size.max_items(), offsets.size > 0, are_rising(text, offsets)
+  require fits_in_memory(text), offsets.size > 0, are_rising(text, offsets)
   claim spaced(text, offsets, offsets[0]) == [' '] + spaced(text, offsets[1..], offsets[0])
 }
 
 // Nothing but spaces is added, and nothing is lost or moved.
 pub proof fn only_adds_spaces(text: [u8], offsets: [Size], from: Int) {
-  require 0 <= from <= text.size <= Size.max_items()
+  require fits_in_memory(text), 0 <= from <= text.size
   decreases text.size - from
   claim spaced(text, offsets, from).filter(byte => byte != ' ')
     == text[from..].filter(byte => byte != ' ')
@@ -35,7 +37,7 @@ pub proof fn ends_show(
   b_offsets: [Size],
   space_punctuation: Bool,
 ) {
-  require text.size <= Size.max_items()
+  require fits_in_memory(text)
   require has_room_for_spaces(text, letters), is_division(letters, a), is_division(letters, b)
   require are_spaces_of(a_offsets, letters, a, space_punctuation)
   require are_spaces_of(b_offsets, letters, b, space_punctuation)
@@ -53,7 +55,8 @@ pub proof fn ends_show(
 }
 
 proof fn offsets_show(text: [u8], a: [Size], b: [Size], from: Int) {
-  require 0 <= from <= text.size <= Size.max_items(), spaced(text, a, from) == spaced(text, b, from)
+  require fits_in_memory(text), 0 <= from <= text.size
+  require spaced(text, a, from) == spaced(text, b, from)
   require every at in 0..text.size { a.has(at) == b.has(at) or text[at] != ' ' }
   decreases text.size - from
   claim every at in from..text.size { a.has(at) == b.has(at) }
