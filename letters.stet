@@ -105,6 +105,7 @@ pub fn letters_of(text: Str) -> List<Letter> {
   quotations = quotations_in(text)
   var letters = List<Letter>()
   for at, glyph in glyphs {
+    // The spaces so far are well placed, and none is past this glyph, so the next comes after them.
     invariant has_room_for_spaces(text, letters)
     invariant every letter in letters {
       if letter.space_at is some(offset) { at == glyphs.size or offset <= glyphs[at].start }

@@ -111,12 +111,12 @@ fn advanced(
   proof origins_are_in(prices, letters, at, frontier, limit)
   var next = Frontier()
   for place, paths in frontier {
-    invariant is_sound(prices, letters, at + 1, next, limit)
+    invariant is_sound(prices, letters, at + 1, next, limit)  // No path is wrong or repeated.
     invariant has_followed_all_but(prices, letters, at, _rest, next, limit)
 
     spec before = next
     for tried, move in Move.all {
-      invariant is_sound(prices, letters, at + 1, next, limit)
+      invariant is_sound(prices, letters, at + 1, next, limit)  // Each `follow` keeps that so.
       invariant has_followed_first_moves(prices, letters, at, place, tried, before, next, limit)
 
       if can_make(place, letters[at], move) {

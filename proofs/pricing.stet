@@ -133,6 +133,7 @@ proof fn reads_a_letter(
   claim prices.has_read(prices.after_letter(place, word[word.size - 1].key), paid, previous, word)
 
   if word.size > 1 {
+    // Any letter but the first adds the same to what's owed.
     one_more_uncounted(prices, previous, word, place.will_overrun)
   }
 }

@@ -460,7 +460,10 @@ proof fn move_is_accounted_for(
       }
     }
   } by {
+    // The division takes the same step as the paths do,
     one_move_back(prices, letters, at, ends, will_overrun)
+
+    // so those that covered it before still do.
     longer_paths_cover(
       paths,
       longer,
