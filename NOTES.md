@@ -22,16 +22,15 @@ These add to README.md.
 
 ### Counts
 - Lookups ignore how an accent is encoded, and an apostrophe or a soft hyphen between letters, as well as case. So "dont" matches "don't", and "s'team" matches "steam". They fold nothing more: accents themselves count, a letter with a joiner or a variation selector doesn't match its plain form, and `I` doesn't match Turkish `ı`.
-- An entry is read as a text is, so "well-known" has two words. One with no words, or with a count of 0, is the same as no entry.
+- An entry is read as a text is, so "well-known" counts for both its words. One with no words, or with a count of 0, is the same as no entry.
 - In a pair, the last word of the first entry goes with the first word of the second, and if either has no word, the whole pair counts for nothing. A pair applies across whitespace, and its words needn't be in the word counts.
 - A word's own spelling is the one with the most hints, in any word or pair that counts.
 
-### Costs and order
+### Costs
 - The hint in `HTMLParser` is as strong as the others, so it also gives `UR Ls`, unless that word is counted. A soft hyphen between letters hides no hint, and there is no hint across an apostrophe.
 - An unknown word's length, and whether a word goes on past a contraction, go by its case-folded letters and digits. So "ß" is two letters, and `he'ß` and `he's1` go on past a contraction, while `he'śa` doesn't.
 - The part before a word's last apostrophe costs just what it would as a word, so a later apostrophe doesn't bring back a price that was lost. In `he'sa'b`, `he'sa` is priced as counted, paired or unknown, and the `b` is added to that.
 - The s before an apostrophe is judged by the text as it's written, wherever its words end. Two of them only count as two if nothing stands between them, not even a soft hyphen.
-- Divisions that tie in both cost and words come in a fixed order, which doesn't depend on how many are asked for.
 
 ### Punctuation
 - If only closing marks (`,;:!?.…)]}”` and those that README.md adds) and then opening marks (`([{“„¿¡`) stand between two words, a space goes after the closing ones. So `f(x)` and `page?id` get one too.

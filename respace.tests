@@ -671,11 +671,14 @@ test "kept parts, addresses and a price combine, with punctuation spaced or not"
     == spaced_text
 }
 
-test "README.md's example of all three choices is true" {
+test "README.md's examples of the choices are true" {
   restorer = Restorer.new(
     [("the", 900), ("is", 400), ("no", 90), ("now", 60), ("here", 50), ("where", 40), ("cat", 9)],
     pairs: [("now", "here", 20)],
   )
+  domain = "TheCat.IsHere:8080"
+  expect restorer.restore(domain) == "The Cat. Is Here: 8080"
+  expect restorer.restore(domain, space_punctuation: false) == "The Cat.Is Here:8080"
   text = "isHere: thecat is Theo,cat@nowhere.org"
   expect restorer.restore(text) == "is Here: the cat is The o, cat@now here.org"
   expect restorer.restore(text, split_price: 1500, keep: [(0, 6)], keep_addresses: true)
