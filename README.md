@@ -96,7 +96,7 @@ The package is known to get these cases wrong.
 ### Speed
 There's no limit on the length of a word or a text. Time grows in proportion to the text, and also with `limit`. With 333,000 words and 286,000 pairs, `Restorer.new` took 2.5 s. A megabyte with no spaces then took 9 s to restore and 18 s for five divisions, in 150 MB. Kept parts and addresses add little to that.
 
-A single long, repetitive entry is enough to slow repetitive text. With `ha` 500 times over counted as one word, five divisions of 10,000 letters of `haha…` took 3.6 s, which is about 50 times as long as prose takes. The work at a letter grows with the number of counted words that could be under way there, and at worst with its square, if they start pairs. With "a", "aa" and so on up to 40 letters, each starting a pair, five divisions of 10,000 a's took 15 s. So leave such words out if strangers supply the text.
+A single long, repetitive entry is enough to slow repetitive text. With `ha` 500 times over counted as one word, five divisions of 10,000 letters of `haha…` took 1.7 s, against 15 ms without that entry. The work at a letter grows with the number of counted words that could be under way there, and at worst with its square, if they start pairs. With "a", "aa" and so on up to 40 letters, each starting a pair, five divisions of 10,000 a's took 15 s. So leave such words out if strangers supply the text.
 
 ## What's proved
 Stet's prover has checked the statements below for all counts, weights, texts and choices. Most of the claims behind them are in respace.stet.
